@@ -28,8 +28,8 @@ fn meters_above_lake(place: Vec2) -> F32 {
   bearing = away.x.atan2(away.y + 0.25)
   reach = away.length()
   spurs = sin(bearing * 6.3 + reach * 2.6 + 0.3) * 0.075 + sin(bearing * 13 - reach * 4) * 0.022
-  off_stream = (place.x - summit.x - sin(place.y * 0.17 - 1.2) * place.y * 0.1) / 3
-  gully = exp(-off_stream * off_stream) * 0.17
+  off_stream = (place.x - summit.x - sin(place.y * 0.15 - 0.9) * place.y * 0.1) / 3
+  gully = exp(-off_stream * off_stream) * 0.34
   lumps = (noise(place * 0.11) - 0.5) * 0.36
   max(8.9 * (1 - reach * (1 + spurs)) - gully + lumps, -1.5)
 }
