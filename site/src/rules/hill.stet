@@ -12,6 +12,7 @@ pub const lake_level = 2 * meter
 
 // The slope divides into tiers of this height, each of which can be leveled into a terrace.
 pub const tier_height = 900 * mm
+pub const tier_count = 9
 
 const summit: Vec2 = vec2(54, 4)
 

@@ -1,0 +1,83 @@
+// Recognizing fields. Being hoed doesn't make ground a field. That depends on how high the earth
+// really stands, in it and all around it.
+import ./hill { mm }
+import ./land { Land }
+import ./lattice { Cell, neighbors }
+import ./works { Works, floor_height }
+
+// A bank that's worn lower than this no longer counts.
+pub const lowest_bank = 210 * mm
+
+// A floor still counts as level under this much silt.
+pub const deepest_silt = 12 * mm
+
+// A stretch of hoed ground, whose floor should be at the height `level`. It's a field if it has no
+// flaw, which is a cell where the floor isn't level or the bank doesn't hold.
+pub type Plot { pub readonly cells: Set<Cell>, pub readonly level: Int, pub readonly flaw: Cell? }
+
+pub fn Plot.is_field(self) -> Bool { @flaw is none }
+
+// The floor is level, and every way out of it is over a bank or through a notch. A notch is no
+// lower than the floor, and has bank standing on two sides, so a wide gap doesn't pass for one.
+spec fn is_enclosed(land: Land, works: Works, cells: Set<Cell>, level: Int) -> Bool {
+  every cell in cells {
+    level <= land.ground[cell] <= level + 12 * mm and every next in neighbors(cell) {
+      cells.has(next)
+        or land.ground[next] >= level + 210 * mm
+        or (works.roles[next] is :notch(_)
+          and land.ground[next] >= level
+          and neighbors(next).count(side => land.ground[side] >= level + 210 * mm) >= 2)
+    }
+  }
+}
+
+pub fn survey(land: Land, works: Works) -> List<Plot> {
+  claim every plot in result {
+    plot.is_field() == is_enclosed(land, works, plot.cells, plot.level)
+  }
+
+  var plots = List<Plot>(), is_seen = List.filled(lattice.cell_count, false)
+  for start in hill.cells {
+    if is_seen[start] or works.roles[start] is not :floor { continue }
+
+    (cells, level) = (works.floor_at(start), floor_height(start))
+    for cell in cells { is_seen[cell] = true }
+    flaw = find_flaw(land, works, cells, level)
+    plots.push(Plot { cells, level, flaw })
+  }
+
+  plots
+}
+
+fn find_flaw(land: Land, works: Works, cells: Set<Cell>, level: Int) -> Cell? {
+  claim (result is none) == is_enclosed(land, works, cells, level)
+
+  for cell in cells {
+    if not (0 <= land.ground[cell] - level <= deepest_silt) { return cell }
+    for next in neighbors(cell) {
+      if not cells.has(next) and not holds(land, works, next, level) { return next }
+    }
+  }
+
+  none
+}
+
+fn holds(land: Land, works: Works, rim: Cell, level: Int) -> Bool {
+  if land.ground[rim] >= level + lowest_bank { return true }
+  if works.roles[rim] is not :notch(_) or land.ground[rim] < level { return false }
+  neighbors(rim).count(side => land.ground[side] >= level + lowest_bank) >= 2
+}
+
+fn spilled(take land: Land, from: Cell, to: Cell, most: Size) -> Size {
+  require from != to
+
+  land.spill(from, to, most)
+}
+
+// A field doesn't leak. Water that's as deep as rice ever wants can't spill out except at a notch.
+pub proof fn is_watertight(land: Land, works: Works, plot: Plot, from: Cell, to: Cell, most: Size) {
+  require is_enclosed(land, works, plot.cells, plot.level)
+  require plot.cells.has(from) and neighbors(from).has(to) and not plot.cells.has(to)
+  require land.water[from] <= 190 * mm and works.roles[to] is not :notch(_)
+  claim if spilled(land, from, to, most) returns amount { amount == 0 }
+}

@@ -1,0 +1,68 @@
+// Cutting and filling. A stroke of the hoe keeps to the tier on which it began, so its field winds
+// along the contour of the hill however the hand wanders.
+import shading { Vec2 }
+import ./hill
+import ./land { Land }
+import ./lattice { Cell }
+import ./works { Works, is_workable }
+
+const blade_radius: F32 = 4.6
+
+// How far the hand may stray from the tier and still work it.
+const reach: F32 = 9
+
+// `floor` is the field that's being made. The stroke leaves a bank between it and any other.
+// `unfinished` has the cells for which there wasn't yet enough earth.
+pub type Stroke { pub readonly tier: Int, floor: Set<Cell>, unfinished: List<Cell> = [] }
+
+// A stroke that begins in a field extends it, and one that begins on a bank between two joins them.
+pub fn Stroke.new(works: Works, start: Cell) -> Stroke {
+  var floor = works.floor_at(start)
+  for cell in lattice.neighbors(start) {
+    if hill.tier(cell) != hill.tier(start) or floor.has(cell) { continue }
+    for joined in works.floor_at(cell) { floor.add(joined) }
+  }
+
+  Stroke { tier: hill.tier(start), floor }
+}
+
+pub fn Stroke.carve(edit self, edit works: Works, edit land: Land, hand: Vec2) {
+  middle = middle_of_tier(@tier, hand) else return
+  leveled =
+    lattice.within(blade_radius, lattice.center(middle)).filter(cell => @can_level(works, cell))
+  for cell in leveled { @floor.add(cell) }
+
+  rim = leveled.flat_map(lattice.neighbors).filter(cell => @needs_bank(works, cell))
+
+  // The highest ground goes first, so that its earth is on the heap when the fill needs it.
+  cells = Set.of((leveled + rim + @unfinished).sorted_by(cell => -land.ground[cell]))
+  @unfinished.clear()
+  for cell in cells {
+    works.make(edit land, cell, if @floor.has(cell) { :floor } else { :bank })
+    if land.heap == 0 { @unfinished.push(cell) }
+  }
+}
+
+// The cell near the hand that's halfway up the tier, from which the blade spans all of it.
+pub fn middle_of_tier(tier: Int, hand: Vec2) -> Cell? {
+  halfway = hill.lake_level + tier * hill.tier_height + hill.tier_height / 2
+  lattice.within(reach, hand)
+    .filter(cell => hill.has(cell) and hill.tier(cell) == tier)
+    .min_by(cell => {
+      off_middle = F32((hill.heights[cell] - halfway).abs()) / hill.tier_height
+      lattice.distance(cell, hand) + off_middle * 10
+    })
+}
+
+// The lowest cells of a tier are kept for its bank.
+fn Stroke.can_level(self, works: Works, cell: Cell) -> Bool {
+  hill.tier(cell) == @tier and is_workable(cell) and lattice.neighbors(cell).all(other => {
+    is_another_field = works.roles[other] is :floor and not @floor.has(other)
+    is_workable(other) and hill.tier(other) >= @tier and not is_another_field
+  })
+}
+
+// On the uphill side, the face of the cut is bank enough.
+fn Stroke.needs_bank(self, works: Works, cell: Cell) -> Bool {
+  hill.tier(cell) == @tier and not @floor.has(cell) and works.roles[cell] is not :notch(_)
+}

@@ -1,0 +1,67 @@
+// What each cell has been made into, and how high that should stand. Storms may leave the real
+// ground higher or lower.
+import ./hill { mm }
+import ./land { Land }
+import ./lattice { Cell, cell_count }
+
+// A bank's top and a notch's sill are measured from the floor of their terrace.
+pub const bank_height = 280 * mm
+
+pub table Sill | height: Size {
+  shallow      | 40 * mm
+  deep         | 120 * mm
+  drain        | 0
+}
+
+// A floor lies a little below the middle of its tier, so the cut pays for the fill and the bank.
+const floor_above_foot = 310 * mm
+const ditch_depth = 300 * mm
+
+pub type Role = wild | ditch | floor | bank | notch(Sill)
+
+pub type Works { pub readonly roles: List<Role> } where roles.size == cell_count
+
+pub fn Works.new() -> Works { Works { roles: List.filled(cell_count, Role.wild) } }
+
+pub fn floor_height(cell: Cell) -> Int {
+  hill.lake_level + hill.tier(cell) * hill.tier_height + floor_above_foot
+}
+
+pub fn planned_height(cell: Cell, role: Role) -> Int {
+  match role {
+    :wild => hill.heights[cell]
+    :ditch => hill.heights[cell] - ditch_depth
+    :floor => floor_height(cell)
+    :bank => floor_height(cell) + bank_height
+    :notch(sill) => floor_height(cell) + sill.height
+  }
+}
+
+// Nobody digs around the spring, or in the woods along the ridge.
+pub fn is_workable(cell: Cell) -> Bool {
+  place = lattice.center(cell)
+  hill.has(cell)
+    and hill.tier(cell) < hill.tier_count
+    and place.y > hill.ridge(place.x) + 3.5
+    and lattice.distance(hill.spring, place) > 2.5
+}
+
+// If the heap runs out, the cell is left too low, and can be made again later.
+pub fn Works.make(edit self, edit land: Land, cell: Cell, role: Role) {
+  if not is_workable(cell) { return }
+  @roles[cell] = role
+  land.grade(cell, planned_height(cell, role))
+}
+
+// The stretch of floor that this cell is part of, which is empty if the cell isn't floor.
+pub fn Works.floor_at(self, start: Cell) -> Set<Cell> {
+  var found = Set<Cell>()
+  var waiting: List<Cell> = [start]
+  while waiting.pop() is some(cell) {
+    if @roles[cell] is not :floor or found.has(cell) { continue }
+    found.add(cell)
+    waiting.extend(lattice.neighbors(cell))
+  }
+
+  found
+}
