@@ -56,7 +56,7 @@ fn Flow.accelerate(edit self, land: Land) {
   @demand.fill(0.0)
   for edit side in @sides {
     fall = level(land, side.first) - level(land, side.second)
-    side.current = side.current * 0.95 + fall * 0.16
+    side.current = side.current * 0.97 + fall * 0.16
     @demand[side.upstream()] += side.current.abs()
   }
 }

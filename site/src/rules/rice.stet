@@ -8,9 +8,9 @@ pub type Growth = Int where 0 <= it <= full_growth
 pub type Vigor = Int where 1 <= it <= full_vigor
 
 pub table Stage | shallowest: Int | deepest: Int {
-  seedling      | 20 * mm         | 90 * mm
-  growing       | 100 * mm        | 190 * mm
-  ripening      | 0               | 40 * mm
+  seedling      | 20 * mm         | 100 * mm
+  growing       | 110 * mm        | 190 * mm
+  ripening      | 0               | 50 * mm
 }
 
 pub type Fit = too_shallow | right | too_deep
@@ -31,9 +31,9 @@ pub fn Rice.is_ripe(self) -> Bool { @growth == full_growth }
 pub fn Rice.maturity(self) -> F32 { F32(@growth) / full_growth }
 
 spec fn suits(rice: Rice, depth: Int) -> Bool {
-  (rice.growth < 50 and 20 * mm <= depth <= 90 * mm)
-    or (50 <= rice.growth < 130 and 100 * mm <= depth <= 190 * mm)
-    or (130 <= rice.growth and depth <= 40 * mm)
+  (rice.growth < 50 and 20 * mm <= depth <= 100 * mm)
+    or (50 <= rice.growth < 130 and 110 * mm <= depth <= 190 * mm)
+    or (130 <= rice.growth and depth <= 50 * mm)
 }
 
 // Rice grows in a field at the right depth. Anywhere else it weakens, and returns none when it

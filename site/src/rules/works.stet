@@ -9,7 +9,7 @@ pub const bank_height = 280 * mm
 
 pub table Sill | height: Size {
   shallow      | 40 * mm
-  deep         | 120 * mm
+  deep         | 130 * mm
   drain        | 0
 }
 

@@ -1,0 +1,112 @@
+// The hillside as a whole: the spring runs, water soaks away, and rice grows in the fields.
+import ./fields { Plot }
+import ./flow { Flow }
+import ./hill { mm }
+import ./land { Land }
+import ./lattice { Cell, cell_count }
+import ./rice { Rice }
+import ./works { Works }
+
+pub const ticks_per_second = 60
+
+// Water moves at every tick, and slower things at every beat.
+pub const beats_per_second = 2
+const ticks_per_beat = ticks_per_second / beats_per_second
+
+const spring_per_tick = 24 * mm
+
+// Puddled mud lets much less soak through than turf does.
+const floor_soaks_per_beat = 30
+const turf_soaks_per_beat = 150
+
+// `plots` is from the last survey, which is made at each beat. `crops` has an item for each cell.
+pub type Farm {
+  pub land: Land,
+  pub works: Works,
+  pub readonly flow: Flow,
+  pub readonly plots: List<Plot> = [],
+  pub readonly crops: List<Rice?>,
+  pub readonly harvested_grams: Size = 0,
+  pub readonly ticks: Size = 0,
+} where crops.size == cell_count
+
+pub fn Farm.new() -> Farm {
+  crops = List<Rice?>.filled(cell_count, none)
+  Farm { land: Land(hill.heights), works: Works(), flow: Flow(), crops }
+}
+
+pub fn Farm.plot_at(self, cell: Cell) -> read Plot? {
+  @plots.first_where(plot => plot.cells.has(cell))
+}
+
+pub fn Farm.tick(edit self) {
+  @ticks += 1
+  @land.add_water(hill.spring, spring_per_tick, :spring)
+  @flow.tick(edit @land)
+  if @ticks % ticks_per_beat != 0 { return }
+
+  @soak()
+  @survey()
+  grow(edit @crops, @land, cells_in_fields(@plots))
+}
+
+pub fn Farm.survey(edit self) { @plots = fields.survey(@land, @works) }
+
+fn Farm.soak(edit self) {
+  for cell in hill.cells {
+    is_floor = @works.roles[cell] is :floor
+    @land.lose_water(
+      cell,
+      if is_floor { floor_soaks_per_beat } else { turf_soaks_per_beat },
+      :soaking,
+    )
+  }
+}
+
+fn cells_in_fields(plots: [Plot]) -> List<Bool> {
+  var is_in_field = List.filled(cell_count, false)
+  for plot in plots {
+    for cell in plot.cells { is_in_field[cell] = plot.is_field() }
+  }
+
+  is_in_field
+}
+
+fn grow(edit crops: List<Rice?>, land: Land, is_in_field: [Bool]) {
+  require crops.size == cell_count and is_in_field.size == cell_count
+  claim crops.size == cell_count
+  claim every cell in 0..cell_count {
+    match (old crops)[cell] {
+      some(rice) => crops[cell] == rice.aged(land.water[cell], is_in_field[cell])
+      none => crops[cell] is none
+    }
+  }
+
+  for cell in 0..cell_count {
+    if crops[cell] is some(rice) { crops[cell] = rice.aged(land.water[cell], is_in_field[cell]) }
+  }
+}
+
+// Seedlings go only where a field has water standing and nothing growing.
+pub fn Farm.plant(edit self, cell: Cell) {
+  is_flooded = @land.water[cell] >= 10 * mm
+  if is_flooded and @crops[cell] is none and @plot_at(cell)?.is_field() == true {
+    @crops[cell] = Rice {}
+  }
+}
+
+// The floor is leveled again afterward, which takes its silt to the heap.
+pub fn Farm.reap(edit self, cell: Cell) {
+  rice = @crops[cell] else return
+  if not rice.is_ripe() { return }
+
+  @harvested_grams += rice.grams(max(@land.ground[cell] - works.floor_height(cell), 0))
+  @crops[cell] = none
+  @works.make(edit @land, cell, :floor)
+}
+
+// Whatever was growing in the cell is lost, unless it stays part of a floor.
+pub fn Farm.make(edit self, cell: Cell, role: works.Role) {
+  @works.make(edit @land, cell, role)
+  if role is not :floor { @crops[cell] = none }
+}

@@ -1,0 +1,70 @@
+import ./helpers { depths, plot_at, run, set_sill, terrace }
+import ./rice { Stage }
+import ./works { Sill }
+
+test "with the whole spring running through, each sill holds two fields at a depth for one stage" {
+  (sill, stage) =
+    each((Sill.shallow, Stage.seedling), (Sill.deep, Stage.growing), (Sill.drain, Stage.ripening))
+  var farm = Farm()
+  both = [terrace(edit farm, 7), terrace(edit farm, 6)]
+  for field in both { set_sill(edit farm, field, sill) }
+  run(edit farm, 30)
+  for field in both {
+    (least, most) = depths(farm, field)
+    expect stage.shallowest <= least * mm and most * mm < stage.deepest
+  }
+}
+
+test "a field with no notch fills to the top of its bank" {
+  var farm = Farm()
+  field = terrace(edit farm, 7)
+  run(edit farm, 30)
+  expect depths(farm, field).0 >= 280
+}
+
+fn planted_field(edit farm: Farm) -> Cell {
+  field = terrace(edit farm, 7)
+  set_sill(edit farm, field, :shallow)
+  run(edit farm, 6)
+  farm.plant(field)
+  field
+}
+
+test "a crop is raised by moving the sill, and can be reaped once, when it's ripe" {
+  var farm = Farm()
+  field = planted_field(edit farm)
+  run(edit farm, 25)
+  set_sill(edit farm, field, :deep)
+  run(edit farm, 44)
+  farm.reap(field)
+  expect farm.harvested_grams == 0
+
+  set_sill(edit farm, field, :drain)
+  run(edit farm, 36)
+  farm.reap(field)
+  farm.reap(field)
+  expect 660 < farm.harvested_grams < 720 and farm.crops[field] is none
+}
+
+test "rice can't be planted in a dry field, or in the stream" {
+  var farm = Farm()
+  run(edit farm, 3)
+  for cell in hill.cells { farm.plant(cell) }
+  expect farm.crops.all(crop => crop is none)
+
+  var dry = Farm()
+  field = terrace(edit dry, 7)
+  dry.plant(field)
+  expect dry.crops[field] is none
+}
+
+test "rice stops growing when its bank is lowered, even though its water is still right" {
+  var farm = Farm()
+  field = planted_field(edit farm)
+  run(edit farm, 2)
+  bank = hill.cells.last_where(cell => farm.works.roles[cell] is :bank) else panic("it has a bank")
+  farm.land.grade(bank, farm.land.ground[bank] - 100 * mm)
+  run(edit farm, 3)
+  expect Stage.seedling.fit(farm.land.water[field]) is :right
+  expect farm.crops[field] == Rice { growth: 4, vigor: 354 }
+}

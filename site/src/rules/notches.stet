@@ -1,0 +1,64 @@
+// Choosing where a bank should be notched, and setting the sills of a field's notches.
+import shading { Vec2 }
+import ./farm { Farm }
+import ./fields { Plot }
+import ./lattice { Cell, neighbors }
+import ./works { Sill, floor_height }
+
+// The banks and notches that are at the plot's own level, and so are its to change.
+pub fn rim(farm: Farm, plot: Plot) -> List<Cell> {
+  var found = Set<Cell>()
+  for cell in plot.cells {
+    for next in neighbors(cell) {
+      if farm.works.roles[next] is not :floor and floor_height(next) == plot.level {
+        found.add(next)
+      }
+    }
+  }
+
+  found.keys()
+}
+
+pub fn outlets(farm: Farm, plot: Plot) -> List<Cell> {
+  rim(farm, plot).filter(cell => farm.works.roles[cell] is :notch(_))
+}
+
+// A notch passes the whole spring only if it has two ways in and two ways out. Its other two sides
+// are then the bank that flanks it.
+pub fn can_cut(farm: Farm, cell: Cell) -> Bool {
+  around = neighbors(cell)
+  farm.works.roles[cell] is :bank
+    and around.any(next => is_floor_behind(farm, cell, next))
+    and any side in 0..3 {
+      every turn in 0..6 {
+        next = around[(side + turn) % 6]
+        if turn % 3 == 0 { farm.works.roles[next] is :bank } else { is_open(farm, cell, next) }
+      }
+    }
+}
+
+fn is_floor_behind(farm: Farm, bank: Cell, next: Cell) -> Bool {
+  farm.works.roles[next] is :floor and floor_height(next) == floor_height(bank)
+}
+
+fn is_open(farm: Farm, bank: Cell, next: Cell) -> Bool {
+  is_floor_behind(farm, bank, next) or farm.land.ground[next] < floor_height(bank)
+}
+
+// Sets every notch of the plot. If it has none, one is cut as near to the place as can be.
+pub fn set_outlets(edit farm: Farm, plot: Plot, sill: Sill, near: Vec2) {
+  var chosen = outlets(farm, plot)
+  if chosen.is_empty() {
+    site = downhill_sites(farm, plot).min_by(cell => lattice.distance(cell, near)) else return
+    chosen.push(site)
+  }
+
+  for cell in chosen { farm.make(cell, :notch(sill)) }
+}
+
+// Where a notch would spill to the tier below.
+pub fn downhill_sites(farm: Farm, plot: Plot) -> List<Cell> {
+  rim(farm, plot).filter(
+    cell => can_cut(farm, cell) and neighbors(cell).any(next => floor_height(next) < plot.level)
+  )
+}
