@@ -8,6 +8,7 @@ import ./rice { Rice }
 import ./works { Works }
 
 pub const ticks_per_second = 60
+const ticks_per_day = 240 * ticks_per_second
 
 // Water moves at every tick, and slower things at every beat.
 pub const beats_per_second = 2
@@ -37,6 +38,11 @@ pub fn Farm.new() -> Farm {
 
 pub fn Farm.plot_at(self, cell: Cell) -> read Plot? {
   @plots.first_where(plot => plot.cells.has(cell))
+}
+
+// It goes from 0.0 at one midnight to 1.0 at the next, and begins in the morning.
+pub fn Farm.hour(self) -> F32 {
+  F32((@ticks + ticks_per_day / 4) % ticks_per_day) / ticks_per_day
 }
 
 pub fn Farm.tick(edit self) {

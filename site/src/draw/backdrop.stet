@@ -1,0 +1,87 @@
+// The sky, the far mountains, and the lake that mirrors them.
+import graphics { Texture }
+import shading {
+  Camera2d, Rgb, Vec2, abs, exp, floor, fract, noise, random, rgb, smoothstep, vec2, white,
+}
+import ./light { Light }
+import ./picture { horizon }
+
+// This part of the sky is painted once for each frame, and then looked up by all that reflects it.
+pub const sky_extent = Camera2d { top_left: vec2(-40, horizon - 70), size: vec2(194, 70) }
+
+const moon: Vec2 = vec2(80, -13.5)
+
+pub fn paint_sky(light: Light, at: Vec2) -> Rgb {
+  colors = light.colors
+  rise = max(horizon - at.y, 0)
+  glow = exp(-(at - light.sun).length() * 0.09) * (1 - light.night)
+  clear = colors.zenith.mix(colors.haze, exp(-rise * rise * 0.0022 - rise * 0.012))
+    + colors.direct * (glow * 0.45)
+
+  // Clouds are flatter and closer together toward the horizon, and are lit from above.
+  drift = vec2((at.x - 57) / (rise + 26) * 2.4 - light.time * 0.022, 150 / (rise + 17))
+  thickness = billows(drift)
+  lit = smoothstep(-0.13, 0.07, thickness - billows(drift - vec2(0.02, 0.14)))
+  cloud = colors.zenith.mix(colors.haze, 0.65).mix(colors.cloud, lit) + colors.direct * (glow * 0.3)
+  clear.mix(cloud, smoothstep(0.5, 0.66, thickness) * smoothstep(2, 11, rise) * 0.92)
+}
+
+fn billows(at: Vec2) -> F32 {
+  noise(at) * 0.54
+    + noise(at * 2.1 + 7) * 0.26
+    + noise(at * 4.5 + 3) * 0.13
+    + noise(at * 9.7) * 0.07
+}
+
+pub fn sky_at(sky: Texture, at: Vec2) -> Rgb {
+  sky.sample((at - sky_extent.top_left) / sky_extent.size).rgb()
+}
+
+pub fn color(light: Light, sky: Texture, at: Vec2) -> Rgb {
+  out = at.y - horizon
+  ripple = noise(
+    vec2(at.x * 0.3 + light.time * 0.25, 210 / (abs(out) + 9) - out * 1.5 + light.time * 0.4)
+  ) - 0.5
+  mirrored = vec2(at.x + ripple * (0.5 + out * 0.12), horizon - out * (1.05 + ripple * 0.07))
+  view = skyline(light, sky, if out < 0 { at } else { mirrored })
+  if out < 0 { return view }
+
+  deep = light.shade(rgb(0.012, 0.13, 0.14), 0.7 + ripple * 0.5)
+  view.mix(deep, 0.2 + smoothstep(0, 30, out) * 0.64)
+}
+
+fn skyline(light: Light, sky: Texture, at: Vec2) -> Rgb {
+  var seen = sky_at(sky, at) + heavens(light, at)
+  rise = horizon - at.y
+  for range in 0..3 {
+    nearness = F32(range) / 2
+    top = peaks(at.x * (0.15 - nearness * 0.035) + F32(range) * 17.3) * (13.5 - nearness * 5.5)
+    woods = light.shade(rgb(0.03, 0.12, 0.11), noise(at * vec2(0.9, 0.45)) * 0.9)
+    air = light.colors.haze.mix(light.colors.zenith, 0.35)
+    slope = woods
+      .mix(air, 0.72 - nearness * 0.56)
+      .mix(light.colors.haze, exp(-rise * (0.3 + nearness * 0.5)) * 0.65)
+    seen = seen.mix(slope, light.coverage((rise - top) * 0.6))
+  }
+
+  seen
+}
+
+// The outline of a range of limestone towers, from 0.0 to about 1.0.
+fn peaks(x: F32) -> F32 {
+  towers = noise(vec2(x, 0.5)) * 0.6 + noise(vec2(x * 2.3, 4)) * 0.4
+  smoothstep(0.15, 0.9, towers) * 0.85 + noise(vec2(x * 11, 9)) * 0.035 + 0.1
+}
+
+// The sun, the moon and the stars.
+fn heavens(light: Light, at: Vec2) -> Rgb {
+  sun = smoothstep(1.9, 1.6, (at - light.sun).length()) * (1 - light.night)
+  from_moon = (at - moon).length()
+  crescent = light.coverage(max(from_moon - 1.6, 1.45 - (at - moon + vec2(0.75, 0.35)).length()))
+  square = at.map(floor)
+  seed = (square.x * 131 + square.y * 977).to_int_clamped(-999_999, 999_999)
+  from_star = (at.map(fract) - 0.2 - vec2(random(seed + 1), random(seed + 2)) * 0.6).length()
+  star = smoothstep(0.11, 0.02, from_star) * smoothstep(0.86, 1, random(seed))
+  rgb(1, 0.85, 0.55) * sun
+    + white * ((crescent * 0.85 + exp(-from_moon * 0.4) * 0.1 + star) * light.night)
+}
