@@ -3,7 +3,7 @@ import browser
 import gpu
 import graphics
 import ./draw/picture
-import ./draw/scene
+import ./draw/scene { Scene }
 import ./rules/farm { Farm, ticks_per_second }
 
 var screen: HTMLCanvasElement? = none
@@ -26,6 +26,7 @@ task play {
   run while @has_gpu == true and @screen is some(canvas)
 
   var farm = Farm()
+  scene = Scene()
   var last_frame = await Window.next_frame(), ticks_due = 0.25
   loop {
     now = await Window.next_frame()

@@ -1,4 +1,5 @@
-import test_tabs { css, open_blank_tab, open_tab, wait }
+import test_tabs { css, open_tab, wait }
+import ./browsing { color, is_brown, is_green, is_watery, look, open_game }
 
 with test_tabs
 
@@ -6,12 +7,13 @@ test "a browser with no GPU is told what it needs" {
   expect open_tab("/").is_visible("This page needs WebGPU.")
 }
 
-test "the first screen has a bright sky over a dark lake" {
-  tab = open_blank_tab()
-  tab.add_gpu()
-  tab.resize(896, 560)
-  tab.visit("/")
-  wait(50ms)
-  (sky, lake) = (tab.color_at(css("canvas"), 600.0, 10.0), tab.color_at(css("canvas"), 20.0, 500.0))
-  expect sky.b > 200 and lake.r < 130 and lake.b > lake.r
+test "the first screen has a sky, a lake, and a stream that runs down a green hill" {
+  set_time_limit(120s)
+  tab = open_game()
+  wait(5s)
+  look(tab)
+  expect color(tab, 560, 60).b > 200
+  expect color(tab, 20, 500).r < 110 < color(tab, 20, 500).b
+  expect is_green(color(tab, 250, 350))
+  expect is_watery(color(tab, 440, 300))
 }

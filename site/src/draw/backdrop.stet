@@ -43,15 +43,17 @@ pub fn color(light: Light, sky: Texture, at: Vec2) -> Rgb {
     vec2(at.x * 0.3 + light.time * 0.25, 210 / (abs(out) + 9) - out * 1.5 + light.time * 0.4)
   ) - 0.5
   mirrored = vec2(at.x + ripple * (0.5 + out * 0.12), horizon - out * (1.05 + ripple * 0.07))
-  view = skyline(light, sky, if out < 0 { at } else { mirrored })
+  view = skyline(light, sky, if out < 0 { at } else { mirrored }, out < 0)
   if out < 0 { return view }
 
   deep = light.shade(rgb(0.012, 0.13, 0.14), 0.7 + ripple * 0.5)
   view.mix(deep, 0.2 + smoothstep(0, 30, out) * 0.64)
 }
 
-fn skyline(light: Light, sky: Texture, at: Vec2) -> Rgb {
-  var seen = sky_at(sky, at) + heavens(light, at)
+fn skyline(light: Light, sky: Texture, at: Vec2, is_direct: Bool) -> Rgb {
+  var seen = sky_at(sky, at)
+  if is_direct { seen += heavens(light, at) }
+
   rise = horizon - at.y
   for range in 0..3 {
     nearness = F32(range) / 2

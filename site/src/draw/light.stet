@@ -1,7 +1,7 @@
 // The light at one moment of the day. Everything is colored by it, so the scene looks like one
 // place.
 import math { tau }
-import shading { Rgb, Vec2, Vec3, cos, rgb, sin, smoothstep, vec2, vec3 }
+import shading { Rgb, Vec2, Vec3, cos, noise, rgb, sin, smoothstep, vec2, vec3 }
 
 // `time` is in seconds, for things that sway and drift. `sun` is a place in the picture, and
 // `pixel` is the size of a pixel there. `night` goes from 0.0 to 1.0.
@@ -53,6 +53,11 @@ pub fn Light.new(time: F32, pixel: F32, hour: F32) -> Light {
 // How a surface of this color looks when `exposure` of the sun falls on it.
 pub fn Light.shade(self, color: Rgb, exposure: F32) -> Rgb {
   color * (@colors.ambient + @colors.direct * exposure)
+}
+
+// It's 1.0 in the open, and less in the shadow of a cloud.
+pub fn Light.sunshine(self, at: Vec2) -> F32 {
+  1 - smoothstep(0.5, 0.75, noise(vec2(at.x * 0.035 - @time * 0.03, at.y * 0.07))) * 0.5
 }
 
 // It's 1.0 inside a shape and 0.0 outside, given the distance outside its edge.

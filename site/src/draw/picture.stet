@@ -25,3 +25,16 @@ pub fn camera(aspect: F32) -> Camera2d {
   size = vec2(aspect, 1) * max(extent.y, extent.x / aspect)
   Camera2d { top_left: middle - size / 2, size }
 }
+
+// The place that's drawn at this point of the picture, given the meters above the lake of each
+// place. Nearer ground is always drawn lower, so it's found by halving.
+pub inline fn unproject(at: Vec2, height_at: fn(Vec2) -> F32) -> Vec2 {
+  var far = at.y / foreshortening, span: F32 = 18
+  for _ in 0..11 {
+    span /= 2
+    halfway = vec2(at.x, far + span)
+    if project(halfway, max(height_at(halfway), 0)).y < at.y { far += span }
+  }
+
+  vec2(at.x, far + span / 2)
+}

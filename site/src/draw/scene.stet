@@ -1,12 +1,21 @@
 // Draws a frame, from the back of the picture to the front.
 import browser
+import gpu
 import graphics { Frame }
-import shading { Camera2d, black, transparent }
+import shading { Camera2d, Vec2, black, transparent }
 import ../rules/farm { Farm }
 import ./backdrop
+import ./ground
 import ./light { Light }
+import ./patches
+import ./relief { Relief }
 
-pub fn draw(canvas: HTMLCanvasElement, farm: Farm, camera: Camera2d, time: F32) {
+// It keeps what's the same in every frame.
+pub type Scene { places: List<Vec2> }
+
+pub fn Scene.new() -> Scene { Scene { places: patches.drawn_places() } }
+
+pub fn Scene.draw(self, canvas: HTMLCanvasElement, farm: Farm, camera: Camera2d, time: F32) {
   var frame = Frame.new(canvas)
   light = Light(time, camera.size.y / F32(frame.height), farm.hour())
   sky = frame.render_to_texture(768, 384, transparent, (edit pass) => {
@@ -14,8 +23,10 @@ pub fn draw(canvas: HTMLCanvasElement, farm: Farm, camera: Camera2d, time: F32) 
     pass.fill(pixel => backdrop.paint_sky(light, pixel.position_2d()))
   })
 
+  Relief { shape, water, crop } = Relief(edit frame, gpu.Buffer.of(patches.describe(farm, @places)))
   frame.render_to_screen(black, (edit pass) => {
     pass.camera = camera
     pass.fill(pixel => backdrop.color(light, sky, pixel.position_2d()))
+    pass.fill_with_alpha(:alpha, pixel => ground.color(pixel, light, sky, shape, water, crop))
   })
 }

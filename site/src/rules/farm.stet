@@ -40,6 +40,11 @@ pub fn Farm.plot_at(self, cell: Cell) -> read Plot? {
   @plots.first_where(plot => plot.cells.has(cell))
 }
 
+// How much lower the ground is than it was made.
+pub fn Farm.shortfall(self, cell: Cell) -> Int {
+  works.planned_height(cell, @works.roles[cell]) - @land.ground[cell]
+}
+
 // It goes from 0.0 at one midnight to 1.0 at the next, and begins in the morning.
 pub fn Farm.hour(self) -> F32 {
   F32((@ticks + ticks_per_day / 4) % ticks_per_day) / ticks_per_day

@@ -13,7 +13,13 @@ pub const deepest_silt = 12 * mm
 
 // A stretch of hoed ground, whose floor should be at the height `level`. It's a field if it has no
 // flaw, which is a cell where the floor isn't level or the bank doesn't hold.
-pub type Plot { pub readonly cells: Set<Cell>, pub readonly level: Int, pub readonly flaw: Cell? }
+// `first_cell` is the farthest of its cells, and serves to name it.
+pub type Plot {
+  pub readonly first_cell: Cell,
+  pub readonly cells: Set<Cell>,
+  pub readonly level: Int,
+  pub readonly flaw: Cell?,
+}
 
 pub fn Plot.is_field(self) -> Bool { @flaw is none }
 
@@ -43,7 +49,7 @@ pub fn survey(land: Land, works: Works) -> List<Plot> {
     (cells, level) = (works.floor_at(start), floor_height(start))
     for cell in cells { is_seen[cell] = true }
     flaw = find_flaw(land, works, cells, level)
-    plots.push(Plot { cells, level, flaw })
+    plots.push(Plot { first_cell: start, cells, level, flaw })
   }
 
   plots

@@ -1,0 +1,26 @@
+// Steps for tests that play the game in a tab that has a GPU.
+import test_tabs { BrowserTab, TestColor, css, open_blank_tab, wait }
+
+// At this size, a unit of the picture is 8 pixels. Drawing is slow, so it's off until `look`.
+pub fn open_game() -> BrowserTab {
+  tab = open_blank_tab()
+  tab.add_gpu()
+  tab.resize(896, 640)
+  tab.visit("/")
+  tab.set_gpu_drawing(false)
+  tab.set_frame_rate(10)
+  wait(200ms)
+  tab
+}
+
+pub fn look(tab: BrowserTab) {
+  tab.set_gpu_drawing(true)
+  wait(200ms)
+  tab.set_gpu_drawing(false)
+}
+
+pub fn color(tab: BrowserTab, x: F64, y: F64) -> TestColor { tab.color_at(css("canvas"), x, y) }
+
+pub fn is_green(seen: TestColor) -> Bool { seen.g > seen.r and seen.g - seen.b > 30 }
+pub fn is_brown(seen: TestColor) -> Bool { seen.r - seen.g > 15 and seen.g - seen.b > 10 }
+pub fn is_watery(seen: TestColor) -> Bool { seen.b >= seen.r and seen.b > 140 }
