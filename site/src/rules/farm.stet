@@ -40,6 +40,8 @@ pub fn Farm.plot_at(self, cell: Cell) -> read Plot? {
   @plots.first_where(plot => plot.cells.has(cell))
 }
 
+pub fn Farm.is_in_field(self, cell: Cell) -> Bool { @plot_at(cell)?.is_field() == true }
+
 // How much lower the ground is than it was made.
 pub fn Farm.shortfall(self, cell: Cell) -> Int {
   works.planned_height(cell, @works.roles[cell]) - @land.ground[cell]
@@ -99,21 +101,21 @@ fn grow(edit crops: List<Rice?>, land: Land, is_in_field: [Bool]) {
 }
 
 // Seedlings go only where a field has water standing and nothing growing.
-pub fn Farm.plant(edit self, cell: Cell) {
-  is_flooded = @land.water[cell] >= 10 * mm
-  if is_flooded and @crops[cell] is none and @plot_at(cell)?.is_field() == true {
-    @crops[cell] = Rice {}
-  }
+pub fn Farm.plant(edit self, cell: Cell) -> ignorable Bool {
+  is_ready = @land.water[cell] >= 10 * mm and @crops[cell] is none and @is_in_field(cell)
+  if is_ready { @crops[cell] = Rice {} }
+  is_ready
 }
 
 // The floor is leveled again afterward, which takes its silt to the heap.
-pub fn Farm.reap(edit self, cell: Cell) {
-  rice = @crops[cell] else return
-  if not rice.is_ripe() { return }
+pub fn Farm.reap(edit self, cell: Cell) -> ignorable Bool {
+  rice = @crops[cell] else return false
+  if not rice.is_ripe() { return false }
 
   @harvested_grams += rice.grams(max(@land.ground[cell] - works.floor_height(cell), 0))
   @crops[cell] = none
   @works.make(edit @land, cell, :floor)
+  true
 }
 
 // Whatever was growing in the cell is lost, unless it stays part of a floor.

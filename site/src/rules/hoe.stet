@@ -26,8 +26,9 @@ pub fn Stroke.new(works: Works, start: Cell) -> Stroke {
   Stroke { tier: hill.tier(start), floor }
 }
 
-pub fn Stroke.carve(edit self, edit works: Works, edit land: Land, hand: Vec2) {
-  middle = middle_of_tier(@tier, hand) else return
+// Returns whether there was any ground to level.
+pub fn Stroke.carve(edit self, edit works: Works, edit land: Land, hand: Vec2) -> ignorable Bool {
+  middle = middle_of_tier(@tier, hand) else return false
   leveled =
     lattice.within(blade_radius, lattice.center(middle)).filter(cell => @can_level(works, cell))
   for cell in leveled { @floor.add(cell) }
@@ -41,6 +42,8 @@ pub fn Stroke.carve(edit self, edit works: Works, edit land: Land, hand: Vec2) {
     works.make(edit land, cell, if @floor.has(cell) { :floor } else { :bank })
     if land.heap == 0 { @unfinished.push(cell) }
   }
+
+  not leveled.is_empty()
 }
 
 // The cell near the hand that's halfway up the tier, from which the blade spans all of it.

@@ -45,15 +45,17 @@ fn is_open(farm: Farm, bank: Cell, next: Cell) -> Bool {
   is_floor_behind(farm, bank, next) or farm.land.ground[next] < floor_height(bank)
 }
 
-// Sets every notch of the plot. If it has none, one is cut as near to the place as can be.
-pub fn set_outlets(edit farm: Farm, plot: Plot, sill: Sill, near: Vec2) {
+// Sets every notch of the plot. If it has none, one is cut as near to the place as can be. Returns
+// false if there's nowhere for it.
+pub fn set_outlets(edit farm: Farm, plot: Plot, sill: Sill, near: Vec2) -> ignorable Bool {
   var chosen = outlets(farm, plot)
   if chosen.is_empty() {
-    site = downhill_sites(farm, plot).min_by(cell => lattice.distance(cell, near)) else return
+    site = downhill_sites(farm, plot).min_by(cell => lattice.distance(cell, near)) else return false
     chosen.push(site)
   }
 
   for cell in chosen { farm.make(cell, :notch(sill)) }
+  true
 }
 
 // Where a notch would spill to the tier below.

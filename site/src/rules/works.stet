@@ -15,7 +15,7 @@ pub table Sill | height: Size {
 
 // A floor lies a little below the middle of its tier, so the cut pays for the fill and the bank.
 const floor_above_foot = 310 * mm
-const ditch_depth = 300 * mm
+const ditch_depth = 350 * mm
 
 pub type Role = wild | ditch | floor | bank | notch(Sill)
 
@@ -51,6 +51,17 @@ pub fn Works.make(edit self, edit land: Land, cell: Cell, role: Role) {
   if not is_workable(cell) { return }
   @roles[cell] = role
   land.grade(cell, planned_height(cell, role))
+}
+
+// Digs a ditch, and deepens it to `bed` if that's lower. It stays above the fields of the tier
+// below, so that it can't drain them.
+pub fn Works.dig(edit self, edit land: Land, cell: Cell, bed: Int) -> Bool {
+  if not is_workable(cell) or @roles[cell] is not :wild | :ditch { return false }
+
+  @roles[cell] = :ditch
+  deepest = floor_height(cell) - floor_above_foot - ditch_depth
+  land.grade(cell, min(land.ground[cell], bed.clamp(deepest, planned_height(cell, :ditch))))
+  true
 }
 
 // The stretch of floor that this cell is part of, which is empty if the cell isn't floor.

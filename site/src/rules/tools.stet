@@ -1,0 +1,95 @@
+// What the player's tools do as they're pressed and dragged over the hill.
+import shading { Vec2 }
+import ./farm { Farm }
+import ./hill
+import ./hoe { Stroke }
+import ./lattice { Cell }
+import ./notches
+import ./works { Role, Sill, is_workable }
+
+pub type Tool = hoe | notch(Sill) | plant | reap | bank | ditch | unmake
+
+// Why a use of a tool didn't do what it's for.
+pub type Snag = cannot_dig | no_earth | no_field | no_water | not_ripe | no_room_for_notch
+
+pub const crop_radius: F32 = 4.5
+
+// One use of a tool, from the press until it's let go. A ditch's bed never rises as it's drawn, so
+// that water will follow it.
+pub type Gesture {
+  tool: Tool,
+  at: Vec2,
+  pub readonly stroke: Stroke,
+  ditch_bed: Int = Int.max_value(),
+  has_worked: Bool = false,
+}
+
+pub fn Gesture.new(edit farm: Farm, tool: Tool, at: Vec2) -> Gesture {
+  var gesture = Gesture { tool, at, stroke: Stroke(farm.works, lattice.nearest(at)) }
+  gesture.has_worked = if tool is :notch(sill) {
+    notch(edit farm, sill, at)
+  } else {
+    gesture.work(edit farm)
+  }
+
+  farm.survey()
+  gesture
+}
+
+// The tool works all along the way, however quickly the hand moved.
+pub fn Gesture.drag(edit self, edit farm: Farm, to: Vec2) {
+  from = @at
+  steps = ((to - from).length() * 2).to_int_clamped(0, 400)
+  for step in 1..=steps {
+    @at = from.mix(to, F32(step) / F32(steps))
+    if @work(edit farm) { @has_worked = true }
+  }
+}
+
+pub fn Gesture.finish(self, edit farm: Farm) -> Snag? {
+  farm.survey()
+  cell = lattice.nearest(@at)
+  if @has_worked {
+    return if farm.land.heap == 0 and @tool is :hoe | :bank | :notch(_) { :no_earth } else { none }
+  }
+
+  if @tool is :hoe | :bank | :ditch | :unmake { return :cannot_dig }
+  if @tool is :notch(_) and farm.works.roles[cell] is :floor | :bank { return :no_room_for_notch }
+  if not farm.is_in_field(cell) { return :no_field }
+  if @tool is :reap { return :not_ripe }
+  if farm.crops[cell] is none { :no_water } else { none }
+}
+
+// Returns whether there was anything here for the tool to work on.
+fn Gesture.work(edit self, edit farm: Farm) -> Bool {
+  match @tool {
+    :hoe => @stroke.carve(edit farm.works, edit farm.land, @at)
+    :notch(_) => false
+    :plant => lattice.within(crop_radius, @at).count(cell => farm.plant(cell)) > 0
+    :reap => lattice.within(crop_radius, @at).count(cell => farm.reap(cell)) > 0
+    :bank => make_all(edit farm, [lattice.nearest(@at)], :bank)
+    :ditch => {
+      @ditch_bed = min(@ditch_bed, hill.heights[lattice.nearest(@at)] - hill.meter / 2)
+      lattice.within(0.9, @at).count(cell => farm.works.dig(edit farm.land, cell, @ditch_bed)) > 0
+    }
+    :unmake => make_all(edit farm, lattice.within(2.5, @at), :wild)
+  }
+}
+
+fn make_all(edit farm: Farm, cells: [Cell], role: Role) -> Bool {
+  for cell in cells { farm.make(cell, role) }
+  cells.any(is_workable)
+}
+
+// On a notch, this sets that one. On a bank it cuts another, and in a field it sets them all.
+fn notch(edit farm: Farm, sill: Sill, at: Vec2) -> Bool {
+  if farm.plot_at(lattice.nearest(at)) is some(plot) {
+    return notches.set_outlets(edit farm, copy plot, sill, at)
+  }
+
+  site = lattice.within(1.5, at).first_where(cell => farm.works.roles[cell] is :notch(_))
+    else lattice.within(3, at).first_where(cell => notches.can_cut(farm, cell))
+    else return false
+  farm.make(site, :notch(sill))
+  true
+}

@@ -1,0 +1,85 @@
+import shading { vec2 }
+import ./helpers { depths, plot_at, run, terrace }
+
+fn use(edit farm: Farm, tool: Tool, from: Vec2, to: Vec2) -> Snag? {
+  var gesture = Gesture(edit farm, tool, from)
+  gesture.drag(edit farm, to)
+  gesture.finish(edit farm)
+}
+
+fn tap(edit farm: Farm, tool: Tool, cell: Cell) -> Snag? {
+  use(edit farm, tool, lattice.center(cell), lattice.center(cell))
+}
+
+fn sills(farm: Farm) -> List<Role> { farm.works.roles.filter(role => role is :notch(_)) }
+
+test "a tap on a bank cuts a notch, a tap in the field sets them all, and a bank closes one" {
+  var farm = Farm()
+  field = terrace(edit farm, 5)
+  sites = notches.downhill_sites(farm, plot_at(farm, field)).sorted()
+  expect tap(edit farm, :notch(:shallow), sites[0]) is none
+  expect tap(edit farm, :notch(:drain), sites[sites.size - 1]) is none
+  expect sills(farm) == [:notch(:shallow), :notch(:drain)]
+  expect tap(edit farm, :notch(:deep), field) is none
+  expect sills(farm) == [:notch(:deep), :notch(:deep)]
+  expect tap(edit farm, :bank, sites[0]) is none
+  expect sills(farm) == [:notch(:deep)]
+}
+
+test "a bank across a field makes two, and unmaking its front leaves none" {
+  var farm = Farm()
+  middle = lattice.center(terrace(edit farm, 5))
+  expect use(edit farm, :bank, middle - vec2(0, 3), middle + vec2(0, 3)) is none
+  expect farm.plots.map(plot => plot.is_field()) == [true, true]
+  _ = use(edit farm, :unmake, middle + vec2(-5, 4), middle + vec2(5, 4))
+  expect farm.plots.map(plot => plot.is_field()) == [false, false]
+}
+
+test "a ditch leads the stream to a field that's off to one side" {
+  var farm = Farm()
+  field = lattice.nearest(vec2(38, 30))
+  _ = tap(edit farm, :hoe, field)
+  run(edit farm, 8)
+  expect depths(farm, field).1 == 0
+  expect use(edit farm, :ditch, vec2(58, 14), vec2(38, 29)) is none
+  run(edit farm, 15)
+  expect depths(farm, field).0 > 100
+}
+
+test "each tool says why it did nothing" {
+  var farm = Farm()
+  field = terrace(edit farm, 5)
+  grass = lattice.nearest(vec2(25, 25))
+  expect tap(edit farm, :hoe, lattice.nearest(vec2(110, 58))) == :cannot_dig
+  expect tap(edit farm, :notch(:deep), grass) == :no_field
+  expect tap(edit farm, :plant, grass) == :no_field
+  expect tap(edit farm, :plant, field) == :no_water
+  expect tap(edit farm, :reap, field) == :not_ripe
+}
+
+test "a bank can't be raised with no earth" {
+  var farm = Farm()
+  low = hill.cells.first_where(
+    cell => is_workable(cell) and hill.heights[cell] < works.floor_height(cell)
+  ) else panic("every tier has a low side")
+  expect tap(edit farm, :bank, low) == :no_earth
+  expect farm.land.ground == hill.heights
+}
+
+type Scribble { tool: Tool, x: u8, y: u8, across: i8, down: i8 }
+
+test "whatever is scribbled, each floor is in one plot, and the books balance" (
+  scribbles: [Scribble; 6],
+) {
+  var farm = Farm()
+  _ = terrace(edit farm, 5)
+  for Scribble { tool, x, y, across, down } in scribbles {
+    from = vec2(F32((Int(x) + 50) % 120), F32((Int(y) + 25) % 64))
+    _ = use(edit farm, tool, from, from + vec2(F32(across), F32(down)) / 12)
+    farm.tick()
+  }
+
+  floors = hill.cells.filter(cell => farm.works.roles[cell] is :floor)
+  expect farm.plots.flat_map(plot => plot.cells.keys()).sorted() == floors
+  expect farm.land.ground.sum(height => Int(height)) + farm.land.heap == farm.land.earth_at_start
+}
