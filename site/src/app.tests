@@ -1,5 +1,5 @@
 import test_tabs { css, open_tab, wait }
-import ./browsing { color, is_brown, is_green, is_watery, look, open_game }
+import ./browsing { color, drag, use, is_brown, is_green, is_watery, look, open_game }
 
 with test_tabs
 
@@ -16,4 +16,16 @@ test "the first screen has a sky, a lake, and a stream that runs down a green hi
   expect color(tab, 20, 500).r < 110 < color(tab, 20, 500).b
   expect is_green(color(tab, 250, 350))
   expect is_watery(color(tab, 440, 300))
+}
+
+test "the hoe leaves bare earth, which turns to water where the stream reaches it" {
+  set_time_limit(120s)
+  tab = open_game()
+  drag(tab, (380, 310), (500, 310))
+  drag(tab, (220, 360), (250, 380))
+  use(tab, "Deep notch", 450, 310)
+  wait(12s)
+  look(tab)
+  expect is_watery(color(tab, 380, 310))
+  expect is_brown(color(tab, 240, 355))
 }

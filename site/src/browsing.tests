@@ -24,3 +24,16 @@ pub fn color(tab: BrowserTab, x: F64, y: F64) -> TestColor { tab.color_at(css("c
 pub fn is_green(seen: TestColor) -> Bool { seen.g > seen.r and seen.g - seen.b > 30 }
 pub fn is_brown(seen: TestColor) -> Bool { seen.r - seen.g > 15 and seen.g - seen.b > 10 }
 pub fn is_watery(seen: TestColor) -> Bool { seen.b >= seen.r and seen.b > 140 }
+
+pub fn drag(tab: BrowserTab, from: (F64, F64), to: (F64, F64)) {
+  tab.point_at(css("canvas"), from.0, from.1)
+  tab.pointer_down()
+  tab.point_at(css("canvas"), to.0, to.1)
+  tab.pointer_up()
+  wait(300ms)
+}
+
+pub fn use(tab: BrowserTab, tool: Str, x: F64, y: F64) {
+  tab.click(tool)
+  drag(tab, (x, y), (x, y))
+}

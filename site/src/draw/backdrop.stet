@@ -23,7 +23,8 @@ pub fn paint_sky(light: Light, at: Vec2) -> Rgb {
   thickness = billows(drift)
   lit = smoothstep(-0.13, 0.07, thickness - billows(drift - vec2(0.02, 0.14)))
   cloud = colors.zenith.mix(colors.haze, 0.65).mix(colors.cloud, lit) + colors.direct * (glow * 0.3)
-  clear.mix(cloud, smoothstep(0.5, 0.66, thickness) * smoothstep(2, 11, rise) * 0.92)
+  margin = smoothstep(2, 11, rise) * smoothstep(68, 50, rise) * smoothstep(95, 80, abs(at.x - 57))
+  clear.mix(cloud, smoothstep(0.5, 0.66, thickness) * margin * 0.9)
 }
 
 fn billows(at: Vec2) -> F32 {

@@ -21,14 +21,18 @@ pub data Patch { place: Vec2, blend: Blend }
 
 // Where each cell is drawn. Those beside the edge of a tier are moved into line with it by less
 // than half a cell, which turns a bank's zigzag into a curve.
-pub fn drawn_places() -> List<Vec2> {
-  List.filled_by(cell_count, cell => {
-    place = lattice.center(cell)
-    if hill.has(cell) { place + nudge(cell) } else { place }
+pub fn nudges() -> List<Nudge> {
+  List.filled_by(cell_count, cell => if hill.has(cell) {
+    nudge(cell)
+  } else {
+    Nudge { place: lattice.center(cell), meters: 0 }
   })
 }
 
-fn nudge(cell: Cell) -> Vec2 {
+// `meters` is how much higher the slope is at the new place.
+pub type Nudge { place: Vec2, meters: F32 }
+
+fn nudge(cell: Cell) -> Nudge {
   toward = lattice.neighbors(cell).map(next => lattice.center(next) - lattice.center(cell))
   var slope = Vec2.zero()
   for side, next in lattice.neighbors(cell) {
@@ -41,12 +45,16 @@ fn nudge(cell: Cell) -> Vec2 {
   half_tier = hill.tier_height / 2
   above_edge = (hill.heights[cell] - hill.lake_level + half_tier) % hill.tier_height - half_tier
   rows = F32(above_edge) / max(slope.length() * spacing, 1)
-  uphill * ((floor(rows) + 0.5 - rows) * spacing * smoothstep(3, 2, abs(rows)))
+  shift = uphill * ((floor(rows) + 0.5 - rows) * spacing * smoothstep(3, 2, abs(rows)))
+  Nudge { place: lattice.center(cell) + shift, meters: slope.dot(shift) / hill.meter }
 }
 
-pub fn describe(farm: Farm, places: [Vec2]) -> List<Patch> {
-  var patches =
-    List.filled_by(cell_count, cell => Patch { place: places[cell], blend: blend_of(farm, cell) })
+pub fn describe(farm: Farm, layout: [Nudge]) -> List<Patch> {
+  var patches = List.filled_by(cell_count, cell => Patch {
+    place: layout[cell].place,
+    blend: blend_of(farm, cell, layout[cell]),
+  })
+
   for plot in farm.plots {
     number = random(plot.first_cell)
     for cell in plot.cells { patches[cell].blend.crop.w = number }
@@ -55,7 +63,7 @@ pub fn describe(farm: Farm, places: [Vec2]) -> List<Patch> {
   patches
 }
 
-fn blend_of(farm: Farm, cell: Cell) -> Blend {
+fn blend_of(farm: Farm, cell: Cell, moved: Nudge) -> Blend {
   land = farm.land
   meters = picture.meters_above_lake(land.ground[cell])
   depth = F32(land.water[cell]) / hill.meter
@@ -77,7 +85,7 @@ fn blend_of(farm: Farm, cell: Cell) -> Blend {
     }
     :wild | :ditch => Blend {
       shares: vec4(0, 0, 0, if role is :wild { 0 } else { 1 }),
-      heights: vec4(0, 0, meters, scar(farm, cell)),
+      heights: vec4(0, 0, meters + moved.meters, scar(farm, cell)),
       water: running,
     }
   }

@@ -1,7 +1,9 @@
 // The scene is a flat picture, laid out like a scroll painting: what's farther away or higher up is
 // drawn nearer the top, and nothing shrinks with distance.
-import shading { Camera2d, Vec2, vec2 }
+import shading { Vec2, vec2 }
 import ../rules/hill
+import ../rules/land { Land }
+import ../rules/lattice
 
 // How far up the picture a thing moves for each cell of distance, and for each meter of height.
 pub const foreshortening: F32 = 0.66
@@ -10,20 +12,10 @@ pub const lift: F32 = 1.2
 // The y in the picture at which the lake meets the mountains.
 pub const horizon: F32 = 2.5
 
-// This much of the picture holds the hill and some sky.
-const middle: Vec2 = vec2(57, 11.5)
-const extent: Vec2 = vec2(112, 64)
-
 pub fn meters_above_lake(height: Int) -> F32 { F32(height - hill.lake_level) / hill.meter }
 
 pub fn project(place: Vec2, meters: F32) -> Vec2 {
   vec2(place.x, place.y * foreshortening - meters * lift)
-}
-
-// Shows the whole hill in a window whose width is `aspect` times its height.
-pub fn camera(aspect: F32) -> Camera2d {
-  size = vec2(aspect, 1) * max(extent.y, extent.x / aspect)
-  Camera2d { top_left: middle - size / 2, size }
 }
 
 // The place that's drawn at this point of the picture, given the meters above the lake of each
@@ -38,3 +30,12 @@ pub inline fn unproject(at: Vec2, height_at: fn(Vec2) -> F32) -> Vec2 {
 
   vec2(at.x, far + span / 2)
 }
+
+fn surface_at(land: Land, place: Vec2) -> F32 {
+  meters_above_lake(land.surface(lattice.nearest(place)))
+}
+
+// Where to draw something that stands at this place.
+pub fn foot(land: Land, place: Vec2) -> Vec2 { project(place, max(surface_at(land, place), 0)) }
+
+pub fn place_under(land: Land, at: Vec2) -> Vec2 { unproject(at, place => surface_at(land, place)) }

@@ -11,9 +11,9 @@ import ./patches
 import ./relief { Relief }
 
 // It keeps what's the same in every frame.
-pub type Scene { places: List<Vec2> }
+pub type Scene { layout: List<patches.Nudge> }
 
-pub fn Scene.new() -> Scene { Scene { places: patches.drawn_places() } }
+pub fn Scene.new() -> Scene { Scene { layout: patches.nudges() } }
 
 pub fn Scene.draw(self, canvas: HTMLCanvasElement, farm: Farm, camera: Camera2d, time: F32) {
   var frame = Frame.new(canvas)
@@ -23,7 +23,7 @@ pub fn Scene.draw(self, canvas: HTMLCanvasElement, farm: Farm, camera: Camera2d,
     pass.fill(pixel => backdrop.paint_sky(light, pixel.position_2d()))
   })
 
-  Relief { shape, water, crop } = Relief(edit frame, gpu.Buffer.of(patches.describe(farm, @places)))
+  Relief { shape, water, crop } = Relief(edit frame, gpu.Buffer.of(patches.describe(farm, @layout)))
   frame.render_to_screen(black, (edit pass) => {
     pass.camera = camera
     pass.fill(pixel => backdrop.color(light, sky, pixel.position_2d()))

@@ -1,0 +1,57 @@
+// Runs the game for as long as the page is open, and draws it on each frame.
+import browser
+import gpu
+import graphics
+import widgets/toasts
+import ../draw/scene { Scene }
+import ../rules/tools { Snag }
+import ./controls
+import ./game { Game }
+
+pub var has_gpu: Bool? = none
+
+// A browser may take its GPU away, as after a long sleep, and then have none for a while.
+task find_gpu {
+  loop {
+    @has_gpu = await gpu.start()
+    if @has_gpu == true {
+      await gpu.lost()
+      @has_gpu = none
+    }
+
+    await sleep(2s)
+  }
+}
+
+// The game keeps nothing on the GPU, so it only waits while that's gone.
+pub fn play(canvas: HTMLCanvasElement) {
+  var game = Game()
+  scene = Scene()
+  var last_frame = await Window.next_frame()
+  loop {
+    now = await Window.next_frame()
+
+    // A hidden tab gets no frames, so the gap is limited.
+    seconds = min(now - last_frame, 100.0) / 1000.0
+    last_frame = now
+    if @has_gpu != true { continue }
+
+    for input in controls.take_inputs() {
+      if game.obey(input) is some(snag) { toasts.show(explain(snag)) }
+    }
+
+    game.advance(seconds)
+    graphics.resize_to_display(canvas, most_pixels: 3_000_000)
+    camera = controls.viewpoint.camera(F32(canvas.width) / F32(max(canvas.height, 1)))
+    scene.draw(canvas, game.farm, camera, F32(now / 1000.0))
+  }
+}
+
+table explain(snag: Snag) -> Str {
+  :cannot_dig        => "You can dig on the open slope, but not on the ridge, by the spring or in the lake."
+  :no_earth          => "The heap is empty. Dig a ditch or hoe more ground to get earth."
+  :no_field          => "That isn't a field. A field needs a level floor, with a sound bank all around."
+  :no_water          => "Seedlings need standing water. Lead some here first."
+  :not_ripe          => "There's no ripe rice here."
+  :no_room_for_notch => "There's no good place for a notch here. Try farther along the front bank."
+}
