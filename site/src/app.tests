@@ -1,5 +1,5 @@
 import test_tabs { css, open_tab, wait }
-import ./browsing { color, drag, use, is_brown, is_green, is_watery, look, open_game }
+import ./browsing { color, drag, use, is_brown, is_golden, is_green, is_watery, look, open_game }
 
 with test_tabs
 
@@ -28,4 +28,28 @@ test "the hoe leaves bare earth, which turns to water where the stream reaches i
   look(tab)
   expect is_watery(color(tab, 380, 310))
   expect is_brown(color(tab, 240, 355))
+}
+
+test "a field goes from water to green to gold, and is bare again once it's reaped" {
+  set_time_limit(300s)
+  tab = open_game()
+  drag(tab, (420, 303), (450, 303))
+  use(tab, "Shallow notch", 450, 303)
+  wait(6s)
+  use(tab, "Plant", 415, 303)
+  wait(25s)
+  use(tab, "Deep notch", 450, 303)
+  wait(30s)
+  look(tab)
+  expect is_green(color(tab, 415, 305)) and is_watery(color(tab, 468, 300))
+
+  wait(14s)
+  use(tab, "Drain notch", 450, 303)
+  wait(34s)
+  look(tab)
+  expect is_golden(color(tab, 415, 305))
+
+  use(tab, "Reap", 415, 303)
+  look(tab)
+  expect not is_golden(color(tab, 415, 305))
 }

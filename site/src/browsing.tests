@@ -37,3 +37,7 @@ pub fn use(tab: BrowserTab, tool: Str, x: F64, y: F64) {
   tab.click(tool)
   drag(tab, (x, y), (x, y))
 }
+
+pub fn is_golden(seen: TestColor) -> Bool {
+  seen.r > 170 and seen.r > seen.g and seen.g - seen.b > 60
+}

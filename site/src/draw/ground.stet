@@ -5,6 +5,7 @@ import ../rules/hill
 import ./backdrop { sky_at }
 import ./light { Light }
 import ./picture { horizon }
+import ./plants
 import ./relief { height_at, look_up }
 
 const earth = rgb(0.3, 0.15, 0.065)
@@ -26,6 +27,7 @@ type Spot {
   rush: F32,
   mud: F32,
   field: F32,
+  canopy: Rgba,
 }
 
 fn spot_at(shape: Texture, water: Texture, crop: Texture, at: Vec2) -> Spot {
@@ -37,7 +39,9 @@ fn spot_at(shape: Texture, water: Texture, crop: Texture, at: Vec2) -> Spot {
   )
   Rgba { g: floor, b: bank, a: bare, .. } = look_up(shape, place)
   Rgba { r: depth, g: stir, b: rush, a: mud } = look_up(water, place)
-  field = look_up(crop, place).a
+  Rgba { r: planted, g: maturity, b: weakness, a: field } = look_up(crop, place)
+  canopy =
+    plants.rice_color(maturity, weakness).with_alpha(planted * smoothstep(0, 0.62, maturity) * 0.95)
   Spot {
     at,
     place,
@@ -51,6 +55,7 @@ fn spot_at(shape: Texture, water: Texture, crop: Texture, at: Vec2) -> Spot {
     rush,
     mud,
     field,
+    canopy,
   }
 }
 
@@ -140,5 +145,6 @@ fn paddy(light: Light, sky: Texture, spot: Spot) -> Rgb {
     .mix(light.shade(foam, 0.9), smoothstep(0.3, 1.2, spot.rush * (0.4 + clods)))
   flooded = smoothstep(0.002, 0.012, spot.depth - clods * 0.01)
     * (0.55 + smoothstep(0, 0.13, spot.depth) * 0.42)
-  bed.mix(pool, flooded) * (0.5 + smoothstep(0.54, 0.95, spot.floor) * 0.5)
+  bed.mix(pool, flooded).mix(light.shade(spot.canopy.rgb(), 0.25), spot.canopy.a)
+    * (0.5 + smoothstep(0.54, 0.95, spot.floor) * 0.5)
 }

@@ -30,7 +30,7 @@ pub fn nudges() -> List<Nudge> {
 }
 
 // `meters` is how much higher the slope is at the new place.
-pub type Nudge { place: Vec2, meters: F32 }
+pub data Nudge { place: Vec2, meters: F32 }
 
 fn nudge(cell: Cell) -> Nudge {
   toward = lattice.neighbors(cell).map(next => lattice.center(next) - lattice.center(cell))

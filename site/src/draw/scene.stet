@@ -8,6 +8,7 @@ import ./backdrop
 import ./ground
 import ./light { Light }
 import ./patches
+import ./plants
 import ./relief { Relief }
 
 // It keeps what's the same in every frame.
@@ -28,5 +29,11 @@ pub fn Scene.draw(self, canvas: HTMLCanvasElement, farm: Farm, camera: Camera2d,
     pass.camera = camera
     pass.fill(pixel => backdrop.color(light, sky, pixel.position_2d()))
     pass.fill_with_alpha(:alpha, pixel => ground.color(pixel, light, sky, shape, water, crop))
+    pass.draw_quads(
+      gpu.Buffer.of(plants.tufts(farm, @layout)),
+      :alpha,
+      tuft => tuft.quad(),
+      (pixel, tuft) => tuft.color(light, pixel.position_2d()),
+    )
   })
 }
