@@ -7,7 +7,7 @@ test "a browser with no GPU is told what it needs" {
   expect open_tab("/").is_visible("This page needs WebGPU.")
 }
 
-test "the first screen has a sky, a lake, and a stream that runs down a green hill" {
+test "the first screen has a sky, a lake, and a stream that runs down a green hill from a village" {
   set_time_limit(120s)
   tab = open_game()
   wait(5s)
@@ -16,6 +16,9 @@ test "the first screen has a sky, a lake, and a stream that runs down a green hi
   expect color(tab, 20, 500).r < 110 < color(tab, 20, 500).b
   expect is_green(color(tab, 250, 350))
   expect is_watery(color(tab, 440, 300))
+
+  (roof, treetop, rock) = (color(tab, 360, 163), color(tab, 432, 135), color(tab, 418, 164))
+  expect is_brown(roof) and is_green(treetop) and (rock.r - rock.g).abs() < 12
 }
 
 test "the hoe leaves bare earth, which turns to water where the stream reaches it" {

@@ -119,13 +119,13 @@ fn dry_ground(light: Light, spot: Spot) -> Rgb {
 fn with_stream(light: Light, spot: Spot, under: Rgb) -> Rgb {
   if spot.rush < 0.01 { return under }
 
-  streak = noise(vec2(spot.place.x * 4.2, spot.height * 2.2 - spot.place.y * 0.8 + light.time * 4))
-  damp = under * (1 - smoothstep(0.01, 0.12, spot.rush) * 0.35)
-  clear = light.colors.zenith.mix(light.colors.haze, 0.1 + streak * 0.5) * rgb(0.55, 0.75, 0.75)
-  white = smoothstep(0.68, 1.2, streak + min(spot.slope.length() * 0.22, 0.3) + spot.rush * 0.08)
-  stream =
-    clear.mix(light.shade(silty_water, 0.7), spot.mud * 0.8).mix(light.shade(foam, 0.9), white)
-  damp.mix(stream, smoothstep(0.1, 0.34, spot.rush * (0.65 + streak * 0.7)))
+  course = vec2(spot.place.x + noise(spot.place * 0.7) * 0.7, spot.height * 1.6 - spot.place.y * 0.8 + light.time * 3.5)
+  streak = noise(course * vec2(2.4, 1)) * 0.55 + noise(course * vec2(7, 2)) * 0.45
+  damp = under * (1 - smoothstep(0.01, 0.2, spot.rush) * 0.45)
+  clear = light.colors.zenith.mix(light.colors.haze, streak * 0.6) * rgb(0.42, 0.7, 0.64)
+  white = smoothstep(0.62, 1.15, streak + min(spot.slope.length() * 0.22, 0.3) + spot.rush * 0.08)
+  stream = clear.mix(light.shade(silty_water, 0.7), spot.mud * 0.8).mix(light.shade(foam, 0.9), white)
+  damp.mix(stream, smoothstep(0.1, 0.55, spot.rush * (0.5 + streak)))
 }
 
 fn paddy(light: Light, sky: Texture, spot: Spot) -> Rgb {

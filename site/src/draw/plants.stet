@@ -4,6 +4,8 @@ import shading {
 }
 import ../rules/farm { Farm }
 import ../rules/hill { mm }
+import ../rules/lattice { Cell }
+import ../rules/works { is_workable }
 import ./light { Light }
 import ./patches { Nudge }
 import ./picture
@@ -40,12 +42,16 @@ pub fn tufts(farm: Farm, layout: [Nudge]) -> List<Tuft> {
         tip: leaf * 1.15 + 0.03,
         heads: smoothstep(0.7, 1, maturity),
       })
-    } else if luck < 0.16 and farm.works.roles[cell] is :wild and farm.land.water[cell] < 4 * mm {
+    } else if luck < 0.16 and is_meadow(farm, cell) {
       found.push(wild_tuft(farm, layout[cell].place, luck / 0.16))
     }
   }
 
   found
+}
+
+fn is_meadow(farm: Farm, cell: Cell) -> Bool {
+  farm.works.roles[cell] is :wild and farm.land.water[cell] < 4 * mm and is_workable(cell)
 }
 
 fn wild_tuft(farm: Farm, place: Vec2, luck: F32) -> Tuft {

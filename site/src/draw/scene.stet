@@ -10,6 +10,7 @@ import ./light { Light }
 import ./patches
 import ./plants
 import ./relief { Relief }
+import ./scenery
 
 // It keeps what's the same in every frame.
 pub type Scene { layout: List<patches.Nudge> }
@@ -29,6 +30,12 @@ pub fn Scene.draw(self, canvas: HTMLCanvasElement, farm: Farm, camera: Camera2d,
     pass.camera = camera
     pass.fill(pixel => backdrop.color(light, sky, pixel.position_2d()))
     pass.fill_with_alpha(:alpha, pixel => ground.color(pixel, light, sky, shape, water, crop))
+    pass.draw_quads(
+      gpu.Buffer.of(scenery.props(farm, 2)),
+      :premultiplied,
+      prop => prop.quad(),
+      (pixel, prop) => prop.color(light, pixel.position_2d()),
+    )
     pass.draw_quads(
       gpu.Buffer.of(plants.tufts(farm, @layout)),
       :alpha,
