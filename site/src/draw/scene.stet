@@ -19,7 +19,7 @@ pub fn Scene.new() -> Scene { Scene { layout: patches.nudges() } }
 
 pub fn Scene.draw(self, canvas: HTMLCanvasElement, farm: Farm, camera: Camera2d, time: F32) {
   var frame = Frame.new(canvas)
-  light = Light(time, camera.size.y / F32(frame.height), farm.hour())
+  light = Light(time, camera.size.y / F32(frame.height), farm.weather().hour)
   sky = frame.render_to_texture(768, 384, transparent, (edit pass) => {
     pass.camera = backdrop.sky_extent
     pass.fill(pixel => backdrop.paint_sky(light, pixel.position_2d()))

@@ -1,8 +1,9 @@
 // A game in progress: the farm, and what the player is doing to it.
 import shading { Vec2 }
 import ../draw/picture { place_under }
-import ../rules/farm { Farm, ticks_per_second }
+import ../rules/farm { Farm }
 import ../rules/tools { Gesture, Snag, Tool }
+import ../rules/weather { ticks_per_second }
 
 // The points are in the picture.
 pub type Input = press(Tool, Vec2) | drag(Vec2) | release

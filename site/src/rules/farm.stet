@@ -1,20 +1,22 @@
-// The hillside as a whole: the spring runs, water soaks away, and rice grows in the fields.
+// The hillside as a whole: the spring runs, storms pass, water soaks away, and rice grows in the
+// fields.
+import ./erosion
 import ./fields { Plot }
 import ./flow { Flow }
 import ./hill { mm }
 import ./land { Land }
 import ./lattice { Cell, cell_count }
 import ./rice { Rice }
+import ./weather { Weather, ticks_per_second }
 import ./works { Works }
-
-pub const ticks_per_second = 60
-const ticks_per_day = 240 * ticks_per_second
 
 // Water moves at every tick, and slower things at every beat.
 pub const beats_per_second = 2
 const ticks_per_beat = ticks_per_second / beats_per_second
 
 const spring_per_tick = 24 * mm
+const heaviest_rain_per_tick = 160
+const sun_dries_per_beat = 20
 
 // Puddled mud lets much less soak through than turf does.
 const floor_soaks_per_beat = 30
@@ -31,9 +33,15 @@ pub type Farm {
   pub readonly ticks: Size = 0,
 } where crops.size == cell_count
 
-pub fn Farm.new() -> Farm {
+pub fn Farm.new(start_second: Size = 0) -> Farm {
   crops = List<Rice?>.filled(cell_count, none)
-  Farm { land: Land(hill.heights), works: Works(), flow: Flow(), crops }
+  Farm {
+    land: Land(hill.heights),
+    works: Works(),
+    flow: Flow(),
+    crops,
+    ticks: start_second * ticks_per_second,
+  }
 }
 
 pub fn Farm.plot_at(self, cell: Cell) -> read Plot? {
@@ -42,23 +50,35 @@ pub fn Farm.plot_at(self, cell: Cell) -> read Plot? {
 
 pub fn Farm.is_in_field(self, cell: Cell) -> Bool { @plot_at(cell)?.is_field() == true }
 
-// How much lower the ground is than it was made.
-pub fn Farm.shortfall(self, cell: Cell) -> Int {
-  works.planned_height(cell, @works.roles[cell]) - @land.ground[cell]
+pub fn Farm.shortfall(self, cell: Cell) -> Int { @works.shortfall(@land, cell) }
+
+pub fn Farm.is_worn(self, cell: Cell) -> Bool {
+  @works.roles[cell] is :bank and @shortfall(cell) > 40 * mm
 }
 
-// It goes from 0.0 at one midnight to 1.0 at the next, and begins in the morning.
-pub fn Farm.hour(self) -> F32 {
-  F32((@ticks + ticks_per_day / 4) % ticks_per_day) / ticks_per_day
-}
+pub fn Farm.weather(self) -> Weather { weather.at(@ticks) }
 
 pub fn Farm.tick(edit self) {
   @ticks += 1
+  now = @weather()
   @land.add_water(hill.spring, spring_per_tick, :spring)
-  @flow.tick(edit @land)
-  if @ticks % ticks_per_beat != 0 { return }
+  if now.spell is :storm {
+    rainfall = (now.rain * heaviest_rain_per_tick).to_int_clamped(0, heaviest_rain_per_tick)
+    for cell in hill.cells { @land.add_water(cell, rainfall, :rain) }
+  }
 
+  @flow.tick(edit @land)
+  if @ticks % ticks_per_beat == 0 { @beat(now) }
+}
+
+fn Farm.beat(edit self, now: Weather) {
+  if now.spell is :storm { erosion.scour(edit @land, @works, @flow, now.rain) }
+  erosion.settle(edit @land, @works)
   @soak()
+  if now.spell is :fair and 0.2 < now.hour < 0.8 {
+    for cell in hill.cells { @land.lose_water(cell, sun_dries_per_beat, :drying) }
+  }
+
   @survey()
   grow(edit @crops, @land, cells_in_fields(@plots))
 }

@@ -1,10 +1,11 @@
 import shading { vec2 }
-import ./farm { Farm, ticks_per_second }
+import ./farm { Farm }
 import ./fields { Plot }
 import ./hill { mm }
 import ./hoe { Stroke }
 import ./lattice { Cell }
 import ./notches
+import ./weather { ticks_per_second }
 import ./works { Sill }
 
 // Carves a field across the stream, and returns a cell in the middle of it.

@@ -20,12 +20,21 @@ pub type Gesture {
   tool: Tool,
   at: Vec2,
   pub readonly stroke: Stroke,
+  is_mending: Bool,
   ditch_bed: Int = Int.max_value(),
   has_worked: Bool = false,
 }
 
 pub fn Gesture.new(edit farm: Farm, tool: Tool, at: Vec2) -> Gesture {
-  var gesture = Gesture { tool, at, stroke: Stroke(farm.works, lattice.nearest(at)) }
+  // A bank that's begun at a notch or a breach builds up the old bank, and doesn't stray into the
+  // field.
+  is_breached = lattice.within(2.5, at).any(cell => farm.is_worn(cell))
+  is_mending = is_breached or notch_near(farm, at) is not none
+  var gesture = Gesture { tool, at, is_mending, stroke: Stroke(farm.works, lattice.nearest(at)) }
+  if tool is :bank and not is_breached and notch_near(farm, at) is some(cell) {
+    farm.make(cell, :bank)
+  }
+
   gesture.has_worked = if tool is :notch(sill) {
     notch(edit farm, sill, at)
   } else {
@@ -67,6 +76,7 @@ fn Gesture.work(edit self, edit farm: Farm) -> Bool {
     :notch(_) => false
     :plant => lattice.within(crop_radius, @at).count(cell => farm.plant(cell)) > 0
     :reap => lattice.within(crop_radius, @at).count(cell => farm.reap(cell)) > 0
+    :bank if @is_mending => mend(edit farm, @at)
     :bank => make_all(edit farm, [lattice.nearest(@at)], :bank)
     :ditch => {
       @ditch_bed = min(@ditch_bed, hill.heights[lattice.nearest(@at)] - hill.meter / 2)
@@ -81,13 +91,25 @@ fn make_all(edit farm: Farm, cells: [Cell], role: Role) -> Bool {
   cells.any(is_workable)
 }
 
+fn mend(edit farm: Farm, at: Vec2) -> Bool {
+  make_all(
+    edit farm,
+    lattice.within(3.5, at).filter(cell => farm.works.roles[cell] is :bank),
+    :bank,
+  )
+}
+
+fn notch_near(farm: Farm, at: Vec2) -> Cell? {
+  lattice.within(1.5, at).first_where(cell => farm.works.roles[cell] is :notch(_))
+}
+
 // On a notch, this sets that one. On a bank it cuts another, and in a field it sets them all.
 fn notch(edit farm: Farm, sill: Sill, at: Vec2) -> Bool {
   if farm.plot_at(lattice.nearest(at)) is some(plot) {
     return notches.set_outlets(edit farm, copy plot, sill, at)
   }
 
-  site = lattice.within(1.5, at).first_where(cell => farm.works.roles[cell] is :notch(_))
+  site = notch_near(farm, at)
     else lattice.within(3, at).first_where(cell => notches.can_cut(farm, cell))
     else return false
   farm.make(site, :notch(sill))

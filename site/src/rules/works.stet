@@ -37,6 +37,11 @@ pub fn planned_height(cell: Cell, role: Role) -> Int {
   }
 }
 
+// How much lower the ground is than it should be.
+pub fn Works.shortfall(self, land: Land, cell: Cell) -> Int {
+  planned_height(cell, @roles[cell]) - land.ground[cell]
+}
+
 // Nobody digs around the spring, or in the woods along the ridge.
 pub fn is_workable(cell: Cell) -> Bool {
   place = lattice.center(cell)
