@@ -1,10 +1,9 @@
 // The sky, the far mountains, and the lake that mirrors them.
 import graphics { Texture }
-import shading {
-  Camera2d, Rgb, Vec2, abs, exp, floor, fract, noise, random, rgb, smoothstep, vec2, white,
-}
-import ./light { Light }
+import shading { Camera2d, Rgb, Vec2, abs, exp, floor, fract, noise, rgb, smoothstep, vec2, white }
+import ./light { Light, seconds_between_bolts }
 import ./picture { horizon }
+import ./shapes { luck_of }
 
 // This part of the sky is painted once for each frame, and then looked up by all that reflects it.
 pub const sky_extent = Camera2d { top_left: vec2(-40, horizon - 70), size: vec2(194, 70) }
@@ -24,7 +23,7 @@ pub fn paint_sky(light: Light, at: Vec2) -> Rgb {
   lit = smoothstep(-0.13, 0.07, thickness - billows(drift - vec2(0.02, 0.14)))
   cloud = colors.zenith.mix(colors.haze, 0.65).mix(colors.cloud, lit) + colors.direct * (glow * 0.3)
   margin = smoothstep(2, 11, rise) * smoothstep(68, 50, rise) * smoothstep(95, 80, abs(at.x - 57))
-  clear.mix(cloud, smoothstep(0.5, 0.66, thickness) * margin * 0.9)
+  clear.mix(cloud, smoothstep(0.5, 0.66, thickness + light.gloom * 0.25) * margin * 0.9)
 }
 
 fn billows(at: Vec2) -> F32 {
@@ -53,7 +52,9 @@ pub fn color(light: Light, sky: Texture, at: Vec2) -> Rgb {
 
 fn skyline(light: Light, sky: Texture, at: Vec2, is_direct: Bool) -> Rgb {
   var seen = sky_at(sky, at)
-  if is_direct { seen += heavens(light, at) }
+  if is_direct {
+    seen += heavens(light, at) * (1 - light.gloom).powi(2) + bolt(light, at) + rainbow(light, at)
+  }
 
   rise = horizon - at.y
   for range in 0..3 {
@@ -81,10 +82,24 @@ fn heavens(light: Light, at: Vec2) -> Rgb {
   sun = smoothstep(1.9, 1.6, (at - light.sun).length()) * (1 - light.night)
   from_moon = (at - moon).length()
   crescent = light.coverage(max(from_moon - 1.6, 1.45 - (at - moon + vec2(0.75, 0.35)).length()))
-  square = at.map(floor)
-  seed = (square.x * 131 + square.y * 977).to_int_clamped(-999_999, 999_999)
-  from_star = (at.map(fract) - 0.2 - vec2(random(seed + 1), random(seed + 2)) * 0.6).length()
-  star = smoothstep(0.11, 0.02, from_star) * smoothstep(0.86, 1, random(seed))
+  from_star = (at.map(fract) - 0.2 - vec2(luck_of(at + 300), luck_of(at + 500)) * 0.6).length()
+  star = smoothstep(0.11, 0.02, from_star) * smoothstep(0.86, 1, luck_of(at))
   rgb(1, 0.85, 0.55) * sun
     + white * ((crescent * 0.85 + exp(-from_moon * 0.4) * 0.1 + star) * light.night)
+}
+
+fn bolt(light: Light, at: Vec2) -> Rgb {
+  strike = luck_of(vec2(light.time / seconds_between_bolts, 0))
+  x = 5
+    + strike * 96
+    + noise(vec2(at.y * 0.25, strike * 50)) * 6
+    + abs(fract(at.y * 0.45) - 0.5) * 1.6
+  rgb(0.9, 0.9, 1.2)
+    * ((exp(-abs(at.x - x) * 6) * 2 + exp(-abs(at.x - x) * 0.25) * 0.2) * light.lightning)
+}
+
+fn rainbow(light: Light, at: Vec2) -> Rgb {
+  band = ((at - vec2(57, 34)).length() - 51) / 1.1
+  hues = rgb(band - 0.9, band, band + 0.9).map(off => exp(-off * off * 1.6))
+  (hues - exp(-band * band * 0.5) * 0.55) * (0.42 * light.rainbow * (1 - light.night))
 }

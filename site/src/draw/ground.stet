@@ -119,12 +119,16 @@ fn dry_ground(light: Light, spot: Spot) -> Rgb {
 fn with_stream(light: Light, spot: Spot, under: Rgb) -> Rgb {
   if spot.rush < 0.01 { return under }
 
-  course = vec2(spot.place.x + noise(spot.place * 0.7) * 0.7, spot.height * 1.6 - spot.place.y * 0.8 + light.time * 3.5)
+  course = vec2(
+    spot.place.x + noise(spot.place * 0.7) * 0.7,
+    spot.height * 1.6 - spot.place.y * 0.8 + light.time * 3.5,
+  )
   streak = noise(course * vec2(2.4, 1)) * 0.55 + noise(course * vec2(7, 2)) * 0.45
   damp = under * (1 - smoothstep(0.01, 0.2, spot.rush) * 0.45)
   clear = light.colors.zenith.mix(light.colors.haze, streak * 0.6) * rgb(0.42, 0.7, 0.64)
   white = smoothstep(0.62, 1.15, streak + min(spot.slope.length() * 0.22, 0.3) + spot.rush * 0.08)
-  stream = clear.mix(light.shade(silty_water, 0.7), spot.mud * 0.8).mix(light.shade(foam, 0.9), white)
+  stream =
+    clear.mix(light.shade(silty_water, 0.7), spot.mud * 0.8).mix(light.shade(foam, 0.9), white)
   damp.mix(stream, smoothstep(0.1, 0.55, spot.rush * (0.5 + streak)))
 }
 
@@ -136,7 +140,7 @@ fn paddy(light: Light, sky: Texture, spot: Spot) -> Rgb {
 
   // Each field mirrors its own part of the sky, and the deeper it is, the less its bed shows.
   ripple = (noise(spot.place * vec2(1.3, 4) + vec2(0.4, -1.5) * light.time) - 0.5)
-    * (0.5 + min(spot.stir, 2) * 2.5)
+    * (0.5 + min(spot.stir, 2) * 2.5 + light.rain * 4)
   rise = 5 + spot.place.y * 0.3 + spot.field * 13 + ripple * 1.6
   overhead = sky_at(sky, vec2(spot.at.x * 1.7 - 40 + ripple, horizon - rise))
   mirror = overhead.mix(light.colors.zenith, 0.22) * rgb(0.8, 0.93, 0.95) * (1 + ripple * 0.04)

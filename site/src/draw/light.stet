@@ -1,11 +1,23 @@
 // The light at one moment of the day. Everything is colored by it, so the scene looks like one
 // place.
 import math { tau }
-import shading { Rgb, Vec2, Vec3, cos, noise, rgb, sin, smoothstep, vec2, vec3 }
+import shading { Rgb, Vec2, Vec3, cos, exp, modulo, noise, rgb, sin, smoothstep, vec2, vec3 }
+import ../rules/weather { Weather }
 
 // `time` is in seconds, for things that sway and drift. `sun` is a place in the picture, and
-// `pixel` is the size of a pixel there. `night` goes from 0.0 to 1.0.
-pub data Light { time: F32, pixel: F32, sun: Vec2, toward_sun: Vec3, night: F32, colors: Palette }
+// `pixel` is the size of a pixel there. The five after `toward_sun` go from 0.0 to 1.0.
+pub data Light {
+  time: F32,
+  pixel: F32,
+  sun: Vec2,
+  toward_sun: Vec3,
+  night: F32,
+  gloom: F32,
+  rain: F32,
+  rainbow: F32,
+  lightning: F32,
+  colors: Palette,
+}
 
 pub data Palette { zenith: Rgb, haze: Rgb, cloud: Rgb, direct: Rgb, ambient: Rgb }
 pub Palette is vector
@@ -34,19 +46,36 @@ const midnight = Palette {
   ambient: rgb(0.08, 0.13, 0.28),
 }
 
+const overcast = Palette {
+  zenith: rgb(0.06, 0.08, 0.13),
+  haze: rgb(0.24, 0.29, 0.33),
+  cloud: rgb(0.07, 0.085, 0.12),
+  direct: rgb(0.16, 0.18, 0.2),
+  ambient: rgb(0.3, 0.37, 0.47),
+}
+
+pub const seconds_between_bolts: F32 = 5.5
+
 fn Palette.mix(self, other: Palette, t: F32) -> Palette { self + (other - self) * t }
 
-// `hour` goes from 0.0 at one midnight to 1.0 at the next. The nights are short, as in midsummer.
-pub fn Light.new(time: F32, pixel: F32, hour: F32) -> Light {
+// The nights are short, as in midsummer.
+pub fn Light.new(time: F32, pixel: F32, weather: Weather) -> Light {
+  Weather { hour, gloom, rain, rainbow, .. } = weather
   (east, height) = (sin(hour * tau), 0.62 - cos(hour * tau))
   night = smoothstep(0.1, -0.2, height)
+  clear = dusk.mix(noon, smoothstep(0.2, 0.85, height)).mix(midnight, night)
+  lightning = exp(-modulo(time, seconds_between_bolts) * 5) * smoothstep(0.3, 0.5, rain)
   Light {
     time,
     pixel,
     sun: vec2(57 - east * 44, -4 - height * 21),
     toward_sun: vec3(-east * 0.9, 0.25, 0.55 + max(height, 0) * 0.3).normalize_or_zero(),
     night,
-    colors: dusk.mix(noon, smoothstep(0.2, 0.85, height)).mix(midnight, night),
+    gloom,
+    rain,
+    rainbow,
+    lightning,
+    colors: clear.mix(overcast * (1 - night * 0.62 + lightning * 0.6), gloom * 0.94),
   }
 }
 

@@ -4,6 +4,7 @@ import gpu
 import graphics { Frame }
 import shading { Camera2d, Vec2, black, transparent }
 import ../rules/farm { Farm }
+import ./air
 import ./backdrop
 import ./ground
 import ./light { Light }
@@ -19,7 +20,7 @@ pub fn Scene.new() -> Scene { Scene { layout: patches.nudges() } }
 
 pub fn Scene.draw(self, canvas: HTMLCanvasElement, farm: Farm, camera: Camera2d, time: F32) {
   var frame = Frame.new(canvas)
-  light = Light(time, camera.size.y / F32(frame.height), farm.weather().hour)
+  light = Light(time, camera.size.y / F32(frame.height), farm.weather())
   sky = frame.render_to_texture(768, 384, transparent, (edit pass) => {
     pass.camera = backdrop.sky_extent
     pass.fill(pixel => backdrop.paint_sky(light, pixel.position_2d()))
@@ -42,5 +43,6 @@ pub fn Scene.draw(self, canvas: HTMLCanvasElement, farm: Farm, camera: Camera2d,
       tuft => tuft.quad(),
       (pixel, tuft) => tuft.color(light, pixel.position_2d()),
     )
+    pass.fill_with_alpha(:premultiplied, pixel => air.color(light, pixel.position_2d()))
   })
 }

@@ -1,6 +1,6 @@
 // Distances to simple shapes, and a sheet on which a shader stacks them like cut paper. A distance
 // is negative inside its shape.
-import shading { Rgb, Rgba, Vec2, saturate, smoothstep, transparent }
+import shading { Rgb, Rgba, Vec2, floor, random, saturate, smoothstep, transparent }
 
 pub fn disc(at: Vec2, center: Vec2, radius: F32) -> F32 { (at - center).length() - radius }
 
@@ -16,6 +16,11 @@ pub fn block(at: Vec2, center: Vec2, half_size: Vec2) -> F32 {
 pub fn line(at: Vec2, from: Vec2, to: Vec2, radius: F32) -> F32 {
   span = to - from
   (at - from - span * saturate((at - from).dot(span) / span.length_squared())).length() - radius
+}
+
+// A random number from 0.0 to 1.0, which is the same all over each unit square.
+pub fn luck_of(at: Vec2) -> F32 {
+  random((floor(at.x) * 131 + floor(at.y) * 977).to_int_clamped(-999_999_999, 999_999_999))
 }
 
 // `pixel` is the size of a pixel in the shapes' units, and `color` is premultiplied.
