@@ -18,6 +18,8 @@ const spring_per_tick = 24 * mm
 const heaviest_rain_per_tick = 160
 const sun_dries_per_beat = 20
 
+pub const planting_depth = 10 * mm
+
 // Puddled mud lets much less soak through than turf does.
 const floor_soaks_per_beat = 30
 const turf_soaks_per_beat = 150
@@ -122,7 +124,7 @@ fn grow(edit crops: List<Rice?>, land: Land, is_in_field: [Bool]) {
 
 // Seedlings go only where a field has water standing and nothing growing.
 pub fn Farm.plant(edit self, cell: Cell) -> ignorable Bool {
-  is_ready = @land.water[cell] >= 10 * mm and @crops[cell] is none and @is_in_field(cell)
+  is_ready = @land.water[cell] >= planting_depth and @crops[cell] is none and @is_in_field(cell)
   if is_ready { @crops[cell] = Rice {} }
   is_ready
 }
