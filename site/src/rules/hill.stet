@@ -54,3 +54,13 @@ pub const cells: List<Cell> = List<Cell>.filled_by(cell_count, cell => cell).fil
 
 // Tier 0 is at the shore.
 pub fn tier(cell: Cell) -> Int { (heights[cell] - lake_level).floor_div(tier_height) }
+
+pub fn halfway_up(tier_number: Int) -> Int {
+  lake_level + tier_number * tier_height + tier_height / 2
+}
+
+// The angle around the summit, which grows from left to right.
+pub fn bearing(cell: Cell) -> F32 {
+  away = lattice.center(cell) - summit
+  away.x.atan2(away.y)
+}

@@ -48,7 +48,7 @@ pub fn Stroke.carve(edit self, edit works: Works, edit land: Land, hand: Vec2) -
 
 // The cell near the hand that's halfway up the tier, from which the blade spans all of it.
 pub fn middle_of_tier(tier: Int, hand: Vec2) -> Cell? {
-  halfway = hill.lake_level + tier * hill.tier_height + hill.tier_height / 2
+  halfway = hill.halfway_up(tier)
   lattice.within(reach, hand)
     .filter(cell => hill.has(cell) and hill.tier(cell) == tier)
     .min_by(cell => {

@@ -37,6 +37,12 @@ pub fn center(cell: Cell) -> Vec2 {
 
 pub fn distance(cell: Cell, place: Vec2) -> F32 { (center(cell) - place).length() }
 
+pub fn average(cells: [Cell]) -> Vec2 {
+  var sum = Vec2.zero()
+  for cell in cells { sum += center(cell) }
+  sum / F32(cells.size)
+}
+
 type Row = Int where 0 <= it < rows
 
 // The cell of this row that's nearest to x.

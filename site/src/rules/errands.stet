@@ -1,0 +1,119 @@
+// The work that's waiting on the hill. Each errand is a use of one of the player's own tools.
+import shading { Vec2, random }
+import ./farm { Farm, planting_depth }
+import ./fields { Plot }
+import ./hill { mm }
+import ./lattice { Cell, center, neighbors }
+import ./needs
+import ./notches
+import ./rice { Stage }
+import ./tools { Tool }
+import ./works { Sill, is_workable }
+
+// The tool is pressed at the start of the path, and dragged along the rest. `site` names the plot,
+// so that two people don't go to the same one.
+pub data Errand { tool: Tool, path: List<Vec2>, site: Cell }
+
+table sill_for(stage: Stage) -> Sill {
+  :seedling => :shallow
+  :growing  => :deep
+  :ripening => :drain
+}
+
+pub fn tending(farm: Farm, plot: Plot) -> Errand? {
+  site = plot.first_cell
+  if plot.flaw is some(flaw) {
+    if farm.land.heap == 0 { return none }
+    tool = if farm.works.roles[flaw] is :floor { Tool.hoe } else { Tool.bank }
+    return Errand { tool, path: [center(flaw)], site }
+  }
+
+  condition = needs.condition(farm, plot)
+  is_bare = condition.planted * 4 < condition.area
+  stage = if is_bare { Stage.seedling } else { condition.laggard?.stage() else :seedling }
+  if notch_to_set(farm, plot, sill_for(stage)) is some(cell) {
+    return Errand { tool: :notch(sill_for(stage)), path: [center(cell)], site }
+  }
+
+  is_ready = if is_bare {
+    3 * planting_depth <= condition.depth <= stage.deepest
+  } else {
+    condition.need is :reaping
+  }
+
+  if not is_ready { return none }
+  Errand {
+    tool: if is_bare { :plant } else { :reap },
+    path: path_along(plot.cells.keys(), 10),
+    site,
+  }
+}
+
+// Where to tap so that the plot spills into every field below it, over sills of this height.
+fn notch_to_set(farm: Farm, plot: Plot, sill: Sill) -> Cell? {
+  outlets = notches.outlets(farm, plot)
+  if outlets.first_where(cell => farm.works.roles[cell] != :notch(sill)) is some(wrong) {
+    return neighbors(wrong).first_where(cell => plot.cells.has(cell))
+  }
+
+  sites = notches.downhill_sites(farm, plot).sorted_by(hill.bearing)
+  for below in farm.plots {
+    if below.level >= plot.level or outlets.any(cell => touches(below, cell)) { continue }
+    shared = sites.filter(cell => touches(below, cell))
+    if shared.get(shared.size / 2) is some(site) { return site }
+  }
+
+  if outlets.is_empty() { sites.get(sites.size / 2) } else { none }
+}
+
+fn touches(plot: Plot, bank: Cell) -> Bool { neighbors(bank).any(cell => plot.cells.has(cell)) }
+
+// The next field to carve, on the highest tier that has room, since water has to come from above.
+pub fn carving(farm: Farm) -> Errand? {
+  for tier in reverse 0..hill.tier_count {
+    stretch = first_open_stretch(farm, midlines[tier])
+    site = stretch.first() else continue
+
+    // Fields of different lengths overlap like bricks, so each is fed by more than one above it.
+    length = (24 + random(site) * 12).to_int_clamped(24, 36)
+    taken = if stretch.size < length + 18 { stretch.size } else { length }
+    return Errand { tool: :hoe, path: [center(site)] + path_along(stretch[..taken], 3), site }
+  }
+
+  none
+}
+
+// For each tier, the cells that are about halfway up it, from left to right.
+const midlines: List<List<Cell>> = List.filled_by(hill.tier_count, tier => {
+  halfway = hill.halfway_up(tier)
+  line = hill.cells.filter(cell => (hill.heights[cell] - halfway).abs() < 100 * mm)
+  line.filter(cell => neighbors(cell).all(is_workable)).sorted_by(hill.bearing)
+})
+
+const shortest_field = 4
+
+// It's empty if no stretch is long enough for a field.
+fn first_open_stretch(farm: Farm, line: [Cell]) -> List<Cell> {
+  var stretch = List<Cell>()
+  for cell in line {
+    if farm.works.roles[cell] is :wild {
+      stretch.push(cell)
+    } else if stretch.size < shortest_field {
+      stretch.clear()
+    } else {
+      break
+    }
+  }
+
+  if stretch.size < shortest_field { [] } else { stretch }
+}
+
+// A path around the hill through the middle of each group of this many cells.
+fn path_along(cells: [Cell], group_size: Size) -> List<Vec2> {
+  var path = List<Vec2>()
+  for group in cells.sorted_by(hill.bearing).chunks(group_size) {
+    path.push(lattice.average(group))
+  }
+
+  path
+}

@@ -1,0 +1,49 @@
+import ./lattice
+import ./tools { Tool }
+
+fn work(edit farm: Farm, edit village: Village, seconds: Int, is_helping: Bool = true) {
+  for _ in 0..seconds * ticks_per_second {
+    farm.tick()
+    village.tick(edit farm, is_helping)
+  }
+}
+
+test "the villagers leave the hill alone until they're asked, and go home when they're let off" {
+  var farm = Farm()
+  var village = Village(farm)
+  work(edit farm, edit village, 4, is_helping: false)
+  expect farm.land.ground == hill.heights
+
+  work(edit farm, edit village, 6)
+  expect farm.plots.size == 1
+  left = copy farm.land.ground
+  work(edit farm, edit village, 6, is_helping: false)
+  expect farm.land.ground == left and village.people.all(one => one.place == doorstep(one.home))
+}
+
+test "left to themselves, they terrace the hill and reap enough to bring a neighbor" {
+  set_time_limit(180s)
+  var farm = Farm()
+  var village = Village(farm)
+  work(edit farm, edit village, 170)
+  expect farm.plots.count(plot => plot.is_field()) >= 8
+  expect farm.harvested_grams > 100_000 and village.people.size > 2
+}
+
+test "they keep every plot a field while the player wrecks the one that they're carving" {
+  set_time_limit(120s)
+  var farm = Farm()
+  var village = Village(farm)
+  work(edit farm, edit village, 14)
+  digger = village.people.first_where(one => one.errand?.tool == :hoe) else panic("one is carving")
+  place = digger.place
+  var gesture = Gesture(edit farm, each(Tool.unmake, Tool.bank, Tool.hoe), place)
+  for step in 0..60 {
+    gesture.drag(edit farm, place.mix(lattice.center(hill.spring), F32(step) / 60))
+    farm.tick()
+    village.tick(edit farm, true)
+  }
+
+  work(edit farm, edit village, 25)
+  expect farm.plots.size > 1 and farm.plots.all(plot => plot.is_field())
+}
