@@ -16,6 +16,10 @@ canvas.looking { cursor: grab; }
 .tools button[aria-pressed="true"] { color: var(--ink); background: var(--gold); }
 .tools svg { width: 20px; height: 20px; }
 
+.options { position: fixed; inset: 0.75rem 0.75rem auto auto; display: flex; align-items: center; gap: 2px; padding: 4px 4px 4px 0.75rem; }
+.options label { margin-right: 0.5rem; white-space: nowrap; }
+.options button[aria-pressed="true"] { color: var(--ink); background: var(--gold); }
+
 @media (max-width: 720px) {
   .tools { display: grid; grid-template-columns: repeat(5, auto); width: auto; margin: 0 0.5rem; }
   .tools button { min-width: 0; padding-inline: 0.2rem; font-size: 11px; }

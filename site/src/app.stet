@@ -2,6 +2,7 @@
 import browser
 import widgets/toasts
 import widgets/tooltips
+import ./panels/options { Options }
 import ./panels/toolbar { Toolbar }
 import ./play/controls
 import ./play/session
@@ -23,6 +24,7 @@ view Page() {
     if session.has_gpu == false {
       <p class="panel notice">"This page needs WebGPU."</p>
     } else {
+      <Options/>
       <Toolbar/>
     }
     <toasts.ToastList/>

@@ -1,5 +1,7 @@
 import test_tabs { css, open_tab, wait }
-import ./browsing { color, drag, use, is_brown, is_golden, is_green, is_watery, look, open_game }
+import ./browsing {
+  color, drag, use, is_brown, is_golden, is_green, is_red, is_watery, look, open_game,
+}
 
 with test_tabs
 
@@ -55,4 +57,18 @@ test "a field goes from water to green to gold, and is bare again once it's reap
   use(tab, "Reap", 415, 303)
   look(tab)
   expect not is_golden(color(tab, 415, 305))
+}
+
+test "a villager waits by the door, and goes off to carve when asked" {
+  set_time_limit(120s)
+  tab = open_game()
+  look(tab)
+  (shirt, sail) = (color(tab, 370, 178), color(tab, 810, 432))
+  expect is_red(shirt) and is_red(sail)
+
+  tab.click("Villagers help")
+  tab.click("Fast")
+  wait(4s)
+  look(tab)
+  expect not is_red(color(tab, 370, 178)) and is_watery(color(tab, 400, 212))
 }

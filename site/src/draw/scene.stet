@@ -1,11 +1,12 @@
 // Draws a frame, from the back of the picture to the front.
 import browser
-import gpu
-import graphics { Frame }
-import shading { Camera2d, Vec2, black, transparent }
-import ../rules/farm { Farm }
+import gpu { Buffer }
+import graphics { Frame, RenderPass }
+import shading { Camera2d, black, transparent }
+import ../rules/world { World }
 import ./air
 import ./backdrop
+import ./figures
 import ./ground
 import ./light { Light }
 import ./patches
@@ -18,31 +19,27 @@ pub type Scene { layout: List<patches.Nudge> }
 
 pub fn Scene.new() -> Scene { Scene { layout: patches.nudges() } }
 
-pub fn Scene.draw(self, canvas: HTMLCanvasElement, farm: Farm, camera: Camera2d, time: F32) {
+pub fn Scene.draw(self, canvas: HTMLCanvasElement, world: World, camera: Camera2d, time: F32) {
   var frame = Frame.new(canvas)
-  light = Light(time, camera.size.y / F32(frame.height), farm.weather())
+  light = Light(time, camera.size.y / F32(frame.height), world.farm.weather())
   sky = frame.render_to_texture(768, 384, transparent, (edit pass) => {
     pass.camera = backdrop.sky_extent
     pass.fill(pixel => backdrop.paint_sky(light, pixel.position_2d()))
   })
 
-  Relief { shape, water, crop } = Relief(edit frame, gpu.Buffer.of(patches.describe(farm, @layout)))
+  cells = Buffer.of(patches.describe(world.farm, @layout))
+  Relief { shape, water, crop } = Relief(edit frame, cells)
   frame.render_to_screen(black, (edit pass) => {
     pass.camera = camera
     pass.fill(pixel => backdrop.color(light, sky, pixel.position_2d()))
     pass.fill_with_alpha(:alpha, pixel => ground.color(pixel, light, sky, shape, water, crop))
-    pass.draw_quads(
-      gpu.Buffer.of(scenery.props(farm, 2)),
-      :premultiplied,
-      prop => prop.quad(),
-      (pixel, prop) => prop.color(light, pixel.position_2d()),
-    )
-    pass.draw_quads(
-      gpu.Buffer.of(plants.tufts(farm, @layout)),
-      :alpha,
-      tuft => tuft.quad(),
-      (pixel, tuft) => tuft.color(light, pixel.position_2d()),
-    )
+    @draw_upright_things(edit pass, world, light)
     pass.fill_with_alpha(:premultiplied, pixel => air.color(light, pixel.position_2d()))
   })
+}
+
+fn Scene.draw_upright_things(self, edit pass: RenderPass, world: World, light: Light) {
+  pass.draw_quads(Buffer.of(scenery.props(world.farm, world.village)), :premultiplied, prop => prop.quad(), (pixel, prop) => prop.color(light, pixel.position_2d()))
+  pass.draw_quads(Buffer.of(plants.tufts(world.farm, @layout)), :alpha, tuft => tuft.quad(), (pixel, tuft) => tuft.color(light, pixel.position_2d()))
+  pass.draw_quads(Buffer.of(figures.all(world, light.time)), :premultiplied, figure => figure.quad(), (pixel, figure) => figure.color(light, pixel.position_2d()))
 }

@@ -7,6 +7,7 @@ import shading {
 import ../rules/farm { Farm }
 import ../rules/hill
 import ../rules/lattice
+import ../rules/village { Village }
 import ./light { Light }
 import ./picture
 import ./shapes { Sheet, block, disc, line, oval }
@@ -16,12 +17,10 @@ type Kind = tree | pine | house | rock | heap
 // Each kind is drawn in a square whose x runs from -1 to 1, and whose y runs up from 0 at its foot.
 pub type Prop { kind: Kind, foot: Vec2, size: F32, luck: F32 }
 
-// Where along the ridge the houses stand, in the order that they're built.
-const house_sites: [F32; _] = [46, 63, 40.5, 68.5, 34.5, 75, 28.5, 81.5]
 const heap_site: F32 = 58.6
 
-pub fn props(farm: Farm, house_count: Size) -> List<Prop> {
-  sites = house_sites[..min(house_count, house_sites.size)]
+pub fn props(farm: Farm, village: Village) -> List<Prop> {
+  sites = village.people.map(villager => villager.home.x)
   var found = List<Prop>()
   for number in 0..150 {
     (x, row) = (3 + fract(F32(number) * 0.618) * 110, F32(number) / 150)

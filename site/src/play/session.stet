@@ -8,7 +8,18 @@ import ../rules/tools { Snag }
 import ./controls
 import ./game { Game }
 
+pub table Pace | speed: F64 | label: Str {
+  paused | 0.0 | "Pause"
+  steady | 1.0 | "Play"
+  fast | 4.0 | "Fast"
+}
+
 pub var has_gpu: Bool? = none
+pub var pace = Pace.steady
+pub var villagers_help = false
+
+pub fn set_pace(chosen: Pace) { @pace = chosen }
+pub fn set_villagers_help(is_on: Bool) { @villagers_help = is_on }
 
 // A browser may take its GPU away, as after a long sleep, and then have none for a while.
 task find_gpu {
@@ -27,7 +38,7 @@ task find_gpu {
 pub fn play(canvas: HTMLCanvasElement) {
   var game = Game()
   scene = Scene()
-  var last_frame = await Window.next_frame()
+  var last_frame = await Window.next_frame(), scenery_time = 0.0
   loop {
     now = await Window.next_frame()
 
@@ -40,10 +51,11 @@ pub fn play(canvas: HTMLCanvasElement) {
       if game.obey(input) is some(snag) { toasts.show(explain(snag)) }
     }
 
-    game.advance(seconds)
+    game.advance(seconds * @pace.speed, @villagers_help)
+    if @pace is not :paused { scenery_time += seconds }
     graphics.resize_to_display(canvas, most_pixels: 3_000_000)
     camera = controls.viewpoint.camera(F32(canvas.width) / F32(max(canvas.height, 1)))
-    scene.draw(canvas, game.farm, camera, F32(now / 1000.0))
+    scene.draw(canvas, game.world, camera, F32(scenery_time))
   }
 }
 

@@ -1,0 +1,23 @@
+// The switches in the top corner.
+import icons { Icon }
+import ../play/session { Pace }
+
+pub view Options() {
+  <div class="panel options">
+    <label data-tip="They carve, plant, mind the notches and mend the banks">
+      <input type="checkbox" role="switch" checked={session.villagers_help} on.change={session.set_villagers_help(checked)}/>
+      "Villagers help"
+    </label>
+    for pace in Pace.all {
+      <button class="ghost icon" aria-label={pace.label} data-tip={pace.label} aria-pressed={session.pace == pace} on.click={session.set_pace(pace)}>
+        <Icon name={icon(pace)}/>
+      </button>
+    }
+  </div>
+}
+
+table icon(pace: Pace) -> icons.Drawing {
+  :paused => icons.pause
+  :steady => icons.play
+  :fast => icons.fast_forward
+}
