@@ -10,7 +10,7 @@ import ./rice { Stage }
 import ./tools { Tool }
 import ./works { Sill, is_workable }
 
-// The tool is pressed at the start of the path, and dragged along the rest. `site` names the plot,
+// The tool is pressed at the start of the path, and dragged along the rest. `site` is a cell of the plot,
 // so that two people don't go to the same one.
 pub data Errand { tool: Tool, path: List<Vec2>, site: Cell }
 
@@ -72,12 +72,12 @@ fn touches(plot: Plot, bank: Cell) -> Bool { neighbors(bank).any(cell => plot.ce
 pub fn carving(farm: Farm) -> Errand? {
   for tier in reverse 0..hill.tier_count {
     stretch = first_open_stretch(farm, midlines[tier])
-    site = stretch.first() else continue
+    start = stretch.first() else continue
 
     // Fields of different lengths overlap like bricks, so each is fed by more than one above it.
-    length = (24 + random(site) * 12).to_int_clamped(24, 36)
+    length = (24 + random(start) * 12).to_int_clamped(24, 36)
     taken = if stretch.size < length + 18 { stretch.size } else { length }
-    return Errand { tool: :hoe, path: [center(site)] + path_along(stretch[..taken], 3), site }
+    return Errand { tool: :hoe, path: [center(start)] + path_along(stretch[..taken], 3), site: stretch[2] }
   }
 
   none

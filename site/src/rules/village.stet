@@ -60,7 +60,10 @@ pub fn Village.tick(edit self, edit farm: Farm, is_helping: Bool) {
 // New ground is broken only when every field has been seen to, and by one person at a time.
 fn Village.find_errand(self, farm: Farm, from: Vec2) -> Errand? {
   waiting = farm.plots.filter_map(plot => {
-    if @people.any(other => other.errand?.site == plot.first_cell) { return none }
+    if @people.any(other => other.errand is some(errand) and plot.cells.has(errand.site)) {
+      return none
+    }
+
     errands.tending(farm, plot)
   })
 

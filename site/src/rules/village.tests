@@ -21,6 +21,19 @@ test "the villagers leave the hill alone until they're asked, and go home when t
   expect farm.land.ground == left and village.people.all(one => one.place == doorstep(one.home))
 }
 
+test "nobody plants or notches a field that's still being carved" {
+  var farm = Farm()
+  var village = Village(farm)
+  for _ in 0..40 {
+    work(edit farm, edit village, 1)
+    digger =
+      village.people.first_where(one => one.is_working() and one.errand?.tool == :hoe) else continue
+    plot = farm.plot_at(lattice.nearest(digger.place)) else continue
+    expect village.people.count(one => one.errand is some(errand) and plot.cells.has(errand.site))
+      == 1
+  }
+}
+
 test "left to themselves, they terrace the hill and reap enough to bring a neighbor" {
   set_time_limit(180s)
   var farm = Farm()
