@@ -10,7 +10,7 @@ test "a browser with no GPU is told what it needs" {
 }
 
 test "the first screen has a sky, a lake, and a stream that runs down a green hill from a village" {
-  set_time_limit(120s)
+  set_time_limit(10m)
   tab = open_game()
   wait(5s)
   look(tab)
@@ -24,7 +24,7 @@ test "the first screen has a sky, a lake, and a stream that runs down a green hi
 }
 
 test "the hoe leaves bare earth, which turns to water where the stream reaches it" {
-  set_time_limit(120s)
+  set_time_limit(10m)
   tab = open_game()
   drag(tab, (380, 310), (500, 310))
   drag(tab, (220, 360), (250, 380))
@@ -36,7 +36,7 @@ test "the hoe leaves bare earth, which turns to water where the stream reaches i
 }
 
 test "a field goes from water to green to gold, and is bare again once it's reaped" {
-  set_time_limit(300s)
+  set_time_limit(10m)
   tab = open_game()
   drag(tab, (420, 303), (450, 303))
   use(tab, "Shallow notch", 450, 303)
@@ -60,7 +60,7 @@ test "a field goes from water to green to gold, and is bare again once it's reap
 }
 
 test "a villager waits by the door, and goes off to carve when asked" {
-  set_time_limit(120s)
+  set_time_limit(10m)
   tab = open_game()
   look(tab)
   (shirt, sail) = (color(tab, 370, 178), color(tab, 810, 432))

@@ -13,7 +13,10 @@ type Pose = standing | walking | working | wading | flying | sailing
 // Each is drawn facing right, with y running up from its foot, and is mirrored if `facing` is -1.
 pub type Figure { pose: Pose, foot: Vec2, size: F32, facing: F32, tint: Rgb }
 
-const shirts: [Rgb; 4] = [rgb(0.7, 0.05, 0.04), rgb(0.04, 0.1, 0.55), rgb(0.8, 0.75, 0.65), rgb(0.4, 0.06, 0.4)]
+const shirts: [Rgb; 4] = [
+  rgb(0.7, 0.05, 0.04), rgb(0.04, 0.1, 0.55), rgb(0.8, 0.75, 0.65), rgb(0.4, 0.06, 0.4),
+]
+
 const dark = rgb(0.025, 0.025, 0.04)
 const straw = rgb(0.9, 0.7, 0.34)
 
@@ -25,16 +28,38 @@ pub fn all(world: World, time: F32) -> List<Figure> {
 
   tack = time * 0.035
   foot = vec2(103, 28) + vec2(sin(tack) * 6, sin(tack * 2) * 1.5)
-  found.push(Figure { pose: :sailing, foot, size: 3.4, facing: facing(cos(tack)), tint: rgb(0.62, 0.13, 0.05) })
+  found.push(Figure {
+    pose: :sailing,
+    foot,
+    size: 3.4,
+    facing: facing(cos(tack)),
+    tint: rgb(0.62, 0.13, 0.05),
+  })
+
   found.sorted_by(figure => figure.foot.y)
 }
 
-fn facing(heading: F32) -> F32 { if heading < 0 { -1 } else { 1 } }
+fn facing(heading: F32) -> F32 {
+  if heading < 0 { -1 } else { 1 }
+}
 
 fn of_villager(land: Land, villager: Villager, shirt: Rgb) -> Figure {
   to_go = villager.goal() - villager.place
-  pose: Pose = if villager.is_working() { :working } else if to_go.length() > 0 { :walking } else { :standing }
-  Figure { pose, foot: picture.foot(land, villager.place), size: 1.6, facing: facing(to_go.x), tint: shirt }
+  pose: Pose = if villager.is_working() {
+    :working
+  } else if to_go.length() > 0 {
+    :walking
+  } else {
+    :standing
+  }
+
+  Figure {
+    pose,
+    foot: picture.foot(land, villager.place),
+    size: 1.6,
+    facing: facing(to_go.x),
+    tint: shirt,
+  }
 }
 
 fn of_egret(land: Land, bird: Egret) -> Figure {
@@ -76,7 +101,10 @@ fn Figure.person(self, edit sheet: Sheet, at: Vec2, time: F32) {
   (hip, neck) = (vec2(0, 0.5), vec2(stoop, 0.88 - stoop * 0.5))
   sheet.lay(line(vec2(abs(at.x), at.y), hip, vec2(0.07 + abs(swing) * 0.17, 0.04), 0.07), dark)
   sheet.lay(line(at, hip, neck - vec2(0, 0.05), 0.17), @tint)
-  if @pose is :working { sheet.lay(line(at, neck, neck + direction(swing * 0.6 - 0.6) * 0.7, 0.035), dark) }
+  if @pose is :working {
+    sheet.lay(line(at, neck, neck + direction(swing * 0.6 - 0.6) * 0.7, 0.035), dark)
+  }
+
   sheet.lay(disc(at, neck + vec2(0.03, 0.2), 0.12), rgb(0.62, 0.36, 0.2))
   from_brim = at - neck - vec2(0.02, 0.24)
   sheet.lay(max(-from_brim.y, from_brim.y + abs(from_brim.x) * 0.62 - 0.26), straw)
@@ -96,13 +124,19 @@ fn Figure.flier(self, edit sheet: Sheet, at: Vec2, time: F32) {
   sheet.lay(line(at, body, body + vec2(-0.85, -0.1), 0.022), dark)
   sheet.lay(line(at, body, body + vec2(0.8, 0.1), 0.028), straw)
   sheet.lay(line(at, body, body + vec2(0.2, 0.15 + beat * 0.8), 0.1), @tint * 0.75)
-  sheet.lay(min(oval(at, body, vec2(0.55, 0.13)), line(at, body, body + vec2(-0.25, 0.1 + beat), 0.13)), @tint)
+  sheet.lay(
+    min(oval(at, body, vec2(0.55, 0.13)), line(at, body, body + vec2(-0.25, 0.1 + beat), 0.13)),
+    @tint,
+  )
 }
 
 fn Figure.boat(self, edit sheet: Sheet, at: Vec2) {
   wood = rgb(0.1, 0.05, 0.03)
   battens = 0.85 + sin((at.y + at.x * 0.3) * 34) * 0.15
-  sheet.lay(max(oval(at, vec2(0.14, 0.45), vec2(0.72, 0.95)), max(at.x - 0.16, 0.32 - at.y)), @tint * battens)
+  sheet.lay(
+    max(oval(at, vec2(0.14, 0.45), vec2(0.72, 0.95)), max(at.x - 0.16, 0.32 - at.y)),
+    @tint * battens,
+  )
   sheet.lay(line(at, vec2(0.12, 0.1), vec2(0.12, 1.48), 0.018), wood)
   sheet.lay(max(max(at.x.powi(4) * 0.65 - at.y, -at.y), at.y - 0.15 - at.x * at.x * 0.25), wood)
 }

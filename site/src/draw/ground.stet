@@ -40,8 +40,8 @@ fn spot_at(shape: Texture, water: Texture, crop: Texture, at: Vec2) -> Spot {
   Rgba { g: floor, b: bank, a: bare, .. } = look_up(shape, place)
   Rgba { r: depth, g: stir, b: rush, a: mud } = look_up(water, place)
   Rgba { r: planted, g: maturity, b: weakness, a: field } = look_up(crop, place)
-  canopy =
-    plants.rice_color(maturity, weakness).with_alpha(planted * smoothstep(0, 0.62, maturity) * 0.95)
+  canopy = plants.rice_color(maturity, weakness)
+    .with_alpha(planted * smoothstep(0.22, 0.72, maturity) * 0.95)
   Spot {
     at,
     place,
@@ -143,7 +143,8 @@ fn paddy(light: Light, sky: Texture, spot: Spot) -> Rgb {
     * (0.5 + min(spot.stir, 2) * 2.5 + light.rain * 4)
   rise = 5 + spot.place.y * 0.3 + spot.field * 13 + ripple * 1.6
   overhead = sky_at(sky, vec2(spot.at.x * 1.7 - 40 + ripple, horizon - rise))
-  mirror = overhead.mix(light.colors.zenith, 0.22) * rgb(0.8, 0.93, 0.95) * (1 + ripple * 0.04)
+  mirror = overhead.mix(light.colors.zenith, 0.22) * rgb(0.8, 0.93, 0.95)
+    * (1 + ripple * 0.04 + light.night * 0.9 + light.gloom * 0.5)
   pool = mirror
     .mix(light.shade(silty_water, 0.7), spot.mud * 0.75)
     .mix(light.shade(foam, 0.9), smoothstep(0.3, 1.2, spot.rush * (0.4 + clods)))

@@ -62,8 +62,8 @@ fn Palette.mix(self, other: Palette, t: F32) -> Palette { self + (other - self) 
 pub fn Light.new(time: F32, pixel: F32, weather: Weather) -> Light {
   Weather { hour, gloom, rain, rainbow, .. } = weather
   (east, height) = (sin(hour * tau), 0.62 - cos(hour * tau))
-  night = smoothstep(0.1, -0.2, height)
-  clear = dusk.mix(noon, smoothstep(0.2, 0.85, height)).mix(midnight, night)
+  night = smoothstep(0.02, -0.24, height)
+  clear = dusk.mix(noon, smoothstep(0.28, 0.76, height)).mix(midnight, night)
   lightning = exp(-modulo(time, seconds_between_bolts) * 5) * smoothstep(0.3, 0.5, rain)
   Light {
     time,
@@ -75,7 +75,7 @@ pub fn Light.new(time: F32, pixel: F32, weather: Weather) -> Light {
     rain,
     rainbow,
     lightning,
-    colors: clear.mix(overcast * (1 - night * 0.62 + lightning * 0.6), gloom * 0.94),
+    colors: clear.mix(overcast * (1 - night * 0.62 + lightning * 0.6), gloom * 0.99),
   }
 }
 

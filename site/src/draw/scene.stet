@@ -39,7 +39,22 @@ pub fn Scene.draw(self, canvas: HTMLCanvasElement, world: World, camera: Camera2
 }
 
 fn Scene.draw_upright_things(self, edit pass: RenderPass, world: World, light: Light) {
-  pass.draw_quads(Buffer.of(scenery.props(world.farm, world.village)), :premultiplied, prop => prop.quad(), (pixel, prop) => prop.color(light, pixel.position_2d()))
-  pass.draw_quads(Buffer.of(plants.tufts(world.farm, @layout)), :alpha, tuft => tuft.quad(), (pixel, tuft) => tuft.color(light, pixel.position_2d()))
-  pass.draw_quads(Buffer.of(figures.all(world, light.time)), :premultiplied, figure => figure.quad(), (pixel, figure) => figure.color(light, pixel.position_2d()))
+  pass.draw_quads(
+    Buffer.of(scenery.props(world.farm, world.village)),
+    :premultiplied,
+    prop => prop.quad(),
+    (pixel, prop) => prop.color(light, pixel.position_2d()),
+  )
+  pass.draw_quads(
+    Buffer.of(plants.tufts(world.farm, @layout)),
+    :alpha,
+    tuft => tuft.quad(),
+    (pixel, tuft) => tuft.color(light, pixel.position_2d()),
+  )
+  pass.draw_quads(
+    Buffer.of(figures.all(world, light.time)),
+    :premultiplied,
+    figure => figure.quad(),
+    (pixel, figure) => figure.color(light, pixel.position_2d()),
+  )
 }
