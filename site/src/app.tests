@@ -32,7 +32,17 @@ test "the hoe leaves bare earth, which turns to water where the stream reaches i
   wait(12s)
   look(tab)
   expect is_watery(color(tab, 380, 310))
-  expect is_brown(color(tab, 240, 355))
+  expect is_brown(color(tab, 224, 348))
+
+  (gate, badge) = (color(tab, 460, 321), color(tab, 240, 352))
+  expect gate.r > gate.b and badge.b > badge.r > badge.g
+
+  // The hoe lights up the tier that it's over.
+  unlit = color(tab, 540, 430)
+  tab.click("Hoe")
+  tab.point_at(css("canvas"), 560, 430)
+  look(tab)
+  expect color(tab, 540, 430).r > unlit.r + 12
 }
 
 test "a field goes from water to green to gold, and is bare again once it's reaped" {
@@ -63,8 +73,8 @@ test "a villager waits by the door, and goes off to carve when asked" {
   set_time_limit(10m)
   tab = open_game()
   look(tab)
-  (shirt, sail) = (color(tab, 370, 178), color(tab, 810, 432))
-  expect is_red(shirt) and is_red(sail)
+  (shirt, sail, egret) = (color(tab, 370, 178), color(tab, 810, 432), color(tab, 580, 518))
+  expect is_red(shirt) and is_red(sail) and egret.r > 230 and egret.b > 220
 
   tab.click("Villagers help")
   tab.click("Fast")

@@ -41,4 +41,5 @@ pub fn use(tab: BrowserTab, tool: Str, x: F64, y: F64) {
 pub fn is_golden(seen: TestColor) -> Bool {
   seen.r > 170 and seen.r > seen.g and seen.g - seen.b > 60
 }
+
 pub fn is_red(seen: TestColor) -> Bool { seen.r - seen.g > 70 }

@@ -3,6 +3,7 @@ import graphics { Fragment, Texture }
 import shading { Rgb, Rgba, Vec2, noise, rgb, saturate, sin, smoothstep, vec2, vec3 }
 import ../rules/hill
 import ./backdrop { sky_at }
+import ./cursor { Cursor }
 import ./light { Light }
 import ./picture { horizon }
 import ./plants
@@ -62,6 +63,7 @@ fn spot_at(shape: Texture, water: Texture, crop: Texture, at: Vec2) -> Spot {
 pub inline fn color(
   pixel: Fragment,
   light: Light,
+  cursor: Cursor,
   sky: Texture,
   shape: Texture,
   water: Texture,
@@ -81,7 +83,10 @@ pub inline fn color(
   if in_paddy < 1 { seen = with_stream(light, spot, dry_ground(light, spot)) }
 
   if in_paddy > 0 { seen = seen.mix(paddy(light, sky, spot), in_paddy) }
-  seen.mix(light.colors.haze, smoothstep(34, -10, spot.place.y) * 0.09).with_alpha(in_front)
+  seen
+    .mix(light.colors.haze, smoothstep(34, -10, spot.place.y) * 0.09)
+    .mix(rgb(1, 0.95, 0.7), cursor.glow(spot.place, spot.height))
+    .with_alpha(in_front)
 }
 
 fn shallows(light: Light, spot: Spot) -> Rgba {

@@ -6,20 +6,33 @@ import shading { Camera2d, black, transparent }
 import ../rules/world { World }
 import ./air
 import ./backdrop
+import ./cursor { Cursor }
 import ./figures
 import ./ground
 import ./light { Light }
+import ./marks
 import ./patches
 import ./plants
 import ./relief { Relief }
 import ./scenery
 
-// It keeps what's the same in every frame.
-pub type Scene { layout: List<patches.Nudge> }
+// It keeps what's too slow to work out for every frame.
+pub type Scene { layout: List<patches.Nudge>, badges: List<marks.Badge> = [] }
 
 pub fn Scene.new() -> Scene { Scene { layout: patches.nudges() } }
 
-pub fn Scene.draw(self, canvas: HTMLCanvasElement, world: World, camera: Camera2d, time: F32) {
+pub fn Scene.update_badges(edit self, world: World, are_shown: Bool) {
+  @badges = if are_shown { marks.badges(world.farm) } else { [] }
+}
+
+pub fn Scene.draw(
+  self,
+  canvas: HTMLCanvasElement,
+  world: World,
+  camera: Camera2d,
+  cursor: Cursor,
+  time: F32,
+) {
   var frame = Frame.new(canvas)
   light = Light(time, camera.size.y / F32(frame.height), world.farm.weather())
   sky = frame.render_to_texture(768, 384, transparent, (edit pass) => {
@@ -32,9 +45,18 @@ pub fn Scene.draw(self, canvas: HTMLCanvasElement, world: World, camera: Camera2
   frame.render_to_screen(black, (edit pass) => {
     pass.camera = camera
     pass.fill(pixel => backdrop.color(light, sky, pixel.position_2d()))
-    pass.fill_with_alpha(:alpha, pixel => ground.color(pixel, light, sky, shape, water, crop))
+    pass.fill_with_alpha(
+      :alpha,
+      pixel => ground.color(pixel, light, cursor, sky, shape, water, crop),
+    )
     @draw_upright_things(edit pass, world, light)
     pass.fill_with_alpha(:premultiplied, pixel => air.color(light, pixel.position_2d()))
+    pass.draw_quads(
+      Buffer.of(@badges),
+      :premultiplied,
+      badge => badge.quad(),
+      (pixel, badge) => badge.color(light, pixel.position_2d()),
+    )
   })
 }
 
@@ -50,6 +72,12 @@ fn Scene.draw_upright_things(self, edit pass: RenderPass, world: World, light: L
     :alpha,
     tuft => tuft.quad(),
     (pixel, tuft) => tuft.color(light, pixel.position_2d()),
+  )
+  pass.draw_quads(
+    Buffer.of(marks.gates(world.farm, @layout)),
+    :premultiplied,
+    gate => gate.quad(),
+    (pixel, gate) => gate.color(light, pixel.position_2d()),
   )
   pass.draw_quads(
     Buffer.of(figures.all(world, light.time)),

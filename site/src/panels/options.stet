@@ -5,11 +5,22 @@ import ../play/session { Pace }
 pub view Options() {
   <div class="panel options">
     <label data-tip="They carve, plant, mind the notches and mend the banks">
-      <input type="checkbox" role="switch" checked={session.villagers_help} on.change={session.set_villagers_help(checked)}/>
+      <input
+        type="checkbox"
+        role="switch"
+        checked={session.villagers_help}
+        on.change={session.set_villagers_help(checked)}
+      />
       "Villagers help"
     </label>
     for pace in Pace.all {
-      <button class="ghost icon" aria-label={pace.label} data-tip={pace.label} aria-pressed={session.pace == pace} on.click={session.set_pace(pace)}>
+      <button
+        class="ghost icon"
+        aria-label={pace.label}
+        data-tip={pace.label}
+        aria-pressed={session.pace == pace}
+        on.click={session.set_pace(pace)}
+      >
         <Icon name={icon(pace)}/>
       </button>
     }
@@ -19,5 +30,5 @@ pub view Options() {
 table icon(pace: Pace) -> icons.Drawing {
   :paused => icons.pause
   :steady => icons.play
-  :fast => icons.fast_forward
+  :fast   => icons.fast_forward
 }

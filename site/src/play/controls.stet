@@ -9,6 +9,9 @@ import ./game { Input }
 pub var tool: Tool? = Tool.hoe
 pub var viewpoint = Viewpoint()
 
+// The point of the picture that a mouse is over, or that a finger last touched.
+pub var pointer: Vec2? = none
+
 var pointers = gestures.Pointers.new()
 var inputs: List<Input> = []
 
@@ -22,6 +25,7 @@ pub fn choose(chosen: Tool?) { @tool = chosen }
 pub fn take_inputs() -> List<Input> { replace(edit @inputs, []) }
 
 pub fn press(event: PointerEvent) {
+  @pointer = point_under(event)
   @pointers.press(event)
   stop_work()
   if @tool is some(held) and event.button == 0 and @pointers.count() == 1 {
@@ -31,6 +35,7 @@ pub fn press(event: PointerEvent) {
 }
 
 pub fn move(event: PointerEvent) {
+  @pointer = point_under(event)
   motion = @pointers.move(event) else return
   start_work()
   if @hand is :working { @inputs.push(:drag(point_under(event))) } else { follow(event, motion) }

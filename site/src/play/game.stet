@@ -1,7 +1,10 @@
 // A game in progress: the world, and what the player is doing to it.
 import shading { Vec2 }
+import ../draw/cursor { Cursor }
 import ../draw/picture { place_under }
 import ../rules/farm { Farm }
+import ../rules/hill
+import ../rules/lattice
 import ../rules/tools { Gesture, Snag, Tool }
 import ../rules/weather { ticks_per_second }
 import ../rules/world { World }
@@ -35,4 +38,10 @@ pub fn Game.advance(edit self, seconds: F64, villagers_help: Bool) {
     @world.tick(villagers_help)
     @ticks_due -= 1.0
   }
+}
+
+pub fn Game.cursor(self, tool: Tool?, pointer: Vec2?) -> Cursor {
+  (some(held), some(at)) = (tool, pointer) else return cursor.hidden
+  place = place_under(@world.farm.land, at)
+  Cursor(held, place, @gesture?.stroke.tier else hill.tier(lattice.nearest(place)))
 }

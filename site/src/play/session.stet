@@ -8,10 +8,12 @@ import ../rules/tools { Snag }
 import ./controls
 import ./game { Game }
 
+const report_interval_ms = 190.0
+
 pub table Pace | speed: F64 | label: Str {
-  paused | 0.0 | "Pause"
-  steady | 1.0 | "Play"
-  fast | 4.0 | "Fast"
+  paused       | 0.0        | "Pause"
+  steady       | 1.0        | "Play"
+  fast         | 4.0        | "Fast"
 }
 
 pub var has_gpu: Bool? = none
@@ -37,8 +39,8 @@ task find_gpu {
 // The game keeps nothing on the GPU, so it only waits while that's gone.
 pub fn play(canvas: HTMLCanvasElement) {
   var game = Game()
-  scene = Scene()
-  var last_frame = await Window.next_frame(), scenery_time = 0.0
+  var scene = Scene()
+  var last_frame = await Window.next_frame(), scenery_time = 0.0, next_report = 0.0
   loop {
     now = await Window.next_frame()
 
@@ -52,10 +54,21 @@ pub fn play(canvas: HTMLCanvasElement) {
     }
 
     game.advance(seconds * @pace.speed, @villagers_help)
+    if now >= next_report {
+      next_report = now + report_interval_ms
+      scene.update_badges(game.world, controls.tool is not none)
+    }
+
     if @pace is not :paused { scenery_time += seconds }
     graphics.resize_to_display(canvas, most_pixels: 3_000_000)
     camera = controls.viewpoint.camera(F32(canvas.width) / F32(max(canvas.height, 1)))
-    scene.draw(canvas, game.world, camera, F32(scenery_time))
+    scene.draw(
+      canvas,
+      game.world,
+      camera,
+      game.cursor(controls.tool, controls.pointer),
+      F32(scenery_time),
+    )
   }
 }
 

@@ -10,8 +10,8 @@ import ./rice { Stage }
 import ./tools { Tool }
 import ./works { Sill, is_workable }
 
-// The tool is pressed at the start of the path, and dragged along the rest. `site` is a cell of the plot,
-// so that two people don't go to the same one.
+// The tool is pressed at the start of the path, and dragged along the rest. `site` is a cell of the
+// plot, so that two people don't go to the same one.
 pub data Errand { tool: Tool, path: List<Vec2>, site: Cell }
 
 table sill_for(stage: Stage) -> Sill {
@@ -77,7 +77,11 @@ pub fn carving(farm: Farm) -> Errand? {
     // Fields of different lengths overlap like bricks, so each is fed by more than one above it.
     length = (24 + random(start) * 12).to_int_clamped(24, 36)
     taken = if stretch.size < length + 18 { stretch.size } else { length }
-    return Errand { tool: :hoe, path: [center(start)] + path_along(stretch[..taken], 3), site: stretch[2] }
+    return Errand {
+      tool: :hoe,
+      path: [center(start)] + path_along(stretch[..taken], 3),
+      site: stretch[2],
+    }
   }
 
   none

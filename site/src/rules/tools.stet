@@ -13,6 +13,7 @@ pub type Tool = hoe | notch(Sill) | plant | reap | bank | ditch | unmake
 pub type Snag = cannot_dig | no_earth | no_field | no_water | not_ripe | no_room_for_notch
 
 pub const crop_radius: F32 = 4.5
+pub const unmake_radius: F32 = 2.5
 
 // One use of a tool, from the press until it's let go. A ditch's bed never rises as it's drawn, so
 // that water will follow it.
@@ -82,7 +83,7 @@ fn Gesture.work(edit self, edit farm: Farm) -> Bool {
       @ditch_bed = min(@ditch_bed, hill.heights[lattice.nearest(@at)] - hill.meter / 2)
       lattice.within(0.9, @at).count(cell => farm.works.dig(edit farm.land, cell, @ditch_bed)) > 0
     }
-    :unmake => make_all(edit farm, lattice.within(2.5, @at), :wild)
+    :unmake => make_all(edit farm, lattice.within(unmake_radius, @at), :wild)
   }
 }
 

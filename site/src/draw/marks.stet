@@ -1,0 +1,111 @@
+// Signs that explain the farm: a gate at each notch, and a badge over each field that needs
+// something.
+import shading { Quad, Rgb, Rgba, Vec2, abs, rgb, sin, vec2, white }
+import ../rules/farm { Farm }
+import ../rules/fields { Plot }
+import ../rules/hill
+import ../rules/lattice
+import ../rules/needs { Need }
+import ../rules/works { Sill }
+import ./light { Light }
+import ./patches { Nudge }
+import ./picture
+import ./shapes { Sheet, block, disc, line, oval }
+
+// A gate has one board for a shallow sill, two for a deep one, and none for a drain.
+pub type Gate { foot: Vec2, boards: F32 }
+
+table boards(sill: Sill) -> F32 {
+  :drain   => 0
+  :shallow => 1
+  :deep    => 2
+}
+
+pub fn gates(farm: Farm, layout: [Nudge]) -> List<Gate> {
+  hill.cells.filter_map(cell => {
+    :notch(sill) = farm.works.roles[cell] else return none
+    meters = picture.meters_above_lake(works.floor_height(cell))
+    Gate { foot: picture.project(layout[cell].place, meters), boards: boards(sill) }
+  })
+}
+
+pub fn Gate.quad(self) -> Quad { Quad.square(@foot - vec2(0, 0.4), 1.1) }
+
+pub fn Gate.color(self, light: Light, point: Vec2) -> Rgba {
+  at = vec2(abs(point.x - @foot.x), @foot.y - point.y)
+  (plank, post) = (light.shade(rgb(0.72, 0.46, 0.2), 0.7), light.shade(rgb(0.12, 0.05, 0.025), 0.7))
+  var sheet = Sheet { pixel: light.pixel }
+  for board in 0..2 {
+    if F32(board) >= @boards { break }
+    distance = block(at, vec2(0, 0.15 + F32(board) * 0.36), vec2(0.7, 0.13))
+    sheet.lay(distance - 0.06, post)
+    sheet.lay(distance, plank)
+  }
+
+  sheet.lay(line(at, vec2(0.72, 0), vec2(0.72, 0.85), 0.11), post)
+  sheet.color
+}
+
+pub type Badge { at: Vec2, need: Need }
+
+pub fn badges(farm: Farm) -> List<Badge> {
+  all = farm.plots.map(plot => {
+    at = picture.foot(farm.land, lattice.center(plot.flaw else middle(plot)))
+    Badge { at, need: needs.condition(farm, plot).need }
+  })
+
+  all.filter(badge => badge.need is not :time)
+}
+
+fn middle(plot: Plot) -> lattice.Cell {
+  cells = plot.cells.keys()
+  mean = lattice.average(cells)
+  cells.min_by(cell => lattice.distance(cell, mean)) else plot.first_cell
+}
+
+const badge_radius: F32 = 0.85
+const badge_lift: F32 = 1.3
+
+pub fn Badge.quad(self) -> Quad { Quad.square(@at - vec2(0, badge_lift), badge_radius * 1.8) }
+
+pub fn Badge.color(self, light: Light, point: Vec2) -> Rgba {
+  at = vec2(abs(point.x - @at.x), @at.y - badge_lift - point.y + sin(light.time * 3) * 0.1)
+    / badge_radius
+  var sheet = Sheet { pixel: light.pixel / badge_radius }
+  pin = min(disc(at, Vec2.zero(), 0.9), max(at.y + 0.6, (at.x - at.y - 1.3) * 0.7))
+  sheet.lay(pin - 0.13, white)
+  sheet.lay(pin, hue(@need))
+  sheet.lay(symbol(@need, at), white)
+  sheet.color
+}
+
+table hue(need: Need) -> Rgb {
+  :mending                 => rgb(0.75, 0.03, 0.02)
+  :notching or :less_water => rgb(0.28, 0.08, 0.5)
+  :flooding or :more_water => rgb(0.02, 0.18, 0.65)
+  :planting or :time       => rgb(0.03, 0.3, 0.04)
+  :reaping                 => rgb(0.7, 0.28, 0.01)
+}
+
+// Each symbol is the same on both sides, so `at.x` is never negative.
+fn symbol(need: Need, at: Vec2) -> F32 {
+  stem = line(at, vec2(0, -0.48), vec2(0, 0.48), 0.1)
+  match need {
+    :mending => max(stem - 0.04, 0.08 - abs(at.y + 0.24))
+    :notching => min(
+      line(at, vec2(0, -0.35), vec2(0.3, 0.25), 0.1),
+      line(at, vec2(0.3, 0.25), vec2(0.58, 0.25), 0.1),
+    )
+    :flooding | :more_water => min(stem, line(at, vec2(0, 0.5), vec2(0.4, 0.1), 0.1))
+    :less_water => min(stem, line(at, vec2(0, -0.5), vec2(0.4, -0.1), 0.1))
+    :planting | :time =>
+      min(max(stem, at.y), oval(at - vec2(0, at.x * 0.7), vec2(0.3, 0), vec2(0.3, 0.2)))
+    :reaping => min(
+      stem,
+      min(
+        line(at, vec2(0, 0.05), vec2(0.33, 0.35), 0.1),
+        line(at, vec2(0, -0.33), vec2(0.36, -0.03), 0.1),
+      ),
+    )
+  }
+}
