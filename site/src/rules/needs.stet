@@ -1,9 +1,9 @@
 // How a plot is doing as a whole, and what it needs next. This only advises. The rice itself goes
 // by the water in its own cell.
-import ./farm { Farm, planting_depth }
+import ./farm { Farm }
 import ./fields { Plot }
 import ./notches
-import ./rice { Rice }
+import ./rice { Rice, Stage }
 
 pub type Need = mending | notching | flooding | planting | more_water | less_water | time | reaping
 
@@ -28,7 +28,12 @@ pub fn condition(farm: Farm, plot: Plot) -> Condition {
 }
 
 fn need_of_crop(crop: Rice?, depth: Int) -> Need {
-  rice = crop else return if depth < 2 * planting_depth { :flooding } else { :planting }
+  rice = crop else return match Stage.seedling.fit(depth) {
+    :too_shallow => :flooding
+    :right => :planting
+    :too_deep => :less_water
+  }
+
   if rice.is_ripe() { return :reaping }
 
   match rice.stage().fit(depth) {

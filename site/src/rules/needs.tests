@@ -24,3 +24,5 @@ test "a farmer who does as each need says goes from bare earth to a harvest" {
   farm.survey()
   expect condition(farm, farm.plots[0]).need is :mending
 }
+
+expect need_of_crop(none, 101_000) is :less_water
