@@ -7,6 +7,8 @@ canvas { position: fixed; inset: 0; width: 100%; height: 100%; touch-action: non
 canvas.looking { cursor: grab; }
 
 .panel { padding: 0.6rem 0.85rem; border-radius: 12px; color: #f6f1e2; background: #12232bd4; box-shadow: 0 2px 12px #0003; }
+.panel h2 { font-size: 1rem; }
+.panel p { margin: 0; line-height: 1.35; }
 .notice { position: fixed; inset: 1rem auto auto 1rem; }
 .toasts { --toasts-inset: auto 0.75rem 5.5rem auto; }
 
@@ -16,11 +18,43 @@ canvas.looking { cursor: grab; }
 .tools button[aria-pressed="true"] { color: var(--ink); background: var(--gold); }
 .tools svg { width: 20px; height: 20px; }
 
-.options { position: fixed; inset: 0.75rem 0.75rem auto auto; display: flex; align-items: center; gap: 2px; padding: 4px 4px 4px 0.75rem; }
+.corners { position: fixed; inset: 0.6rem 0.6rem auto; display: flex; justify-content: space-between; align-items: start; gap: 0.4rem; pointer-events: none; }
+.corners .panel { pointer-events: auto; }
+.corners .stack { --gap: 0.4rem; align-items: end; justify-items: end; }
+
+.summary { width: 21rem; }
+.summary h1 { font-size: 1.25rem; font-weight: normal; color: var(--gold); }
+.summary .stormy { color: #ffb59c; }
+.tally { display: flex; gap: 1rem; margin: 0.2rem 0; padding: 0; list-style: none; font-weight: 600; }
+
+.field { position: fixed; inset: auto auto 0.6rem 0.6rem; width: 16.5rem; pointer-events: none; }
+.field .need { color: var(--gold); }
+.gauge { position: relative; height: 10px; margin: 0.5rem 0; border-radius: 3px; background: #fff2; }
+.gauge .depth { height: 100%; border-radius: 3px; background: #6db8ea; transition: width 0.2s linear; }
+.gauge .wanted { position: absolute; inset-block: -3px; border: 2px solid var(--gold); border-radius: 4px; }
+
+.books { margin: 0; padding-block: 0.35rem; border: 0; font-size: 13px; }
+.books summary { min-height: 0; padding: 0.15rem 0; }
+.books h2 { margin-top: 0.5rem; }
+.books dl { display: block; margin: 0; font-variant-numeric: tabular-nums; }
+.books dl div { display: flex; justify-content: space-between; width: 16rem; }
+.books dt, .books dd { margin: 0; color: inherit; }
+.books .source { color: var(--gold); }
+.books .balance { border-top: 1px solid #fff4; }
+
+.options { display: flex; align-items: center; gap: 2px; padding: 4px 4px 4px 0.75rem; }
 .options label { margin-right: 0.5rem; white-space: nowrap; }
 .options button[aria-pressed="true"] { color: var(--ink); background: var(--gold); }
 
+@media (max-width: 1260px) {
+  .field { bottom: 5rem; }
+}
+
 @media (max-width: 720px) {
+  .corners { flex-direction: column; align-items: stretch; }
+  .summary { width: auto; }
+  .field { bottom: 9.5rem; }
+  .toasts { --toasts-inset: auto 0.6rem 9.5rem auto; }
   .tools { display: grid; grid-template-columns: repeat(5, auto); width: auto; margin: 0 0.5rem; }
   .tools button { min-width: 0; padding-inline: 0.2rem; font-size: 11px; }
 }

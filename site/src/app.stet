@@ -2,7 +2,10 @@
 import browser
 import widgets/toasts
 import widgets/tooltips
+import ./panels/books { Books }
+import ./panels/field_card { FieldCard }
 import ./panels/options { Options }
+import ./panels/status { Status }
 import ./panels/toolbar { Toolbar }
 import ./play/controls
 import ./play/session
@@ -23,8 +26,12 @@ view Page() {
     ></canvas>
     if session.has_gpu == false {
       <p class="panel notice">"This page needs WebGPU."</p>
-    } else {
-      <Options/>
+    } else if session.report is some(report) {
+      <div class="corners">
+        <Status report={report}/>
+        <div class="stack"><Options/><Books accounts={report.accounts}/></div>
+      </div>
+      if report.pointed is some(condition) { <FieldCard condition={condition}/> }
       <Toolbar/>
     }
     <toasts.ToastList/>

@@ -1,4 +1,4 @@
-import test_tabs { css, open_tab, wait }
+import test_tabs { BrowserTab, css, open_tab, wait }
 import ./browsing {
   color, drag, use, is_brown, is_golden, is_green, is_red, is_watery, look, open_game,
 }
@@ -67,6 +67,9 @@ test "a field goes from water to green to gold, and is bare again once it's reap
   use(tab, "Reap", 415, 303)
   look(tab)
   expect not is_golden(color(tab, 415, 305))
+
+  // One tap planted about thirty cells, and each gives nearly 720 grams.
+  expect tab.texts(css(".tally li"))[2] == "21 kg of rice"
 }
 
 test "a villager waits by the door, and goes off to carve when asked" {
@@ -81,4 +84,32 @@ test "a villager waits by the door, and goes off to carve when asked" {
   wait(4s)
   look(tab)
   expect not is_red(color(tab, 370, 178)) and is_watery(color(tab, 400, 212))
+}
+
+test "the panels follow a first field, and the accounts balance" {
+  set_time_limit(10m)
+  tab = open_game()
+  expect tab.texts(css(".tally li")) == ["Day 1", "0 fields", "0 kg of rice"]
+  expect tab.has_text(css(".summary p"), "Drag the hoe")
+
+  drag(tab, (420, 303), (450, 303))
+  expect tab.texts(css(".tally li"))[1] == "1 field" and tab.is_visible("It needs a notch.")
+  use(tab, "Shallow notch", 450, 303)
+  wait(15s)
+  expect tab.is_visible("Choose Plant, and drag over the water.")
+
+  // The spring stands nearly 4 cm over a sill of 4.
+  expect tab.texts(css(".field p")) == ["7.7 cm deep, wants 2 to 10", "It's ready to plant."]
+
+  tab.click("Pause")
+  tab.click(css(".books summary"))
+  wait(1s)
+  [spring, rain, on_hill, soaked, dried, ran_off, 0, dug, heap, 0, 0, 0] =
+    figures_in_books(tab) else panic("something is unaccounted for")
+  expect spring == on_hill + soaked + dried + ran_off and rain == 0 and soaked > dried > 0
+  expect 15 * 1_440_000 < spring < 17 * 1_440_000 and dug == heap > 0
+}
+
+fn figures_in_books(tab: BrowserTab) -> List<Int> {
+  tab.texts(css(".books dd")).filter_map(text => text.replace(",", "").replace(".", "").to_int())
 }

@@ -8,6 +8,7 @@ import ../rules/lattice
 import ../rules/tools { Gesture, Snag, Tool }
 import ../rules/weather { ticks_per_second }
 import ../rules/world { World }
+import ./report { Report }
 
 // The points are in the picture.
 pub type Input = press(Tool, Vec2) | drag(Vec2) | release
@@ -44,4 +45,8 @@ pub fn Game.cursor(self, tool: Tool?, pointer: Vec2?) -> Cursor {
   (some(held), some(at)) = (tool, pointer) else return cursor.hidden
   place = place_under(@world.farm.land, at)
   Cursor(held, place, @gesture?.stroke.tier else hill.tier(lattice.nearest(place)))
+}
+
+pub fn Game.report(self, pointer: Vec2?) -> Report {
+  Report(@world, pointer.map(at => lattice.nearest(place_under(@world.farm.land, at))))
 }

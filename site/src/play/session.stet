@@ -7,6 +7,7 @@ import ../draw/scene { Scene }
 import ../rules/tools { Snag }
 import ./controls
 import ./game { Game }
+import ./report { Report }
 
 const report_interval_ms = 190.0
 
@@ -17,6 +18,7 @@ pub table Pace | speed: F64 | label: Str {
 }
 
 pub var has_gpu: Bool? = none
+pub var report: Report? = none
 pub var pace = Pace.steady
 pub var villagers_help = false
 
@@ -56,6 +58,7 @@ pub fn play(canvas: HTMLCanvasElement) {
     game.advance(seconds * @pace.speed, @villagers_help)
     if now >= next_report {
       next_report = now + report_interval_ms
+      @report = game.report(controls.pointer)
       scene.update_badges(game.world, controls.tool is not none)
     }
 
