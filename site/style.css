@@ -46,6 +46,11 @@ canvas.looking { cursor: grab; }
 .options label { margin-right: 0.5rem; white-space: nowrap; }
 .options button[aria-pressed="true"] { color: var(--ink); background: var(--gold); }
 
+.help { width: 36rem; }
+.help h2 { outline: none; }
+.help p { margin-block: 0.7rem; }
+.help b { color: var(--gold); }
+
 @media (max-width: 1260px) {
   .field { bottom: 5rem; }
 }

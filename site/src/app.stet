@@ -3,6 +3,7 @@ import browser
 import widgets/toasts
 import widgets/tooltips
 import ./panels/books { Books }
+import ./panels/commands
 import ./panels/field_card { FieldCard }
 import ./panels/options { Options }
 import ./panels/status { Status }
@@ -11,7 +12,7 @@ import ./play/controls
 import ./play/session
 
 view Page() {
-  <main class="dark">
+  <main class="dark" on.keydown={commands.hear(event)}>
     <canvas
       role="img"
       aria-label="A hill in a lake, with a spring near its top. Drag over it to use the chosen tool."

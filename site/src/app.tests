@@ -113,3 +113,34 @@ test "the panels follow a first field, and the accounts balance" {
 fn figures_in_books(tab: BrowserTab) -> List<Int> {
   tab.texts(css(".books dd")).filter_map(text => text.replace(",", "").replace(".", "").to_int())
 }
+
+test "keys choose tools, a tool that can't work says why, and there's help" {
+  set_time_limit(10m)
+  tab = open_game()
+  tab.press("5")
+  expect tab.attribute("Plant", "aria-pressed") == "true"
+  drag(tab, (250, 350), (260, 350))
+  expect tab.has_text(css(".toast"), "That isn't a field.")
+
+  tab.click("How to play")
+  expect tab.is_visible("How to farm the hill")
+  tab.click("Back to the hill")
+  expect not tab.is_visible("How to farm the hill")
+}
+
+test "two fingers zoom without digging, and one finger digs" {
+  set_time_limit(10m)
+  tab = open_game(has_touch_screen: true)
+  tab.finger_down(css("canvas"), 300, 350)
+  tab.finger_down(css("canvas"), 400, 350, finger: 2)
+  tab.finger_move(css("canvas"), 500, 350, finger: 2)
+  tab.finger_up(finger: 2)
+  tab.finger_up()
+  look(tab)
+  expect tab.is_visible("0 fields") and is_green(color(tab, 20, 500))
+
+  tab.finger_down(css("canvas"), 300, 350)
+  tab.finger_up()
+  wait(300ms)
+  expect tab.is_visible("1 field")
+}

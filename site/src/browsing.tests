@@ -2,9 +2,10 @@
 import test_tabs { BrowserTab, TestColor, css, open_blank_tab, wait }
 
 // At this size, a unit of the picture is 8 pixels. Drawing is slow, so it's off until `look`.
-pub fn open_game() -> BrowserTab {
+pub fn open_game(has_touch_screen: Bool = false) -> BrowserTab {
   tab = open_blank_tab()
   tab.add_gpu()
+  if has_touch_screen { tab.add_touch_screen() }
   tab.resize(896, 640)
   tab.visit("/")
   tab.set_gpu_drawing(false)

@@ -9,7 +9,10 @@ pub view Books(accounts: List<Account>) {
       <dl>
         for entry in account.sources { <Line entry={entry} class="source"/> }
         for entry in account.uses { <Line entry={entry}/> }
-        <Line entry={Entry { label: "Unaccounted for", milliliters: account.missing() }} class="balance"/>
+        <Line
+          entry={Entry { label: "Unaccounted for", milliliters: account.missing() }}
+          class="balance"
+        />
       </dl>
     }
   </details>

@@ -11,9 +11,15 @@ pub view FieldCard(condition: Condition) {
     <h2>"{title(condition)} · {condition.area} m²"</h2>
     <div class="gauge" aria-hidden="true">
       <div class="depth" style.width="{percent(condition.depth)}%"></div>
-      <div class="wanted" style.left="{percent(stage.shallowest)}%" style.width="{percent(stage.deepest - stage.shallowest)}%"></div>
+      <div
+        class="wanted"
+        style.left="{percent(stage.shallowest)}%"
+        style.width="{percent(stage.deepest - stage.shallowest)}%"
+      ></div>
     </div>
-    <p>"{cm(condition.depth).to_fixed(1)} cm deep, wants {cm(stage.shallowest).to_fixed(0)} to {cm(stage.deepest).to_fixed(0)}"</p>
+    <p>
+      "{cm(condition.depth).to_fixed(1)} cm deep, wants {cm(stage.shallowest).to_fixed(0)} to {cm(stage.deepest).to_fixed(0)}"
+    </p>
     <p class="need">{describe(condition.need)}</p>
   </aside>
 }
@@ -29,12 +35,12 @@ fn title(condition: Condition) -> Text {
 }
 
 table describe(need: Need) -> Str {
-  :mending => "Mend it at the red mark, with Bank or the hoe."
-  :notching => "It needs a notch."
-  :flooding => "It needs water from above."
-  :planting => "It's ready to plant."
+  :mending    => "Mend it at the red mark, with Bank or the hoe."
+  :notching   => "It needs a notch."
+  :flooding   => "It needs water from above."
+  :planting   => "It's ready to plant."
   :more_water => "Too shallow: raise the notch, or send more water."
   :less_water => "Too deep: lower the notch, or cut another."
-  :time => "The rice is thriving."
-  :reaping => "It's ready to reap."
+  :time       => "The rice is thriving."
+  :reaping    => "It's ready to reap."
 }

@@ -1,6 +1,7 @@
 // The switches in the top corner.
 import icons { Icon }
 import ../play/session { Pace }
+import ./help { Help }
 
 pub view Options() {
   <div class="panel options">
@@ -24,6 +25,7 @@ pub view Options() {
         <Icon name={icon(pace)}/>
       </button>
     }
+    <Help/>
   </div>
 }
 

@@ -10,7 +10,7 @@ pub view Status(report: Report) {
       <li>{report.field_count.with_noun("field", "fields")}</li>
       <li>"{report.kilograms.with_commas()} kg of rice"</li>
     </ul>
-    <p role="status" class.stormy={warning(report.spell) is some(_)}>{advice(report)}</p>
+    <p role="status" class.stormy={warning(report.spell) is not none}>{advice(report)}</p>
   </header>
 }
 
@@ -22,19 +22,19 @@ fn advice(report: Report) -> Text {
 }
 
 table warning(spell: Spell) -> Str? {
-  :gathering => "A storm is coming. More notches will keep a full field from bursting its bank."
-  :storm => "Storm! Water that runs over a bank cuts it down. Mend any breach with Bank."
+  :gathering         => "A storm is coming. More notches will keep a full field from bursting its bank."
+  :storm             => "Storm! Water that runs over a bank cuts it down. Mend any breach with Bank."
   :fair or :clearing => none
 }
 
 table teach(lesson: Lesson) -> Str {
-  :carve => "Drag the hoe across the stream to level your first field. Or let the villagers help, and watch."
-  :notch => "Choose Shallow notch and tap your field, so that spare water can spill out."
-  :flood => "Let the field fill to a shallow notch. If the stream misses it, dig a ditch."
-  :plant => "Choose Plant, and drag over the water."
-  :wait => "Seedlings like it shallow. While they root, level another field below the notch."
+  :carve  => "Drag the hoe across the stream to level your first field. Or let the villagers help, and watch."
+  :notch  => "Choose Shallow notch and tap your field, so that spare water can spill out."
+  :flood  => "Let the field fill to a shallow notch. If the stream misses it, dig a ditch."
+  :plant  => "Choose Plant, and drag over the water."
+  :wait   => "Seedlings like it shallow. While they root, level another field below the notch."
   :deepen => "Growing rice wants more water. Its field needs a Deep notch."
-  :drain => "Rice ripens on drained ground. Its field needs a Drain notch."
-  :reap => "It's golden. Choose Reap, and drag over it."
+  :drain  => "Rice ripens on drained ground. Its field needs a Drain notch."
+  :reap   => "It's golden. Choose Reap, and drag over it."
   :spread => "Now spread across the hill. Tap a bank with a notch to feed the field below it."
 }

@@ -41,7 +41,10 @@ pub type Lesson = carve | notch | flood | plant | wait | deepen | drain | reap |
 
 // It's for whichever field has come the furthest.
 fn lesson(conditions: [Condition], has_reaped: Bool) -> Lesson? {
-  if has_reaped { return if conditions.size < 5 { :spread } else { none } }
+  if has_reaped {
+    return if conditions.size < 5 { :spread } else { none }
+  }
+
   conditions.map(lesson_for).max_by(step => Int(step)) else :carve
 }
 
@@ -55,8 +58,8 @@ fn lesson_for(condition: Condition) -> Lesson {
   }
 }
 
-// Where something came from, and where it is now. Each entry is counted by itself, and none is worked
-// out from the others.
+// Where something came from, and where it is now. Each entry is counted by itself, and none is
+// worked out from the others.
 pub data Account { key title: Text, sources: List<Entry>, uses: List<Entry> }
 pub data Entry { key label: Text, milliliters: Int }
 
@@ -64,13 +67,22 @@ fn accounts(land: Land) -> List<Account> {
   water = Account {
     title: "Water",
     sources: [entry("From the spring", land.from_spring), entry("From rain", land.from_rain)],
-    uses: [entry("On the hill", total(land.water)), entry("Soaked away", land.soaked), entry("Dried by the sun", land.dried), entry("Run off to the lake", land.ran_off)],
+    uses: [
+      entry("On the hill", total(land.water)),
+      entry("Soaked away", land.soaked),
+      entry("Dried by the sun", land.dried),
+      entry("Run off to the lake", land.ran_off),
+    ],
   }
 
   earth = Account {
     title: "Earth",
     sources: [entry("Gone from the ground", land.earth_at_start - total(land.ground))],
-    uses: [entry("On the heap", land.heap), entry("Loose as silt", total(land.silt)), entry("Washed into the lake", land.washed_away)],
+    uses: [
+      entry("On the heap", land.heap),
+      entry("Loose as silt", total(land.silt)),
+      entry("Washed into the lake", land.washed_away),
+    ],
   }
 
   [water, earth]

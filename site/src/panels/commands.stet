@@ -1,0 +1,30 @@
+// The keyboard's shortcuts.
+import widgets/shortcuts { Command }
+import ./toolbar { Choice }
+import ../play/controls
+import ../play/session
+
+pub type Action = choose(Choice) | pause | hurry | villagers
+
+pub const all: List<Command<Action>> = Choice.all.map(choice => Command {
+  id: Action.choose(choice),
+  label: choice.label,
+  keys: choice.shortcut,
+})
+  + [
+    Command { id: Action.pause, label: "Pause or play", keys: "p" },
+    Command { id: Action.hurry, label: "Fast or steady", keys: "f" },
+    Command { id: Action.villagers, label: "Villagers help or rest", keys: "v" },
+  ]
+
+var listener = shortcuts.Listener()
+
+pub fn hear(key: KeyEvent) {
+  action = @listener.press(key, all) else return
+  match action {
+    :choose(choice) => controls.choose(choice.tool)
+    :pause => session.set_pace(if session.pace is :paused { :steady } else { :paused })
+    :hurry => session.set_pace(if session.pace is :fast { :steady } else { :fast })
+    :villagers => session.set_villagers_help(not session.villagers_help)
+  }
+}
