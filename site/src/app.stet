@@ -1,5 +1,6 @@
 // The page: the hillside fills the window, and the panels float over it.
 import browser
+import widgets/dialog
 import widgets/toasts
 import widgets/tooltips
 import ./panels/books { Books }
@@ -35,6 +36,7 @@ view Page() {
       if report.pointed is some(condition) { <FieldCard condition={condition}/> }
       <Toolbar/>
     }
+    <dialog.ConfirmDialog/>
     <toasts.ToastList/>
     <tooltips.Tooltips/>
   </main>

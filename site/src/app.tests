@@ -1,6 +1,6 @@
 import test_tabs { BrowserTab, css, open_tab, wait }
 import ./browsing {
-  color, drag, use, is_brown, is_golden, is_green, is_red, is_watery, look, open_game,
+  color, drag, use, is_brown, is_golden, is_green, is_red, is_watery, look, open_game, open_game_at,
 }
 
 with test_tabs
@@ -143,4 +143,38 @@ test "two fingers zoom without digging, and one finger digs" {
   tab.finger_up()
   wait(300ms)
   expect tab.is_visible("1 field")
+}
+
+test "the hill outlasts a lost GPU and a reload, until the player starts over" {
+  set_time_limit(10m)
+  tab = open_game()
+  drag(tab, (220, 360), (250, 380))
+  tab.lose_gpu()
+  wait(11s)
+  look(tab)
+  expect is_brown(color(tab, 224, 348))
+
+  tab.reload()
+  tab.set_gpu_drawing(false)
+  wait(300ms)
+  expect tab.is_visible("1 field")
+
+  for button in ["How to play", "Start over", "Clear the hill"] { tab.click(button) }
+  wait(300ms)
+  expect tab.is_visible("0 fields")
+}
+
+test "a storm darkens the sky, muddies the stream and is announced, and lamps burn at night" {
+  set_time_limit(10m)
+  tab = open_game_at(262)
+  wait(10s)
+  look(tab)
+  stream = color(tab, 440, 300)
+  expect color(tab, 560, 60).b < 150 and stream.r > stream.b and not is_green(stream)
+  expect tab.has_text(css(".summary p"), "Storm!") and tab.is_visible("Day 2")
+  tab.close()
+
+  night = open_game_at(180)
+  look(night)
+  expect color(night, 250, 350).g < 110 and color(night, 353, 173).r > 220
 }

@@ -1,5 +1,7 @@
 // Steps for tests that play the game in a tab that has a GPU.
+import json
 import test_tabs { BrowserTab, TestColor, css, open_blank_tab, wait }
+import ./rules/farm { Farm }
 
 // At this size, a unit of the picture is 8 pixels. Drawing is slow, so it's off until `look`.
 pub fn open_game(has_touch_screen: Bool = false) -> BrowserTab {
@@ -11,6 +13,15 @@ pub fn open_game(has_touch_screen: Bool = false) -> BrowserTab {
   tab.set_gpu_drawing(false)
   tab.set_frame_rate(10)
   wait(200ms)
+  tab
+}
+
+// Opens a saved game, in which the bare hill has reached this time.
+pub fn open_game_at(second: Size) -> BrowserTab {
+  tab = open_game()
+  tab.store(:local, "terraces", json.encode(Farm(start_second: second).snapshot()))
+  tab.reload()
+  tab.set_gpu_drawing(false)
   tab
 }
 

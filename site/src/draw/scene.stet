@@ -16,25 +16,21 @@ import ./plants
 import ./relief { Relief }
 import ./scenery
 
-// It keeps what's too slow to work out for every frame.
-pub type Scene { layout: List<patches.Nudge>, badges: List<marks.Badge> = [] }
+// It keeps what's too slow to work out for every frame. `seconds` is the clock for things that sway
+// and drift, which don't hurry when the game does.
+pub type Scene { layout: List<patches.Nudge>, badges: List<marks.Badge> = [], seconds: F64 = 0.0 }
 
 pub fn Scene.new() -> Scene { Scene { layout: patches.nudges() } }
+
+pub fn Scene.animate(edit self, seconds: F64) { @seconds += seconds }
 
 pub fn Scene.update_badges(edit self, world: World, are_shown: Bool) {
   @badges = if are_shown { marks.badges(world.farm) } else { [] }
 }
 
-pub fn Scene.draw(
-  self,
-  canvas: HTMLCanvasElement,
-  world: World,
-  camera: Camera2d,
-  cursor: Cursor,
-  time: F32,
-) {
+pub fn Scene.draw(self, canvas: HTMLCanvasElement, world: World, camera: Camera2d, cursor: Cursor) {
   var frame = Frame.new(canvas)
-  light = Light(time, camera.size.y / F32(frame.height), world.farm.weather())
+  light = Light(F32(@seconds), camera.size.y / F32(frame.height), world.farm.weather())
   sky = frame.render_to_texture(768, 384, transparent, (edit pass) => {
     pass.camera = backdrop.sky_extent
     pass.fill(pixel => backdrop.paint_sky(light, pixel.position_2d()))

@@ -2,6 +2,7 @@
 import icons { Icon }
 import widgets/dialog
 import widgets/shortcuts
+import ../play/session
 import ./commands
 
 pub view Help() {
@@ -36,8 +37,28 @@ pub view Help() {
       </p>
       <details><summary>"Keys"</summary><shortcuts.Sheet commands={commands.all}/></details>
       <footer>
+        <button
+          on.click={
+            @is_open = false
+            start_over()
+          }
+        >
+          "Start over"
+        </button>
         <button class="primary" on.click={@is_open = false}>"Back to the hill"</button>
       </footer>
     </dialog.Dialog>
   }
+}
+
+action start_over() {
+  skip if running
+
+  is_sure = await dialog.confirm(
+    "Start over with a bare hill?",
+    detail: "Your terraces and your harvest will be lost.",
+    accept: "Clear the hill",
+    is_destructive: true,
+  )
+  if is_sure { session.start_over() }
 }

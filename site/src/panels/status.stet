@@ -1,5 +1,6 @@
 // The score, the weather, and a word on what to do next.
 import ../play/report { Lesson, Report }
+import ../play/saving
 import ../rules/weather { Spell }
 
 pub view Status(report: Report) {
@@ -11,6 +12,7 @@ pub view Status(report: Report) {
       <li>"{report.kilograms.with_commas()} kg of rice"</li>
     </ul>
     <p role="status" class.stormy={warning(report.spell) is not none}>{advice(report)}</p>
+    if saving.has_failed { <small>"This browser won't save your hill."</small> }
   </header>
 }
 

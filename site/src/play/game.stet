@@ -15,7 +15,7 @@ pub type Input = press(Tool, Vec2) | drag(Vec2) | release
 
 pub type Game { pub readonly world: World, gesture: Gesture? = none, ticks_due: F64 = 0.25 }
 
-pub fn Game.new() -> Game { Game { world: World(Farm()) } }
+pub fn Game.new(take farm: Farm) -> Game { Game { world: World(farm) } }
 
 pub fn Game.obey(edit self, input: Input) -> Snag? {
   match input {

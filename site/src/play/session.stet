@@ -4,12 +4,15 @@ import gpu
 import graphics
 import widgets/toasts
 import ../draw/scene { Scene }
+import ../rules/farm { Farm }
 import ../rules/tools { Snag }
 import ./controls
 import ./game { Game }
 import ./report { Report }
+import ./saving
 
 const report_interval_ms = 190.0
+const save_interval_ms = 10_000.0
 
 pub table Pace | speed: F64 | label: Str {
   paused       | 0.0        | "Pause"
@@ -21,7 +24,9 @@ pub var has_gpu: Bool? = none
 pub var report: Report? = none
 pub var pace = Pace.steady
 pub var villagers_help = false
+var is_starting_over = false
 
+pub fn start_over() { @is_starting_over = true }
 pub fn set_pace(chosen: Pace) { @pace = chosen }
 pub fn set_villagers_help(is_on: Bool) { @villagers_help = is_on }
 
@@ -40,9 +45,10 @@ task find_gpu {
 
 // The game keeps nothing on the GPU, so it only waits while that's gone.
 pub fn play(canvas: HTMLCanvasElement) {
-  var game = Game()
-  var scene = Scene()
-  var last_frame = await Window.next_frame(), scenery_time = 0.0, next_report = 0.0
+  var game = Game(saving.load()), scene = Scene()
+  var last_frame = await Window.next_frame()
+  var next_report = 0.0
+  var next_save = last_frame + save_interval_ms
   loop {
     now = await Window.next_frame()
 
@@ -51,28 +57,40 @@ pub fn play(canvas: HTMLCanvasElement) {
     last_frame = now
     if @has_gpu != true { continue }
 
-    for input in controls.take_inputs() {
-      if game.obey(input) is some(snag) { toasts.show(explain(snag)) }
-    }
-
-    game.advance(seconds * @pace.speed, @villagers_help)
+    advance(edit game, seconds)
     if now >= next_report {
       next_report = now + report_interval_ms
       @report = game.report(controls.pointer)
       scene.update_badges(game.world, controls.tool is not none)
     }
 
-    if @pace is not :paused { scenery_time += seconds }
-    graphics.resize_to_display(canvas, most_pixels: 3_000_000)
-    camera = controls.viewpoint.camera(F32(canvas.width) / F32(max(canvas.height, 1)))
-    scene.draw(
-      canvas,
-      game.world,
-      camera,
-      game.cursor(controls.tool, controls.pointer),
-      F32(scenery_time),
-    )
+    if now >= next_save {
+      next_save = now + save_interval_ms
+      saving.save(game.world.farm)
+    }
+
+    if @pace is not :paused { scene.animate(seconds) }
+    draw(canvas, scene, game)
   }
+}
+
+fn advance(edit game: Game, seconds: F64) {
+  if replace(edit @is_starting_over, false) {
+    game = Game(Farm())
+    saving.save(game.world.farm)
+  }
+
+  for input in controls.take_inputs() {
+    if game.obey(input) is some(snag) { toasts.show(explain(snag)) }
+  }
+
+  game.advance(seconds * @pace.speed, @villagers_help)
+}
+
+fn draw(canvas: HTMLCanvasElement, scene: Scene, game: Game) {
+  graphics.resize_to_display(canvas, most_pixels: 3_000_000)
+  camera = controls.viewpoint.camera(F32(canvas.width) / F32(max(canvas.height, 1)))
+  scene.draw(canvas, game.world, camera, game.cursor(controls.tool, controls.pointer))
 }
 
 table explain(snag: Snag) -> Str {

@@ -1,5 +1,6 @@
 // The hillside as a whole: the spring runs, storms pass, water soaks away, and rice grows in the
 // fields.
+import json { Json }
 import ./erosion
 import ./fields { Plot }
 import ./flow { Flow }
@@ -44,6 +45,33 @@ pub fn Farm.new(start_second: Size = 0) -> Farm {
     crops,
     ticks: start_second * ticks_per_second,
   }
+}
+
+// All that's needed to carry on later. The currents are left out, and pick up again in a moment.
+pub type Snapshot {
+  land: Land,
+  works: Works,
+  crops: List<Rice?>,
+  harvested_grams: Size,
+  ticks: Size,
+} where crops.size == cell_count
+
+pub Snapshot is Json
+
+pub fn Farm.snapshot(self) -> Snapshot {
+  Snapshot {
+    land: @land,
+    works: @works,
+    crops: @crops,
+    harvested_grams: @harvested_grams,
+    ticks: @ticks,
+  }
+}
+
+pub fn Farm.restore(take saved: Snapshot) -> Farm {
+  Snapshot { land, works, crops, harvested_grams, ticks } = take saved
+  plots = fields.survey(land, works)
+  Farm { land, works, flow: Flow(), plots, crops, harvested_grams, ticks }
 }
 
 pub fn Farm.plot_at(self, cell: Cell) -> read Plot? {

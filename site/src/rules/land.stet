@@ -1,5 +1,6 @@
 // All of the world's earth and water. Other modules decide what should move, but only this one can
 // move it, so nothing that they do can unbalance the books.
+import json { Json }
 import ./lattice { Cell, cell_count }
 
 pub type Source = spring | rain
@@ -25,6 +26,8 @@ pub type Land {
   claim every method { @earth_at_start == old @earth_at_start }
   // Every unit of water that has arrived is still here, or has left in one of three ways.
   claim @water.sum() + @soaked + @dried + @ran_off == @from_spring + @from_rain
+
+pub Land is Json
 
 pub fn Land.new(take ground: List<Size>) -> Land {
   require ground.size == cell_count

@@ -20,6 +20,13 @@ test "a bank lets over only the water that stands above it, with its share of th
   expect land.spill(0, 1, 999) == 0
 }
 
+test "a save reads back, unless its accounts don't balance" {
+  saved = json.encode(plain())
+  expect json.try_decode<Land>(saved) == plain()
+  name = each("heap", "soaked")
+  expect json.try_decode<Land>(saved.replace("\"{name}\":0", "\"{name}\":1")) is none
+}
+
 test "each gain and loss is entered under its own name" {
   var land = plain()
   land.add_water(0, 40, :spring)

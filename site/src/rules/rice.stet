@@ -1,4 +1,5 @@
 // The rice in one cell. It's tended twice a second, by the depth of the water in that same cell.
+import json { Json }
 import ./hill { mm }
 
 const full_growth = 180
@@ -20,6 +21,7 @@ pub fn Stage.fit(self, depth: Int) -> Fit {
 }
 
 pub data Rice { growth: Growth = 0, vigor: Vigor = full_vigor }
+pub Rice is Json
 
 pub fn Rice.stage(self) -> Stage {
   if @growth < 50 { :seedling } else if @growth < 130 { :growing } else { :ripening }

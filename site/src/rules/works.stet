@@ -1,5 +1,6 @@
 // What each cell has been made into, and how high that should stand. Storms may leave the real
 // ground higher or lower.
+import json { Json }
 import ./hill { mm }
 import ./land { Land }
 import ./lattice { Cell, cell_count }
@@ -20,6 +21,10 @@ const ditch_depth = 350 * mm
 pub type Role = wild | ditch | floor | bank | notch(Sill)
 
 pub type Works { pub readonly roles: List<Role> } where roles.size == cell_count
+
+pub Sill is Json
+pub Role is Json
+pub Works is Json
 
 pub fn Works.new() -> Works { Works { roles: List.filled(cell_count, Role.wild) } }
 
