@@ -7,7 +7,7 @@ import ./flow { Flow }
 import ./hill { mm }
 import ./land { Land }
 import ./lattice { Cell, cell_count }
-import ./rice { Rice }
+import ./rice { Rice, suits }
 import ./weather { Weather, ticks_per_second }
 import ./works { Works }
 
@@ -109,6 +109,21 @@ fn Farm.beat(edit self, now: Weather) {
     for cell in hill.cells { @land.lose_water(cell, sun_dries_per_beat, :drying) }
   }
 
+  @tend_rice()
+}
+
+fn Farm.tend_rice(edit self) {
+  // No plant ever grows outside a sound bank, or in water that doesn't suit it.
+  claim every cell in 0..cell_count {
+    if (old @crops)[cell] is some(before)
+        and @crops[cell] is some(after)
+        and after.growth > before.growth {
+      suits(before, @land.water[cell]) and any plot in @plots {
+        plot.cells.has(cell) and fields.is_enclosed(@land, @works, plot.cells, plot.level)
+      }
+    }
+  }
+
   @survey()
   grow(edit @crops, @land, cells_in_fields(@plots))
 }
@@ -127,9 +142,15 @@ fn Farm.soak(edit self) {
 }
 
 fn cells_in_fields(plots: [Plot]) -> List<Bool> {
+  claim result.size == cell_count
+  claim every cell in 0..cell_count {
+    result[cell] == any plot in plots { plot.is_field() and plot.cells.has(cell) }
+  }
+
   var is_in_field = List.filled(cell_count, false)
   for plot in plots {
-    for cell in plot.cells { is_in_field[cell] = plot.is_field() }
+    if not plot.is_field() { continue }
+    for cell in plot.cells { is_in_field[cell] = true }
   }
 
   is_in_field

@@ -25,7 +25,7 @@ pub fn Plot.is_field(self) -> Bool { @flaw is none }
 
 // The floor is level, and every way out of it is over a bank or through a notch. A notch is no
 // lower than the floor, and has bank standing on two sides, so a wide gap doesn't pass for one.
-spec fn is_enclosed(land: Land, works: Works, cells: Set<Cell>, level: Int) -> Bool {
+pub spec fn is_enclosed(land: Land, works: Works, cells: Set<Cell>, level: Int) -> Bool {
   every cell in cells {
     level <= land.ground[cell] <= level + 12 * mm and every next in neighbors(cell) {
       cells.has(next)

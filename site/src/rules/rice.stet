@@ -34,7 +34,7 @@ pub fn Rice.maturity(self) -> F32 { F32(@growth) / full_growth }
 
 pub fn Rice.weakness(self) -> F32 { 1 - F32(@vigor) / full_vigor }
 
-spec fn suits(rice: Rice, depth: Int) -> Bool {
+pub spec fn suits(rice: Rice, depth: Int) -> Bool {
   (rice.growth < 50 and 20 * mm <= depth <= 100 * mm)
     or (50 <= rice.growth < 130 and 110 * mm <= depth <= 190 * mm)
     or (130 <= rice.growth and depth <= 50 * mm)
