@@ -75,7 +75,7 @@ fn Gesture.work(edit self, edit farm: Farm) -> Bool {
   match @tool {
     :hoe => @stroke.carve(edit farm.works, edit farm.land, @at)
     :notch(_) => false
-    :plant => lattice.within(crop_radius, @at).count(cell => farm.plant(cell)) > 0
+    :plant => plant(edit farm, @at)
     :reap => lattice.within(crop_radius, @at).count(cell => farm.reap(cell)) > 0
     :bank if @is_mending => mend(edit farm, @at)
     :bank => make_all(edit farm, [lattice.nearest(@at)], :bank)
@@ -90,6 +90,15 @@ fn Gesture.work(edit self, edit farm: Farm) -> Bool {
 fn make_all(edit farm: Farm, cells: [Cell], role: Role) -> Bool {
   for cell in cells { farm.make(cell, role) }
   cells.any(is_workable)
+}
+
+// Seedlings don't stray over a bank, or the next field would get a crop of two ages.
+fn plant(edit farm: Farm, at: Vec2) -> Bool {
+  under_hand =
+    lattice.within(2, at).first_where(cell => farm.works.roles[cell] is :floor) else return false
+  plot = farm.plot_at(under_hand) else return false
+  reached = lattice.within(crop_radius, at).filter(cell => plot.cells.has(cell))
+  reached.count(cell => farm.plant(cell)) > 0
 }
 
 fn mend(edit farm: Farm, at: Vec2) -> Bool {

@@ -46,6 +46,16 @@ test "a ditch leads the stream to a field that's off to one side" {
   expect depths(farm, field).0 > 100
 }
 
+test "planting stays in the field that's under the hand" {
+  var farm = Farm()
+  (upper, lower) = (terrace(edit farm, 7), terrace(edit farm, 6))
+  _ = tap(edit farm, :notch(:shallow), upper)
+  run(edit farm, 12)
+  expect depths(farm, lower).0 > 10 and tap(edit farm, :plant, upper) is none
+  expect farm.crops[upper] is not none
+  for cell in plot_at(farm, lower).cells { expect farm.crops[cell] is none }
+}
+
 test "each tool says why it did nothing" {
   var farm = Farm()
   field = terrace(edit farm, 5)
