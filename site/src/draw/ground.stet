@@ -134,7 +134,7 @@ fn with_stream(light: Light, spot: Spot, under: Rgb) -> Rgb {
   white = smoothstep(0.62, 1.15, streak + min(spot.slope.length() * 0.22, 0.3) + spot.rush * 0.08)
   stream =
     clear.mix(light.shade(silty_water, 0.7), spot.mud * 0.8).mix(light.shade(foam, 0.9), white)
-  damp.mix(stream, smoothstep(0.1, 0.55, spot.rush * (0.5 + streak)))
+  damp.mix(stream, smoothstep(0.1, 0.55, spot.rush * (0.5 + streak) - light.rain * 0.18))
 }
 
 fn paddy(light: Light, sky: Texture, spot: Spot) -> Rgb {

@@ -33,7 +33,7 @@ const noon = Palette {
 const dusk = Palette {
   zenith: rgb(0.16, 0.17, 0.45),
   haze: rgb(1.05, 0.52, 0.25),
-  cloud: rgb(1.1, 0.47, 0.42),
+  cloud: rgb(1.15, 0.6, 0.33),
   direct: rgb(1.1, 0.52, 0.22),
   ambient: rgb(0.3, 0.28, 0.42),
 }

@@ -50,31 +50,31 @@ pub type Badge { at: Vec2, need: Need }
 
 pub fn badges(farm: Farm) -> List<Badge> {
   all = farm.plots.map(plot => {
-    at = picture.foot(farm.land, lattice.center(plot.flaw else middle(plot)))
+    at = picture.foot(farm.land, plot.flaw.map(lattice.center) else middle(plot))
     Badge { at, need: needs.condition(farm, plot).need }
   })
 
   all.filter(badge => badge.need is not :time)
 }
 
-fn middle(plot: Plot) -> lattice.Cell {
-  cells = plot.cells.keys()
-  mean = lattice.average(cells)
-  cells.min_by(cell => lattice.distance(cell, mean)) else plot.first_cell
+// The middle of a curved field isn't the average of all its cells, which may lie outside it.
+fn middle(plot: Plot) -> Vec2 {
+  cells = plot.cells.keys().sorted_by(hill.bearing)
+  skipped = max(cells.size / 2 - 6, 0)
+  lattice.average(cells[skipped..cells.size - skipped])
 }
 
 const badge_radius: F32 = 0.85
-const badge_lift: F32 = 1.3
 
-pub fn Badge.quad(self) -> Quad { Quad.square(@at - vec2(0, badge_lift), badge_radius * 1.8) }
+// A badge lies right on its place, so that a tap on the badge is a tap there.
+pub fn Badge.quad(self) -> Quad { Quad.square(@at, badge_radius * 1.4) }
 
 pub fn Badge.color(self, light: Light, point: Vec2) -> Rgba {
-  at = vec2(abs(point.x - @at.x), @at.y - badge_lift - point.y + sin(light.time * 3) * 0.1)
-    / badge_radius
-  var sheet = Sheet { pixel: light.pixel / badge_radius }
-  pin = min(disc(at, Vec2.zero(), 0.9), max(at.y + 0.6, (at.x - at.y - 1.3) * 0.7))
-  sheet.lay(pin - 0.13, white)
-  sheet.lay(pin, hue(@need))
+  radius = badge_radius * (1 + sin(light.time * 3) * 0.05)
+  at = vec2(abs(point.x - @at.x), @at.y - point.y) / radius
+  var sheet = Sheet { pixel: light.pixel / radius }
+  sheet.lay(disc(at, Vec2.zero(), 1.03), white)
+  sheet.lay(disc(at, Vec2.zero(), 0.9), hue(@need))
   sheet.lay(symbol(@need, at), white)
   sheet.color
 }

@@ -51,7 +51,7 @@ pub fn tufts(farm: Farm, layout: [Nudge]) -> List<Tuft> {
 }
 
 fn is_meadow(farm: Farm, cell: Cell) -> Bool {
-  farm.works.roles[cell] is :wild and farm.land.water[cell] < 4 * mm and is_workable(cell)
+  farm.works.roles[cell] is :wild and farm.land.water[cell] < 7 * mm and is_workable(cell)
 }
 
 fn wild_tuft(farm: Farm, place: Vec2, luck: F32) -> Tuft {
