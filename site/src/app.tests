@@ -1,6 +1,7 @@
 import test_tabs { BrowserTab, css, open_tab, wait }
 import ./browsing {
-  color, drag, use, is_brown, is_golden, is_green, is_red, is_watery, look, open_game, open_game_at,
+  color, colors_along, drag, use, is_brown, is_golden, is_green, is_red, is_watery, look, open_game,
+  open_game_at,
 }
 
 with test_tabs
@@ -52,7 +53,12 @@ test "a field goes from water to green to gold, and is bare again once it's reap
   use(tab, "Shallow notch", 450, 303)
   wait(6s)
   use(tab, "Plant", 415, 303)
-  wait(25s)
+  wait(10s)
+  look(tab)
+  seedlings = colors_along(tab, 408, 303, 10) + colors_along(tab, 408, 305, 10)
+  expect seedlings.any(is_green) and seedlings.any(is_watery)
+
+  wait(15s)
   use(tab, "Deep notch", 450, 303)
   wait(30s)
   look(tab)
@@ -164,7 +170,7 @@ test "the hill outlasts a lost GPU and a reload, until the player starts over" {
   expect tab.is_visible("0 fields")
 }
 
-test "a storm darkens the sky, muddies the stream and is announced, and lamps burn at night" {
+test "a storm muddies the stream and leaves a rainbow, and the night has lamps and fireflies" {
   set_time_limit(10m)
   tab = open_game_at(262)
   wait(10s)
@@ -172,9 +178,14 @@ test "a storm darkens the sky, muddies the stream and is announced, and lamps bu
   stream = color(tab, 440, 300)
   expect color(tab, 560, 60).b < 150 and stream.r > stream.b and not is_green(stream)
   expect tab.has_text(css(".summary p"), "Storm!") and tab.is_visible("Day 2")
+
+  wait(20s)
+  look(tab)
+  expect colors_along(tab, 625, 135, 30).any(seen => seen.g > seen.r + 15 and seen.g > seen.b)
   tab.close()
 
   night = open_game_at(180)
   look(night)
   expect color(night, 250, 350).g < 110 and color(night, 353, 173).r > 220
+  expect colors_along(night, 380, 329, 9).any(firefly => firefly.g > 170)
 }

@@ -55,3 +55,8 @@ pub fn is_golden(seen: TestColor) -> Bool {
 }
 
 pub fn is_red(seen: TestColor) -> Bool { seen.r - seen.g > 70 }
+
+// Small things sway and drift, so a test looks for them along a line.
+pub fn colors_along(tab: BrowserTab, x: F64, y: F64, count: Size) -> List<TestColor> {
+  List.filled_by(count, step => color(tab, x + F64(step), y))
+}
