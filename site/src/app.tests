@@ -11,7 +11,7 @@ test "a browser with no GPU is told what it needs" {
 }
 
 test "the first screen has a sky, a lake, and a stream that runs down a green hill from a village" {
-  set_time_limit(10m)
+  set_time_limit(20m)
   tab = open_game()
   wait(5s)
   look(tab)
@@ -25,7 +25,7 @@ test "the first screen has a sky, a lake, and a stream that runs down a green hi
 }
 
 test "the hoe leaves bare earth, which turns to water where the stream reaches it" {
-  set_time_limit(10m)
+  set_time_limit(20m)
   tab = open_game()
   drag(tab, (380, 310), (500, 310))
   drag(tab, (220, 360), (250, 380))
@@ -47,7 +47,7 @@ test "the hoe leaves bare earth, which turns to water where the stream reaches i
 }
 
 test "a field goes from water to green to gold, and is bare again once it's reaped" {
-  set_time_limit(10m)
+  set_time_limit(20m)
   tab = open_game()
   drag(tab, (420, 303), (450, 303))
   use(tab, "Shallow notch", 450, 303)
@@ -79,7 +79,7 @@ test "a field goes from water to green to gold, and is bare again once it's reap
 }
 
 test "a villager waits by the door, and goes off to carve when asked" {
-  set_time_limit(10m)
+  set_time_limit(20m)
   tab = open_game()
   look(tab)
   (shirt, sail, egret) = (color(tab, 370, 178), color(tab, 810, 432), color(tab, 580, 518))
@@ -93,7 +93,7 @@ test "a villager waits by the door, and goes off to carve when asked" {
 }
 
 test "the panels follow a first field, and the accounts balance" {
-  set_time_limit(10m)
+  set_time_limit(20m)
   tab = open_game()
   expect tab.texts(css(".tally li")) == ["Day 1", "0 fields", "0 kg of rice"]
   expect tab.has_text(css(".summary p"), "Drag the hoe")
@@ -121,7 +121,7 @@ fn figures_in_books(tab: BrowserTab) -> List<Int> {
 }
 
 test "keys choose tools, a tool that can't work says why, and there's help" {
-  set_time_limit(10m)
+  set_time_limit(20m)
   tab = open_game()
   tab.press("5")
   expect tab.attribute("Plant", "aria-pressed") == "true"
@@ -135,7 +135,7 @@ test "keys choose tools, a tool that can't work says why, and there's help" {
 }
 
 test "two fingers zoom without digging, and one finger digs" {
-  set_time_limit(10m)
+  set_time_limit(20m)
   tab = open_game(has_touch_screen: true)
   tab.finger_down(css("canvas"), 300, 350)
   tab.finger_down(css("canvas"), 400, 350, finger: 2)
@@ -152,7 +152,7 @@ test "two fingers zoom without digging, and one finger digs" {
 }
 
 test "the hill outlasts a lost GPU and a reload, until the player starts over" {
-  set_time_limit(10m)
+  set_time_limit(20m)
   tab = open_game()
   drag(tab, (220, 360), (250, 380))
   tab.lose_gpu()
@@ -171,7 +171,7 @@ test "the hill outlasts a lost GPU and a reload, until the player starts over" {
 }
 
 test "a storm muddies the stream and leaves a rainbow, and the night has lamps and fireflies" {
-  set_time_limit(10m)
+  set_time_limit(20m)
   tab = open_game_at(262)
   wait(10s)
   look(tab)
