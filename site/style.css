@@ -48,7 +48,7 @@ canvas.looking { cursor: grab; }
 
 .help { width: 36rem; }
 .help h2 { outline: none; }
-.help p { margin-block: 0.7rem; }
+.help p { margin-block: 0.7rem; color: inherit; }
 .help b { color: var(--gold); }
 
 @media (max-width: 1260px) {

@@ -55,7 +55,7 @@ fn of_villager(land: Land, villager: Villager, shirt: Rgb) -> Figure {
 
   Figure {
     pose,
-    foot: picture.foot(land, villager.place),
+    foot: picture.moving_foot(land, villager.place),
     size: 1.6,
     facing: facing(to_go.x),
     tint: shirt,
@@ -66,7 +66,7 @@ fn of_egret(land: Land, bird: Egret) -> Figure {
   aloft = min(min((bird.goal - bird.place).length(), (bird.start - bird.place).length()) * 0.6, 5)
   Figure {
     pose: if aloft > 0 { :flying } else { :wading },
-    foot: picture.foot(land, bird.place) - vec2(0, aloft),
+    foot: picture.moving_foot(land, bird.place) - vec2(0, aloft),
     size: 1.25,
     facing: facing(bird.goal.x - bird.start.x),
     tint: rgb(0.95, 0.95, 0.92),

@@ -38,4 +38,20 @@ fn surface_at(land: Land, place: Vec2) -> F32 {
 // Where to draw something that stands at this place.
 pub fn foot(land: Land, place: Vec2) -> Vec2 { project(place, max(surface_at(land, place), 0)) }
 
-pub fn place_under(land: Land, at: Vec2) -> Vec2 { unproject(at, place => surface_at(land, place)) }
+// The same for something that moves, which mustn't jump as it passes from one cell to the next.
+pub fn moving_foot(land: Land, place: Vec2) -> Vec2 {
+  var meters: F32 = 0, total: F32 = 0.0001
+  for cell in lattice.within(1.2, place) {
+    weight = 1.2 - lattice.distance(cell, place)
+    meters += meters_above_lake(land.surface(cell)) * weight
+    total += weight
+  }
+
+  project(place, max(meters / total, 0))
+}
+
+// The whole face of a wall is drawn from one line on the ground. Stepping back a little makes a tap
+// on it a tap on its bank.
+pub fn place_under(land: Land, at: Vec2) -> Vec2 {
+  unproject(at, place => surface_at(land, place)) - vec2(0, 0.02)
+}

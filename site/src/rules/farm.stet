@@ -113,6 +113,16 @@ fn Farm.beat(edit self, now: Weather) {
 }
 
 fn Farm.tend_rice(edit self) {
+  claim every cell in 0..cell_count {
+    is_in_field = any plot in @plots {
+      plot.cells.has(cell) and fields.is_enclosed(@land, @works, plot.cells, plot.level)
+    }
+
+    if (old @crops)[cell] is some(before) {
+      @crops[cell] == before.aged(@land.water[cell], is_in_field)
+    }
+  }
+
   // No plant ever grows outside a sound bank, or in water that doesn't suit it.
   claim every cell in 0..cell_count {
     if (old @crops)[cell] is some(before)
