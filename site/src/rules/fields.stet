@@ -76,6 +76,7 @@ fn holds(land: Land, works: Works, rim: Cell, level: Int) -> Bool {
 
 fn spilled(take land: Land, from: Cell, to: Cell, most: Size) -> Size {
   require from != to
+  proved require neighbors(from).has(to)
 
   land.spill(from, to, most)
 }

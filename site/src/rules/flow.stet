@@ -1,7 +1,7 @@
 // Running water. Each side between two cells carries a current, which a difference in level speeds
 // up and friction slows down. So ponds slosh and come level, and streams find their own way.
 import ./hill { mm }
-import ./land { Land }
+import ./land { Land, has_only_flowed }
 import ./lattice { Cell, cell_count }
 
 // No more than this crosses a side in one tick, which is why a notch can't keep up with a storm.
@@ -12,6 +12,7 @@ const clinging_depth = 15 * mm
 
 // The current is positive if it runs from the first cell to the second.
 type Side { first: Cell, second: Cell, current: F64 = 0.0 }
+  claim lattice.neighbors(@first).has(@second) and lattice.neighbors(@second).has(@first)
 
 // `brink` has the cells just off the hill. For each cell, `demand` is what its currents asked for
 // in the last tick, and `outflow` is what they got.
@@ -21,6 +22,7 @@ pub type Flow {
   demand: List<F64>,
   pub readonly outflow: List<F64>,
 }
+  claim every cell in @brink { not hill.has(cell) }
 
 pub fn Flow.new() -> Flow {
   var sides = List<Side>(), brink = List<Cell>()
@@ -38,6 +40,8 @@ pub fn Flow.new() -> Flow {
 
 // All the currents are worked out before any water moves, or the pond would never settle.
 pub fn Flow.tick(edit self, edit land: Land) {
+  claim has_only_flowed(old land, land)
+
   @accelerate(land)
   @limit_to_supply(land)
   @move_water(edit land)

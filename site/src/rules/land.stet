@@ -1,7 +1,8 @@
 // All of the world's earth and water. Other modules decide what should move, but only this one can
 // move it, so nothing that they do can unbalance the books.
 import json { Json }
-import ./lattice { Cell, cell_count }
+import ./hill
+import ./lattice { Cell, cell_count, neighbors }
 
 pub type Source = spring | rain
 pub type Loss = soaking | drying
@@ -31,6 +32,8 @@ pub Land is Json
 
 pub fn Land.new(take ground: List<Size>) -> Land {
   require ground.size == cell_count
+  claim result.ground == old ground and result.earth_at_start == (old ground).sum()
+  claim result.from_spring == 0 and result.from_rain == 0
 
   earth_at_start = ground.sum(height => Int(height))
   nothing = List<Size>.filled(cell_count, 0)
@@ -68,6 +71,16 @@ pub fn Land.settle(edit self, cell: Cell, most: Size) {
 // ## Water
 
 pub fn Land.add_water(edit self, cell: Cell, amount: Size, source: Source) {
+  claim @water[cell] == old @water[cell] + amount
+  claim @from_spring == old @from_spring + (if source is :spring { amount } else { 0 })
+  claim @from_rain == old @from_rain + (if source is :rain { amount } else { 0 })
+  claim identical(self, Land {
+    ..old self,
+    water: @water,
+    from_spring: @from_spring,
+    from_rain: @from_rain,
+  })
+
   @water[cell] += amount
   match source {
     :spring => @from_spring += amount
@@ -76,6 +89,12 @@ pub fn Land.add_water(edit self, cell: Cell, amount: Size, source: Source) {
 }
 
 pub fn Land.lose_water(edit self, cell: Cell, most: Size, loss: Loss) {
+  spec lost = min(most, old @water[cell])
+  claim @water[cell] == old @water[cell] - lost
+  claim @soaked == old @soaked + (if loss is :soaking { lost } else { 0 })
+  claim @dried == old @dried + (if loss is :drying { lost } else { 0 })
+  claim identical(self, Land { ..old self, water: @water, soaked: @soaked, dried: @dried })
+
   amount = min(most, @water[cell])
   @water[cell] -= amount
   match loss {
@@ -87,12 +106,22 @@ pub fn Land.lose_water(edit self, cell: Cell, most: Size, loss: Loss) {
 // Moves water, with its share of the silt, and returns how much water moved.
 pub fn Land.spill(edit self, from: Cell, to: Cell, most: Size) -> Size {
   require from != to
+  proved require neighbors(from).has(to)
   claim @water[from] == old @water[from] - result and @water[to] == old @water[to] + result
 
   // A bank holds back all the water that's below its top, and none that's above it.
   claim result == 0 or @surface(from) >= @ground[to]
   claim result == most or (result < most and (@water[from] == 0 or @surface(from) <= @ground[to]))
-  claim @ground == old @ground
+
+  // Silt goes only where the water does, and nothing else changes.
+  claim @silt[from] <= old @silt[from] and (result > 0 or @silt == old @silt)
+  claim every other in 0..cell_count {
+    if other != from and other != to {
+      @water[other] == (old @water)[other] and @silt[other] == (old @silt)[other]
+    }
+  }
+
+  claim identical(self, Land { ..old self, water: @water, silt: @silt })
 
   held_back = max(@ground[to] - @ground[from], 0)
   amount = min(most, @water[from] - held_back)
@@ -111,6 +140,19 @@ pub fn Land.spill(edit self, from: Cell, to: Cell, most: Size) -> Size {
 
 // Empties a cell that's off the hill.
 pub fn Land.run_off(edit self, cell: Cell) {
+  proved require not hill.has(cell)
+  claim @water[cell] == 0 and @ran_off == old @ran_off + old @water[cell]
+  claim @silt[cell] == 0 and @washed_away == old @washed_away + old @silt[cell]
+  claim has_only_flowed(old self, self)
+
   @ran_off += replace(edit @water[cell], 0)
   @washed_away += replace(edit @silt[cell], 0)
+}
+
+// Water and silt may have moved or left the hill, but the ground and the other totals are the same.
+pub spec fn has_only_flowed(before: Land, after: Land) -> Bool {
+  Land { water, silt, ran_off, washed_away, .. } = after
+  identical(after, Land { ..before, water, silt, ran_off, washed_away })
+    and ran_off >= before.ran_off
+    and washed_away >= before.washed_away
 }
