@@ -2,7 +2,7 @@
 // really stands, in it and all around it.
 import ./hill { mm }
 import ./land { Land }
-import ./lattice { Cell, neighbors }
+import ./lattice { Cell, cell_count, neighbors }
 import ./works { Works, floor_height }
 
 // A bank that's worn lower than this no longer counts.
@@ -37,17 +37,56 @@ pub spec fn is_enclosed(land: Land, works: Works, cells: Set<Cell>, level: Int) 
   }
 }
 
-pub fn survey(land: Land, works: Works) -> List<Plot> {
-  claim every plot in result {
-    plot.is_field() == is_enclosed(land, works, plot.cells, plot.level)
-  }
+// The plot is one whole stretch of hoed ground, and is a field exactly when it's enclosed.
+pub spec fn Plot.is_true_to(self, land: Land, works: Works) -> Bool {
+  works.is_stretch(@cells, @first_cell)
+    and @level == floor_height(@first_cell)
+    and @is_field() == is_enclosed(land, works, @cells, @level)
+}
 
-  var plots = List<Plot>(), is_seen = List.filled(lattice.cell_count, false)
-  for start in hill.cells {
+// The plots are all true, and each hoed cell is in just one of them.
+pub spec fn is_survey(land: Land, works: Works, plots: [Plot]) -> Bool {
+  (every plot in plots { plot.is_true_to(land, works) })
+    and (every cell in 0..cell_count {
+      if works.roles[cell] is :floor {
+        any plot in plots { plot.cells.has(cell) }
+      }
+    })
+    and are_apart(plots)
+}
+
+spec fn are_apart(plots: [Plot]) -> Bool {
+  every later in 0..plots.size {
+    every earlier in 0..later {
+      every cell in plots[later].cells { not plots[earlier].cells.has(cell) }
+    }
+  }
+}
+
+pub fn survey(land: Land, works: Works) -> List<Plot> {
+  claim is_survey(land, works, result)
+
+  var plots = List<Plot>(), is_seen = List.filled(cell_count, false)
+  for start in 0..cell_count {
+    invariant is_seen.size == cell_count
+    invariant every plot in plots { plot.is_true_to(land, works) }
+    invariant every cell: Cell {
+      is_seen[cell] == any plot in plots { plot.cells.has(cell) }
+    }
+
+    invariant every cell in 0..start { is_seen[cell] or works.roles[cell] is not :floor }
+    invariant are_apart(plots)
+
     if is_seen[start] or works.roles[start] is not :floor { continue }
 
     (cells, level) = (works.floor_at(start), floor_height(start))
+    prove every plot in plots {
+      every cell in cells { not plot.cells.has(cell) }
+    }
+
+    spec was_seen = is_seen
     for cell in cells { is_seen[cell] = true }
+    prove every cell: Cell { is_seen[cell] == (was_seen[cell] or cells.has(cell)) }
     flaw = find_flaw(land, works, cells, level)
     plots.push(Plot { first_cell: start, cells, level, flaw })
   }

@@ -31,6 +31,10 @@ pub fn neighbors(cell: Cell) -> [Cell; 6] {
   ]
 }
 
+pub proof fn touching_is_mutual(cell: Cell) {
+  claim every other in neighbors(cell) { other != cell and neighbors(other).has(cell) }
+}
+
 pub fn center(cell: Cell) -> Vec2 {
   vec2(F32(2 * cell % cells_in_two_rows) / 2, F32(2 * cell / cells_in_two_rows) * row_spacing)
 }

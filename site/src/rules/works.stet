@@ -74,11 +74,52 @@ pub fn Works.dig(edit self, edit land: Land, cell: Cell, bed: Int) -> Bool {
   true
 }
 
+// The cells are all floor, and no other floor touches them.
+pub spec fn Works.is_set_apart(self, cells: Set<Cell>) -> Bool {
+  every cell in cells {
+    @roles[cell] is :floor
+      and every next in lattice.neighbors(cell) { cells.has(next) or @roles[next] is not :floor }
+  }
+}
+
+// The cells are all the floor that's joined to `start`. They're in one piece, since any floor
+// that's set apart has either all of them or none.
+pub spec fn Works.is_stretch(self, cells: Set<Cell>, start: Cell) -> Bool {
+  cells.has(start) and @is_set_apart(cells) and every others: Set<Cell> {
+    if @is_set_apart(others) {
+      every cell in cells { others.has(cell) == others.has(start) }
+    }
+  }
+}
+
 // The stretch of floor that this cell is part of, which is empty if the cell isn't floor.
 pub fn Works.floor_at(self, start: Cell) -> Set<Cell> {
+  claim if @roles[start] is :floor { @is_stretch(result, start) } else { result.is_empty() }
+
   var found = Set<Cell>()
   var waiting: List<Cell> = [start]
   while waiting.pop() is some(cell) {
+    invariant @roles[start] is not :floor or found.has(start) or waiting.has(start)
+    invariant @roles[start] is :floor
+      or (found.is_empty() and every one in waiting { one == start })
+    invariant every one in found {
+      @roles[one] is :floor and every next in lattice.neighbors(one) {
+        found.has(next) or waiting.has(next) or @roles[next] is not :floor
+      }
+    }
+
+    invariant every others: Set<Cell> {
+      if @is_set_apart(others) {
+        every one: Cell {
+          if @roles[one] is :floor and (found.has(one) or waiting.has(one)) {
+            others.has(one) == others.has(start)
+          }
+        }
+      }
+    }
+
+    proof lattice.touching_is_mutual(cell)
+
     if @roles[cell] is not :floor or found.has(cell) { continue }
     found.add(cell)
     waiting.extend(lattice.neighbors(cell))
