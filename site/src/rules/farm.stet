@@ -5,7 +5,7 @@ import ./erosion
 import ./fields { Plot }
 import ./flow { Flow }
 import ./hill { mm }
-import ./land { Land }
+import ./land { Land, keeps_books }
 import ./lattice { Cell, cell_count }
 import ./rice { Rice, suits }
 import ./weather { Weather, ticks_per_second }
@@ -27,14 +27,15 @@ const turf_soaks_per_beat = 150
 
 // `plots` is from the last survey, which is made at each beat. `crops` has an item for each cell.
 pub type Farm {
-  pub land: Land,
-  pub works: Works,
+  pub readonly land: Land,
+  pub readonly works: Works,
   pub readonly flow: Flow,
   pub readonly plots: List<Plot> = [],
   pub readonly crops: List<Rice?>,
   pub readonly harvested_grams: Size = 0,
   pub readonly ticks: Size = 0,
 } where crops.size == cell_count
+  claim every method { keeps_books(old @land, @land) }
 
 pub fn Farm.new(start_second: Size = 0) -> Farm {
   crops = List<Rice?>.filled(cell_count, none)
@@ -204,3 +205,6 @@ pub fn Farm.make(edit self, cell: Cell, role: works.Role) {
   @works.make(edit @land, cell, role)
   if role is not :floor { @crops[cell] = none }
 }
+
+// Returns false if no ditch can go there.
+pub fn Farm.dig(edit self, cell: Cell, bed: Int) -> Bool { @works.dig(edit @land, cell, bed) }

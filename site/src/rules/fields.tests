@@ -1,13 +1,14 @@
 import shading { vec2 }
+import ./farm { Farm }
 import ./hoe { Stroke }
 
 type Site { land: Land, works: Works }
 
 fn one_terrace() -> Site {
-  var land = Land(hill.heights), works = Works()
-  var stroke = Stroke(works, hoe.middle_of_tier(4, vec2(40, 31)) else panic("tier 4 is near"))
-  for x in 40..50 { stroke.carve(edit works, edit land, vec2(F32(x), 31)) }
-  Site { land, works }
+  var farm = Farm()
+  var stroke = Stroke(farm.works, hoe.middle_of_tier(4, vec2(40, 31)) else panic("tier 4 is near"))
+  for x in 40..50 { stroke.carve(edit farm, vec2(F32(x), 31)) }
+  Site { land: farm.land, works: farm.works }
 }
 
 fn Site.flaws(self) -> List<Cell?> { survey(@land, @works).map(plot => plot.flaw) }

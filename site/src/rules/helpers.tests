@@ -13,7 +13,7 @@ pub fn terrace(edit farm: Farm, tier: Int) -> Cell {
   middle = hoe.middle_of_tier(tier, vec2(54, 52 - F32(tier) * 5)) else panic("the tier is near")
   var stroke = Stroke(farm.works, middle)
   for x in -6..=6 {
-    stroke.carve(edit farm.works, edit farm.land, lattice.center(middle) + vec2(F32(x), 0))
+    stroke.carve(edit farm, lattice.center(middle) + vec2(F32(x), 0))
   }
 
   farm.survey()

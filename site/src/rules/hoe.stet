@@ -1,8 +1,8 @@
 // Cutting and filling. A stroke of the hoe keeps to the tier on which it began, so its field winds
 // along the contour of the hill however the hand wanders.
 import shading { Vec2 }
+import ./farm { Farm }
 import ./hill
-import ./land { Land }
 import ./lattice { Cell }
 import ./works { Works, is_workable }
 
@@ -27,20 +27,20 @@ pub fn Stroke.new(works: Works, start: Cell) -> Stroke {
 }
 
 // Returns whether there was any ground to level.
-pub fn Stroke.carve(edit self, edit works: Works, edit land: Land, hand: Vec2) -> ignorable Bool {
+pub fn Stroke.carve(edit self, edit farm: Farm, hand: Vec2) -> ignorable Bool {
   middle = middle_of_tier(@tier, hand) else return false
-  leveled =
-    lattice.within(blade_radius, lattice.center(middle)).filter(cell => @can_level(works, cell))
+  leveled = lattice.within(blade_radius, lattice.center(middle))
+    .filter(cell => @can_level(farm.works, cell))
   for cell in leveled { @floor.add(cell) }
 
-  rim = leveled.flat_map(lattice.neighbors).filter(cell => @needs_bank(works, cell))
+  rim = leveled.flat_map(lattice.neighbors).filter(cell => @needs_bank(farm.works, cell))
 
   // The highest ground goes first, so that its earth is on the heap when the fill needs it.
-  cells = Set.of((leveled + rim + @unfinished).sorted_by(cell => -land.ground[cell]))
+  cells = Set.of((leveled + rim + @unfinished).sorted_by(cell => -farm.land.ground[cell]))
   @unfinished.clear()
   for cell in cells {
-    works.make(edit land, cell, if @floor.has(cell) { :floor } else { :bank })
-    if land.heap == 0 { @unfinished.push(cell) }
+    farm.make(cell, if @floor.has(cell) { :floor } else { :bank })
+    if farm.land.heap == 0 { @unfinished.push(cell) }
   }
 
   not leveled.is_empty()

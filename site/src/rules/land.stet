@@ -24,11 +24,22 @@ pub type Land {
 } where ground.size == cell_count and silt.size == cell_count and water.size == cell_count
   // Every unit of earth is in the ground, in the water, on the heap or washed off the hill.
   claim @ground.sum() + @silt.sum() + @heap + @washed_away == @earth_at_start
-  claim every method { @earth_at_start == old @earth_at_start }
   // Every unit of water that has arrived is still here, or has left in one of three ways.
   claim @water.sum() + @soaked + @dried + @ran_off == @from_spring + @from_rain
+  claim every method { keeps_books(old self, self) }
 
 pub Land is Json
+
+// They're the same books: the hill began with the same earth, and no total has been wound back.
+pub spec fn keeps_books(before: Land, after: Land) -> Bool {
+  after.earth_at_start == before.earth_at_start
+    and after.washed_away >= before.washed_away
+    and after.from_spring >= before.from_spring
+    and after.from_rain >= before.from_rain
+    and after.soaked >= before.soaked
+    and after.dried >= before.dried
+    and after.ran_off >= before.ran_off
+}
 
 pub fn Land.new(take ground: List<Size>) -> Land {
   require ground.size == cell_count

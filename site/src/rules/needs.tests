@@ -20,7 +20,7 @@ test "a farmer who does as each need says goes from bare earth to a harvest" {
   expect told
     == [:notching, :flooding, :planting, :time, :more_water, :time, :less_water, :time, :reaping]
   farm.make(field, :wild)
-  farm.land.scour(field, farm.land.ground[field])
+  expect farm.dig(field, 0)
   farm.survey()
   expect condition(farm, farm.plots[0]).need is :mending
 }

@@ -73,7 +73,7 @@ pub fn Gesture.finish(self, edit farm: Farm) -> Snag? {
 // Returns whether there was anything here for the tool to work on.
 fn Gesture.work(edit self, edit farm: Farm) -> Bool {
   match @tool {
-    :hoe => @stroke.carve(edit farm.works, edit farm.land, @at)
+    :hoe => @stroke.carve(edit farm, @at)
     :notch(_) => false
     :plant => plant(edit farm, @at)
     :reap => lattice.within(crop_radius, @at).count(cell => farm.reap(cell)) > 0
@@ -81,7 +81,7 @@ fn Gesture.work(edit self, edit farm: Farm) -> Bool {
     :bank => make_all(edit farm, [lattice.nearest(@at)], :bank)
     :ditch => {
       @ditch_bed = min(@ditch_bed, hill.heights[lattice.nearest(@at)] - hill.meter / 2)
-      lattice.within(0.9, @at).count(cell => farm.works.dig(edit farm.land, cell, @ditch_bed)) > 0
+      lattice.within(0.9, @at).count(cell => farm.dig(cell, @ditch_bed)) > 0
     }
     :unmake => make_all(edit farm, lattice.within(unmake_radius, @at), :wild)
   }
