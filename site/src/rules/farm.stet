@@ -7,7 +7,7 @@ import ./flow { Flow }
 import ./hill { mm }
 import ./land { Land, keeps_books }
 import ./lattice { Cell, cell_count }
-import ./rice { Rice, suits }
+import ./rice { Rice, suits, weight }
 import ./weather { Weather, ticks_per_second }
 import ./works { Works }
 
@@ -35,6 +35,9 @@ pub type Farm {
   pub readonly harvested_grams: Size = 0,
   pub readonly ticks: Size = 0,
 } where crops.size == cell_count
+  // Rice stands nowhere but on a floor.
+  claim every cell in 0..cell_count { @crops[cell] is none or @works.roles[cell] is :floor }
+  claim fields.are_apart(@plots)
   claim every method { keeps_books(old @land, @land) }
 
 pub fn Farm.new(start_second: Size = 0) -> Farm {
@@ -72,7 +75,15 @@ pub fn Farm.snapshot(self) -> Snapshot {
 pub fn Farm.restore(take saved: Snapshot) -> Farm {
   Snapshot { land, works, crops, harvested_grams, ticks } = take saved
   plots = fields.survey(land, works)
-  Farm { land, works, flow: Flow(), plots, crops, harvested_grams, ticks }
+
+  // A save from an earlier version may have seedlings on a bank.
+  standing = List<Rice?>.filled_by(cell_count, cell => if works.roles[cell] is :floor {
+    crops[cell]
+  } else {
+    none
+  })
+
+  Farm { land, works, flow: Flow(), plots, crops: standing, harvested_grams, ticks }
 }
 
 pub fn Farm.plot_at(self, cell: Cell) -> read Plot? {
@@ -182,15 +193,43 @@ fn grow(edit crops: List<Rice?>, land: Land, is_in_field: [Bool]) {
   }
 }
 
-// Seedlings go only where a field has water standing and nothing growing.
+spec fn differ_only_at(cell: Cell, before: [Rice?], after: [Rice?]) -> Bool {
+  every other in 0..cell_count { other == cell or after.get(other) == before.get(other) }
+}
+
+// Seedlings go only where a field has water standing and nothing growing. The cell may have been
+// banked over since the last survey, so its role is checked too.
 pub fn Farm.plant(edit self, cell: Cell) -> ignorable Bool {
-  is_ready = @land.water[cell] >= planting_depth and @crops[cell] is none and @is_in_field(cell)
+  spec is_in_field = any plot in old @plots { plot.cells.has(cell) and plot.is_field() }
+  claim result
+    == (is_in_field
+      and @works.roles[cell] is :floor
+      and @land.water[cell] >= 10 * mm
+      and (old @crops)[cell] is none)
+  claim @crops[cell]
+    == if result { some(Rice { growth: 0, vigor: 360 }) } else { (old @crops)[cell] }
+  claim differ_only_at(cell, old @crops, @crops)
+  claim identical(self, Farm { ..old self, crops: @crops })
+
+  is_bare_floor = @works.roles[cell] is :floor and @crops[cell] is none
+  is_ready = is_bare_floor and @land.water[cell] >= planting_depth and @is_in_field(cell)
   if is_ready { @crops[cell] = Rice {} }
   is_ready
 }
 
 // The floor is leveled again afterward, which takes its silt to the heap.
 pub fn Farm.reap(edit self, cell: Cell) -> ignorable Bool {
+  spec silt = max(old @land.ground[cell] - works.floor_height(cell), 0)
+  claim if (old @crops)[cell] is some(ripe) and ripe.growth == 180 {
+    result
+      and @crops[cell] is none
+      and @harvested_grams == old @harvested_grams + weight(ripe, silt)
+  } else {
+    not result and identical(self, old self)
+  }
+
+  claim differ_only_at(cell, old @crops, @crops)
+
   rice = @crops[cell] else return false
   if not rice.is_ripe() { return false }
 
@@ -202,6 +241,9 @@ pub fn Farm.reap(edit self, cell: Cell) -> ignorable Bool {
 
 // Whatever was growing in the cell is lost, unless it stays part of a floor.
 pub fn Farm.make(edit self, cell: Cell, role: works.Role) {
+  claim @crops[cell] == if role is :floor { (old @crops)[cell] } else { none }
+  claim differ_only_at(cell, old @crops, @crops)
+
   @works.make(edit @land, cell, role)
   if role is not :floor { @crops[cell] = none }
 }

@@ -68,3 +68,40 @@ test "rice stops growing when its bank is lowered, even though its water is stil
   expect Stage.seedling.fit(farm.land.water[field]) is :right
   expect farm.crops[field] == Rice { growth: 4, vigor: 354 }
 }
+
+test "planting over a crop leaves it as it was" {
+  var farm = Farm()
+  field = planted_field(edit farm)
+  run(edit farm, 2)
+  expect not farm.plant(field)
+  expect farm.crops[field] == Rice { growth: 4 }
+}
+
+test "silt makes one crop heavier, and then goes to the heap" {
+  var farm = Farm()
+  field = terrace(edit farm, 7)
+  heap = farm.land.heap
+  farm.land.grade(field, works.floor_height(field) + 10 * mm)
+  for total in [1008, 1008 + 720] {
+    farm.crops[field] = Rice { growth: 180 }
+    expect farm.reap(field)
+    expect farm.harvested_grams == total and farm.land.heap == heap
+  }
+}
+
+test "rice outlasts leveling, and is lost when its cell is made anything else" {
+  var farm = Farm()
+  field = planted_field(edit farm)
+  farm.make(field, :floor)
+  expect farm.crops[field] == Rice {}
+  farm.make(field, each(works.Role.wild, :bank, :notch(:drain)))
+  expect farm.crops[field] is none
+}
+
+test "a save that has rice off the floors loses only that rice" {
+  var farm = Farm()
+  _ = planted_field(edit farm)
+  var saved = farm.snapshot()
+  saved.crops[hill.spring] = Rice {}
+  expect Farm.restore(saved).crops == farm.crops
+}

@@ -55,7 +55,7 @@ pub spec fn is_survey(land: Land, works: Works, plots: [Plot]) -> Bool {
     and are_apart(plots)
 }
 
-spec fn are_apart(plots: [Plot]) -> Bool {
+pub spec fn are_apart(plots: [Plot]) -> Bool {
   every later in 0..plots.size {
     every earlier in 0..later {
       every cell in plots[later].cells { not plots[earlier].cells.has(cell) }

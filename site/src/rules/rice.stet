@@ -58,4 +58,12 @@ pub fn Rice.aged(self, depth: Size, is_in_field: Bool) -> Rice? {
 }
 
 // A perfect crop gives 720 grams, and each millimeter of silt under it adds 4%.
-pub fn Rice.grams(self, silt: Size) -> Size { 2 * @vigor * (25 * mm + silt) / (25 * mm) }
+pub spec fn weight(rice: Rice, silt: Int) -> Int {
+  720 * rice.vigor * (100 * mm + 4 * silt) / (360 * 100 * mm)
+}
+
+pub fn Rice.grams(self, silt: Size) -> Size {
+  claim result == weight(self, silt)
+
+  2 * @vigor * (25 * mm + silt) / (25 * mm)
+}

@@ -93,3 +93,14 @@ test "whatever is scribbled, each floor is in one plot, and the books balance" (
   expect farm.plots.flat_map(plot => plot.cells.keys()).sorted() == floors
   expect farm.land.ground.sum(height => Int(height)) + farm.land.heap == farm.land.earth_at_start
 }
+
+test "a cell that's banked over during a drag can't be planted before the next survey" {
+  var farm = Farm()
+  field = terrace(edit farm, 7)
+  run(edit farm, 6)
+  var banking = Gesture(edit farm, :bank, lattice.center(field - 2))
+  banking.drag(edit farm, lattice.center(field))
+  expect tap(edit farm, :plant, field + 1) is none
+  expect farm.works.roles[field] is :bank and farm.crops[field] is none
+  expect farm.crops[field + 1] is not none
+}
