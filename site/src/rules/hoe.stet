@@ -28,6 +28,10 @@ pub fn Stroke.new(works: Works, start: Cell) -> Stroke {
 
 // Returns whether there was any ground to level.
 pub fn Stroke.carve(edit self, edit farm: Farm, hand: Vec2) -> ignorable Bool {
+  // It harms no rice, and never banks over a floor or a notch.
+  claim farm.crops == old farm.crops
+  claim buries_nothing(old farm.works, farm.works)
+
   middle = middle_of_tier(@tier, hand) else return false
   leveled = lattice.within(blade_radius, lattice.center(middle))
     .filter(cell => @can_level(farm.works, cell))
@@ -39,11 +43,24 @@ pub fn Stroke.carve(edit self, edit farm: Farm, hand: Vec2) -> ignorable Bool {
   cells = Set.of((leveled + rim + @unfinished).sorted_by(cell => -farm.land.ground[cell]))
   @unfinished.clear()
   for cell in cells {
+    invariant farm.crops == old farm.crops and buries_nothing(old farm.works, farm.works)
+
+    // Someone else may have leveled or notched an unfinished bank.
+    if not @floor.has(cell) and farm.works.roles[cell] is :floor | :notch(_) { continue }
+
+    spec before = farm.works
     farm.make(cell, if @floor.has(cell) { :floor } else { :bank })
+    prove buries_nothing(before, farm.works)
     if farm.land.heap == 0 { @unfinished.push(cell) }
   }
 
   not leveled.is_empty()
+}
+
+spec fn buries_nothing(before: Works, after: Works) -> Bool {
+  every cell: Cell {
+    if before.roles[cell] is :floor | :notch(_) { after.roles[cell] is :floor | :notch(_) }
+  }
 }
 
 // The cell near the hand that's halfway up the tier, from which the blade spans all of it.

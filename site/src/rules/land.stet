@@ -60,11 +60,16 @@ pub fn Land.surface(self, cell: Cell) -> Int { @ground[cell] + @water[cell] }
 pub fn Land.grade(edit self, cell: Cell, height: Size) {
   claim @ground[cell] == min(height, old @ground[cell] + old @heap)
   claim every other in 0..cell_count { other == cell or @ground[other] == (old @ground)[other] }
-  claim identical(self, Land { ..old self, ground: @ground, heap: @heap })
+  claim is_only_dug(old self, self)
 
   available = @ground[cell] + @heap
   @ground[cell] = min(height, available)
   @heap = available - @ground[cell]
+}
+
+// Earth may have moved between the ground and the heap, and all else is the same.
+pub spec fn is_only_dug(before: Land, after: Land) -> Bool {
+  identical(after, Land { ..before, ground: after.ground, heap: after.heap })
 }
 
 pub fn Land.scour(edit self, cell: Cell, most: Size) {

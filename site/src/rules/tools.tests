@@ -104,3 +104,16 @@ test "a cell that's banked over during a drag can't be planted before the next s
   expect farm.works.roles[field] is :bank and farm.crops[field] is none
   expect farm.crops[field + 1] is not none
 }
+
+test "a hoe that ran out of earth finishes its bank later, but spares a notch cut meanwhile" {
+  var farm = Farm()
+  start = vec2(48, 7)
+  var held = Gesture(edit farm, :hoe, start)
+  gap = hill.cells.first_where(cell => farm.is_worn(cell)) else panic("the bank is unfinished")
+
+  _ = terrace(edit farm, 4)
+  farm.make(gap, :notch(:shallow))
+  held.drag(edit farm, start + vec2(6, 5))
+  expect farm.works.roles[gap] == :notch(:shallow)
+  expect not hill.cells.any(cell => farm.is_worn(cell))
+}

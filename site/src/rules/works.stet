@@ -2,7 +2,7 @@
 // ground higher or lower.
 import json { Json }
 import ./hill { mm }
-import ./land { Land }
+import ./land { Land, is_only_dug }
 import ./lattice { Cell, cell_count }
 
 // A bank's top and a notch's sill are measured from the floor of their terrace.
@@ -58,6 +58,12 @@ pub fn is_workable(cell: Cell) -> Bool {
 
 // If the heap runs out, the cell is left too low, and can be made again later.
 pub fn Works.make(edit self, edit land: Land, cell: Cell, role: Role) {
+  claim every other: Cell {
+    @roles[other] == (old @roles)[other] or (other == cell and @roles[other] == role)
+  }
+
+  claim is_only_dug(old land, land)
+
   if not is_workable(cell) { return }
   @roles[cell] = role
   land.grade(cell, planned_height(cell, role))
