@@ -100,7 +100,39 @@ pub fn Farm.is_worn(self, cell: Cell) -> Bool {
 
 pub fn Farm.weather(self) -> Weather { weather.at(@ticks) }
 
+// The fields have been surveyed as they now stand, and each plant has aged once, by the water
+// that's now in its own cell.
+pub spec fn is_tended(before: Farm, after: Farm) -> Bool {
+  fields.is_survey(after.land, after.works, after.plots) and every cell in 0..cell_count {
+    is_in_field = any plot in after.plots {
+      plot.cells.has(cell) and fields.is_enclosed(after.land, after.works, plot.cells, plot.level)
+    }
+
+    match before.crops[cell] {
+      some(rice) => after.crops[cell] == rice.aged(after.land.water[cell], is_in_field)
+      none => after.crops[cell] is none
+    }
+  }
+}
+
+// Rice is tended at every thirtieth tick, and is left alone at the others.
+pub spec fn is_one_tick_on(before: Farm, after: Farm) -> Bool {
+  after.ticks == before.ticks + 1
+    and if after.ticks % 30 == 0 { is_tended(before, after) } else { after.crops == before.crops }
+}
+
 pub fn Farm.tick(edit self) {
+  claim is_one_tick_on(old self, self)
+
+  // The spring gives 24 liters in any weather. It rains only in a storm, and dries only when fair.
+  claim @land.from_spring == old @land.from_spring + 24_000
+  claim @land.from_rain == old @land.from_rain or @weather().spell is :storm
+  claim @land.dried == old @land.dried or @weather().spell is :fair
+
+  // Time alone does nobody's work for them.
+  claim @works == old @works and @land.heap == old @land.heap
+  claim @harvested_grams == old @harvested_grams
+
   @ticks += 1
   now = @weather()
   @land.add_water(hill.spring, spring_per_tick, :spring)
@@ -114,6 +146,9 @@ pub fn Farm.tick(edit self) {
 }
 
 fn Farm.beat(edit self, now: Weather) {
+  claim is_tended(old self, self)
+  claim @land.dried == old @land.dried or now.spell is :fair
+
   if now.spell is :storm { erosion.scour(edit @land, @works, @flow, now.rain) }
   erosion.settle(edit @land, @works)
   @soak()
@@ -125,15 +160,7 @@ fn Farm.beat(edit self, now: Weather) {
 }
 
 fn Farm.tend_rice(edit self) {
-  claim every cell in 0..cell_count {
-    is_in_field = any plot in @plots {
-      plot.cells.has(cell) and fields.is_enclosed(@land, @works, plot.cells, plot.level)
-    }
-
-    if (old @crops)[cell] is some(before) {
-      @crops[cell] == before.aged(@land.water[cell], is_in_field)
-    }
-  }
+  claim is_tended(old self, self)
 
   // No plant ever grows outside a sound bank, or in water that doesn't suit it.
   claim every cell in 0..cell_count {
@@ -150,7 +177,11 @@ fn Farm.tend_rice(edit self) {
   grow(edit @crops, @land, cells_in_fields(@plots))
 }
 
-pub fn Farm.survey(edit self) { @plots = fields.survey(@land, @works) }
+pub fn Farm.survey(edit self) {
+  claim fields.is_survey(@land, @works, @plots)
+
+  @plots = fields.survey(@land, @works)
+}
 
 fn Farm.soak(edit self) {
   for cell in hill.cells {

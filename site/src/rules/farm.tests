@@ -105,3 +105,23 @@ test "a save that has rice off the floors loses only that rice" {
   saved.crops[hill.spring] = Rice {}
   expect Farm.restore(saved).crops == farm.crops
 }
+
+test "a second's spring, rain, soaking and sun are each entered under their own name" {
+  // At its height the first storm drops 128 ml on each cell at each tick.
+  (second, rain_per_cell, is_sunny) =
+    each((60, 0, true), (180, 0, false), (250, 0, false), (270, 60 * 128, false), (290, 0, false))
+  var farm = Farm(start_second: second)
+  run(edit farm, 1)
+  expect farm.land.from_spring == 1_440_000
+  expect farm.land.from_rain == rain_per_cell * hill.cells.size
+  expect farm.land.soaked > farm.land.dried and (farm.land.dried > 0) == is_sunny
+}
+
+test "turf soaks up five times as much as a floor" {
+  var farm = Farm()
+  field = terrace(edit farm, 5)
+  for cell in [field, hill.spring] { farm.land.add_water(cell, 1000, :rain) }
+  farm.soak()
+  expect (farm.land.water[field], farm.land.water[hill.spring]) == (970, 850)
+  expect (farm.land.soaked, farm.land.dried) == (180, 0)
+}
