@@ -2,18 +2,20 @@
 import shading { Vec2 }
 import ../draw/cursor { Cursor }
 import ../draw/picture { place_under }
-import ../rules/farm { Farm }
+import ../rules/farm { Farm, is_only_worked }
 import ../rules/hill
 import ../rules/lattice
 import ../rules/tools { Gesture, Snag, Tool }
 import ../rules/weather { ticks_per_second }
-import ../rules/world { World }
+import ../rules/world { World, carries_on }
 import ./report { Report }
 
 // The points are in the picture.
 pub type Input = press(Tool, Vec2) | drag(Vec2) | release
 
 pub type Game { pub readonly world: World, gesture: Gesture? = none, ticks_due: F64 = 0.25 }
+  claim every method { carries_on(old @world.farm, @world.farm) }
+  claim every method except [advance] { is_only_worked(old @world.farm, @world.farm) }
 
 pub fn Game.new(take farm: Farm) -> Game { Game { world: World(farm) } }
 

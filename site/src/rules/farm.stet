@@ -5,7 +5,7 @@ import ./erosion
 import ./fields { Plot }
 import ./flow { Flow }
 import ./hill { mm }
-import ./land { Land, keeps_books }
+import ./land { Land, is_only_dug, keeps_books }
 import ./lattice { Cell, cell_count }
 import ./rice { Rice, suits, weight }
 import ./weather { Weather, ticks_per_second }
@@ -39,6 +39,20 @@ pub type Farm {
   claim every cell in 0..cell_count { @crops[cell] is none or @works.roles[cell] is :floor }
   claim fields.are_apart(@plots)
   claim every method { keeps_books(old @land, @land) }
+  claim every pub method except [tick] { is_only_worked(old self, self) }
+
+// All that anyone's work can do is move earth to and from the heap, sow seedlings, take plants away
+// and add to the harvest. It can't touch the water or the clock, or make a plant any older.
+pub spec fn is_only_worked(before: Farm, after: Farm) -> Bool {
+  is_only_dug(before.land, after.land)
+    and after.ticks == before.ticks
+    and after.harvested_grams >= before.harvested_grams
+    and every cell in 0..cell_count {
+      if after.crops[cell] is some(rice) {
+        before.crops[cell] == rice or rice == Rice { growth: 0, vigor: 360 }
+      }
+    }
+}
 
 pub fn Farm.new(start_second: Size = 0) -> Farm {
   crops = List<Rice?>.filled(cell_count, none)

@@ -1,7 +1,7 @@
 // Cutting and filling. A stroke of the hoe keeps to the tier on which it began, so its field winds
 // along the contour of the hill however the hand wanders.
 import shading { Vec2 }
-import ./farm { Farm }
+import ./farm { Farm, is_only_worked }
 import ./hill
 import ./lattice { Cell }
 import ./works { Works, is_workable }
@@ -28,6 +28,8 @@ pub fn Stroke.new(works: Works, start: Cell) -> Stroke {
 
 // Returns whether there was any ground to level.
 pub fn Stroke.carve(edit self, edit farm: Farm, hand: Vec2) -> ignorable Bool {
+  claim is_only_worked(old farm, farm)
+
   // It harms no rice, and never banks over a floor or a notch.
   claim farm.crops == old farm.crops
   claim buries_nothing(old farm.works, farm.works)

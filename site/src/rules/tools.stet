@@ -1,6 +1,6 @@
 // What the player's tools do as they're pressed and dragged over the hill.
 import shading { Vec2 }
-import ./farm { Farm }
+import ./farm { Farm, is_only_worked }
 import ./hill
 import ./hoe { Stroke }
 import ./lattice { Cell }
@@ -27,6 +27,8 @@ pub type Gesture {
 }
 
 pub fn Gesture.new(edit farm: Farm, tool: Tool, at: Vec2) -> Gesture {
+  claim is_only_worked(old farm, farm)
+
   // A bank that's begun at a notch or a breach builds up the old bank, and doesn't stray into the
   // field.
   is_breached = lattice.within(2.5, at).any(cell => farm.is_worn(cell))
@@ -48,6 +50,8 @@ pub fn Gesture.new(edit farm: Farm, tool: Tool, at: Vec2) -> Gesture {
 
 // The tool works all along the way, however quickly the hand moved.
 pub fn Gesture.drag(edit self, edit farm: Farm, to: Vec2) {
+  claim is_only_worked(old farm, farm)
+
   from = @at
   steps = ((to - from).length() * 2).to_int_clamped(0, 400)
   for step in 1..=steps {
@@ -57,6 +61,8 @@ pub fn Gesture.drag(edit self, edit farm: Farm, to: Vec2) {
 }
 
 pub fn Gesture.finish(self, edit farm: Farm) -> Snag? {
+  claim is_only_worked(old farm, farm)
+
   farm.survey()
   cell = lattice.nearest(@at)
   if @has_worked {
@@ -72,6 +78,8 @@ pub fn Gesture.finish(self, edit farm: Farm) -> Snag? {
 
 // Returns whether there was anything here for the tool to work on.
 fn Gesture.work(edit self, edit farm: Farm) -> Bool {
+  claim is_only_worked(old farm, farm)
+
   match @tool {
     :hoe => @stroke.carve(edit farm, @at)
     :notch(_) => false

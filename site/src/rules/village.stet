@@ -1,7 +1,7 @@
 // The villagers, who work the hill when the player asks them to. More come as rice is reaped.
 import shading { Vec2, vec2 }
 import ./errands { Errand }
-import ./farm { Farm }
+import ./farm { Farm, is_only_worked }
 import ./hill
 import ./tools { Gesture }
 import ./weather { ticks_per_second }
@@ -43,6 +43,8 @@ fn Village.welcome(edit self, farm: Farm) {
 fn doorstep(home: Vec2) -> Vec2 { home + vec2(1.2, 1.6) }
 
 pub fn Village.tick(edit self, edit farm: Farm, is_helping: Bool) {
+  claim is_only_worked(old farm, farm)
+
   @welcome(farm)
   for edit villager in @people {
     if not is_helping { villager.stop(edit farm) }
