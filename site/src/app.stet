@@ -12,6 +12,9 @@ import ./panels/toolbar { Toolbar }
 import ./play/controls
 import ./play/session
 
+// The hill is cleared only when the player has said yes.
+claim before session.start_over() { dialog.confirm returned true }
+
 view Page() {
   <main class="dark" on.keydown={commands.hear(event)}>
     <canvas

@@ -1,8 +1,10 @@
+import json
 import test_tabs { BrowserTab, css, open_tab, wait }
 import ./browsing {
   color, colors_along, drag, use, is_brown, is_golden, is_green, is_red, is_watery, look, open_game,
-  open_game_at,
+  open_game_at, open_saved_game,
 }
+import ./rules/farm { Farm }
 
 with test_tabs
 
@@ -168,6 +170,35 @@ test "the hill outlasts a lost GPU and a reload, until the player starts over" {
   for button in ["How to play", "Start over", "Clear the hill"] { tab.click(button) }
   wait(300ms)
   expect tab.is_visible("0 fields")
+}
+
+test "the rice and the harvest outlast a reload" {
+  set_time_limit(20m)
+  bare = json.encode(Farm().snapshot())
+  tab = open_saved_game(bare.replace(`"harvested_grams":0`, `"harvested_grams":21999`))
+  wait(200ms)
+  drag(tab, (420, 303), (450, 303))
+  use(tab, "Shallow notch", 450, 303)
+  wait(6s)
+  use(tab, "Plant", 415, 303)
+  wait(4s)
+
+  tab.reload()
+  tab.set_gpu_drawing(false)
+  tab.point_at(css("canvas"), 415, 303)
+  wait(500ms)
+  expect tab.texts(css(".tally li")) == ["Day 1", "1 field", "21 kg of rice"]
+
+  // It has had three of its ninety seconds before the save, and half of one since.
+  expect tab.has_text(css(".field h2"), "Rice, 4% grown")
+}
+
+test "a save whose books don't balance gives a bare hill" {
+  set_time_limit(20m)
+  second_day = json.encode(Farm(start_second: 200).snapshot())
+  tab = open_saved_game(second_day.replace(`"heap":0`, `"heap":1`))
+  wait(300ms)
+  expect tab.texts(css(".tally li")) == ["Day 1", "0 fields", "0 kg of rice"]
 }
 
 test "a storm muddies the stream and leaves a rainbow, and the night has lamps and fireflies" {

@@ -18,8 +18,12 @@ pub fn open_game(has_touch_screen: Bool = false) -> BrowserTab {
 
 // Opens a saved game, in which the bare hill has reached this time.
 pub fn open_game_at(second: Size) -> BrowserTab {
+  open_saved_game(json.encode(Farm(start_second: second).snapshot()))
+}
+
+pub fn open_saved_game(saved: Str) -> BrowserTab {
   tab = open_game()
-  tab.store(:local, "terraces", json.encode(Farm(start_second: second).snapshot()))
+  tab.store(:local, "terraces", saved)
   tab.reload()
   tab.set_gpu_drawing(false)
   tab

@@ -100,6 +100,18 @@ pub fn Farm.restore(take saved: Snapshot) -> Farm {
   Farm { land, works, flow: Flow(), plots, crops: standing, harvested_grams, ticks }
 }
 
+// A reload loses nothing but the currents.
+pub proof fn is_restored(farm: Farm) {
+  claim if Farm.restore(farm.snapshot()) returns restored {
+    restored.land == farm.land
+      and restored.works == farm.works
+      and restored.crops == farm.crops
+      and restored.harvested_grams == farm.harvested_grams
+      and restored.ticks == farm.ticks
+      and fields.is_survey(farm.land, farm.works, restored.plots)
+  }
+}
+
 pub fn Farm.plot_at(self, cell: Cell) -> read Plot? {
   @plots.first_where(plot => plot.cells.has(cell))
 }

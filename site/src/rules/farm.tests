@@ -125,3 +125,17 @@ test "turf soaks up five times as much as a floor" {
   expect (farm.land.water[field], farm.land.water[hill.spring]) == (970, 850)
   expect (farm.land.soaked, farm.land.dried) == (180, 0)
 }
+
+test "a farm that's saved in a storm, with a crop and a harvest, reads back but for its currents" {
+  var farm = Farm(start_second: weather.first_rain - 3)
+  field = planted_field(edit farm)
+  farm.crops[field + 1] = Rice { growth: 180 }
+  farm.reap(field + 1)
+  farm.land.lose_water(field, 7, :drying)
+  run(edit farm, 1)
+  expect farm.crops[field] is some(rice) and rice != Rice {}
+  expect farm.harvested_grams >= 720 and farm.land.washed_away > 0
+
+  restored = Farm.restore(json.decode<Snapshot>(json.encode(farm.snapshot())))
+  expect restored == Farm { ..farm, flow: Flow() }
+}
