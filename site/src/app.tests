@@ -118,6 +118,32 @@ test "the panels follow a first field, and the accounts balance" {
   expect 15 * 1_440_000 < spring < 17 * 1_440_000 and dug == heap > 0
 }
 
+test "the accounts balance in a storm, with rain and silt on their own lines" {
+  set_time_limit(20m)
+  tab = open_game_at(265)
+  wait(3s)
+  tab.click(css(".books summary"))
+  expect tab.texts(css(".books dt")) == [
+    "From the spring",
+    "From rain",
+    "On the hill",
+    "Soaked away",
+    "Dried by the sun",
+    "Run off to the lake",
+    "Unaccounted for",
+    "Gone from the ground",
+    "On the heap",
+    "Loose as silt",
+    "Washed into the lake",
+    "Unaccounted for",
+  ]
+
+  [spring, rain, on_hill, soaked, 0, ran_off, 0, worn, 0, silt, washed, 0] =
+    figures_in_books(tab) else panic("something is unaccounted for")
+  expect spring + rain == on_hill + soaked + ran_off and worn == silt + washed
+  expect 2 * 1_440_000 < spring <= 3 * 1_440_000 < rain and silt > 0 and washed > 0
+}
+
 fn figures_in_books(tab: BrowserTab) -> List<Int> {
   tab.texts(css(".books dd")).filter_map(text => text.replace(",", "").replace(".", "").to_int())
 }

@@ -19,6 +19,11 @@ pub data Report {
 }
 
 pub fn Report.new(world: World, pointed_at: Cell?) -> Report {
+  claim are_accounts_of(world.farm.land, result.accounts)
+  claim every account in result.accounts { account.is_balanced() }
+  claim result.kilograms == world.farm.harvested_grams / 1000
+  claim result.field_count == world.farm.plots.count(plot => plot.flaw is none)
+
   farm = world.farm
   conditions = farm.plots.map(plot => needs.condition(farm, plot))
   field_count = farm.plots.count(plot => plot.is_field())
@@ -63,7 +68,33 @@ fn lesson_for(condition: Condition) -> Lesson {
 pub data Account { key title: Text, sources: List<Entry>, uses: List<Entry> }
 pub data Entry { key label: Text, milliliters: Int }
 
+pub spec fn Account.is_balanced(self) -> Bool {
+  @sources.sum(one => one.milliliters) == @uses.sum(one => one.milliliters)
+}
+
+// Each figure stands beside its own name.
+spec fn are_accounts_of(land: Land, shown: [Account]) -> Bool {
+  [water, earth] = shown else return false
+  shows(water.sources, "From the spring", land.from_spring)
+    and shows(water.sources, "From rain", land.from_rain)
+    and shows(water.uses, "On the hill", land.water.sum())
+    and shows(water.uses, "Soaked away", land.soaked)
+    and shows(water.uses, "Dried by the sun", land.dried)
+    and shows(water.uses, "Run off to the lake", land.ran_off)
+    and shows(earth.sources, "Gone from the ground", land.earth_at_start - land.ground.sum())
+    and shows(earth.uses, "On the heap", land.heap)
+    and shows(earth.uses, "Loose as silt", land.silt.sum())
+    and shows(earth.uses, "Washed into the lake", land.washed_away)
+}
+
+spec fn shows(entries: [Entry], label: Str, milliliters: Int) -> Bool {
+  any one in entries { one.label == label and one.milliliters == milliliters }
+}
+
 fn accounts(land: Land) -> List<Account> {
+  claim are_accounts_of(land, result)
+  claim every account in result { account.is_balanced() }
+
   water = Account {
     title: "Water",
     sources: [entry("From the spring", land.from_spring), entry("From rain", land.from_rain)],
@@ -93,5 +124,7 @@ fn entry(label: Str, milliliters: Int) -> Entry { Entry { label, milliliters } }
 fn total(amounts: [Size]) -> Int { amounts.sum(amount => Int(amount)) }
 
 pub fn Account.missing(self) -> Int {
+  claim (result == 0) == @is_balanced()
+
   @sources.sum(one => one.milliliters) - @uses.sum(one => one.milliliters)
 }
