@@ -117,3 +117,52 @@ test "a hoe that ran out of earth finishes its bank later, but spares a notch cu
   expect farm.works.roles[gap] == :notch(:shallow)
   expect not hill.cells.any(cell => farm.is_worn(cell))
 }
+
+test "no tool digs by the spring, on the ridge or in the lake" {
+  var farm = Farm()
+  place = each(lattice.center(hill.spring), vec2(30, hill.ridge(30) + 1), vec2(110, 58))
+  _ = use(edit farm, each(Tool.hoe, :bank, :ditch, :unmake), place, place)
+  for cell in lattice.within(1.5, place) {
+    expect farm.works.roles[cell] is :wild and farm.land.ground[cell] == hill.heights[cell]
+  }
+}
+
+test "unmaking a field puts the hill back as it was, with nothing left on the heap" {
+  var farm = Farm()
+  _ = terrace(edit farm, 5)
+  worked = hill.cells.filter(cell => farm.works.roles[cell] is not :wild)
+
+  // The first round may run out of earth before it has taken down all the fill.
+  for cell in worked + worked { _ = tap(edit farm, :unmake, cell) }
+  expect farm == Farm()
+}
+
+test "a ditch that's drawn uphill keeps the bed that it began with" {
+  var farm = Farm()
+  start = hoe.middle_of_tier(4, vec2(40, 31)) else panic("tier 4 is near")
+  end = lattice.nearest(lattice.center(start) - vec2(0, 1.7))
+  expect use(edit farm, :ditch, lattice.center(start), lattice.center(end)) is none
+  expect hill.heights[end] > hill.heights[start]
+  expect farm.land.ground[end] == hill.heights[start] - 500_000
+}
+
+test "mending a breach beside a notch leaves the notch open" {
+  var farm = Farm()
+  field = terrace(edit farm, 5)
+  site = notches.downhill_sites(farm, plot_at(farm, field))[0]
+  beside = lattice.neighbors(site).first_where(cell => farm.works.roles[cell] is :bank)
+    else panic("a bank flanks it")
+  farm.make(site, :notch(:deep))
+
+  // The bank is cut down, and built again while its earth is tied up elsewhere.
+  farm.make(beside, :notch(:drain))
+  hollows = hill.cells.filter(
+    cell => hill.tier(cell) == 1 and hill.heights[cell] < works.floor_height(cell)
+  )
+  for cell in hollows + [beside] { farm.make(cell, :bank) }
+  for cell in hollows { farm.make(cell, :wild) }
+  expect farm.is_worn(beside)
+
+  expect tap(edit farm, :bank, beside) is none
+  expect farm.shortfall(beside) == 0 and sills(farm) == [:notch(:deep)]
+}

@@ -58,8 +58,13 @@ pub fn is_workable(cell: Cell) -> Bool {
 
 // If the heap runs out, the cell is left too low, and can be made again later.
 pub fn Works.make(edit self, edit land: Land, cell: Cell, role: Role) {
+  spec affordable = old land.ground[cell] + old land.heap
   claim every other: Cell {
-    @roles[other] == (old @roles)[other] or (other == cell and @roles[other] == role)
+    if other == cell and is_workable(cell) {
+      @roles[other] == role and land.ground[other] == min(planned_height(cell, role), affordable)
+    } else {
+      @roles[other] == (old @roles)[other] and land.ground[other] == (old land.ground)[other]
+    }
   }
 
   claim is_only_dug(old land, land)
@@ -72,6 +77,18 @@ pub fn Works.make(edit self, edit land: Land, cell: Cell, role: Role) {
 // Digs a ditch, and deepens it to `bed` if that's lower. It stays above the fields of the tier
 // below, so that it can't drain them.
 pub fn Works.dig(edit self, edit land: Land, cell: Cell, bed: Int) -> Bool {
+  spec was = old land.ground[cell]
+  claim result == (is_workable(cell) and (old @roles)[cell] is :wild | :ditch)
+  claim if result {
+    @roles[cell] is :ditch and land.ground[cell] <= min(was, hill.heights[cell] - 350 * mm)
+  } else {
+    identical(self, old self) and identical(land, old land)
+  }
+
+  // The deepest water that rice wants, on the tier below, is still under any bed that it digs.
+  claim land.ground[cell] == was
+    or land.ground[cell] > floor_height(cell) - hill.tier_height + 190 * mm
+
   if not is_workable(cell) or @roles[cell] is not :wild | :ditch { return false }
 
   @roles[cell] = :ditch
