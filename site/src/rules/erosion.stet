@@ -4,7 +4,7 @@ import ./flow { Flow }
 import ./hill { mm }
 import ./land { Land }
 import ./lattice { Cell, neighbors }
-import ./works { Works, bank_height }
+import ./works { Works, bank_height, floor_height }
 
 // Roots keep the turf from wearing deeper than this.
 const deepest_rill = 150 * mm
@@ -13,7 +13,11 @@ const deepest_rill = 150 * mm
 // that overflows is cut down, which draws more water over it. Notches and ditches are lined with
 // stones.
 pub fn scour(edit land: Land, works: Works, flow: Flow, rain: F32) {
+  claim is_worn_within_limits(old land, land, works)
+
   for cell in hill.cells {
+    invariant is_worn_within_limits(old land, land, works)
+
     running = flow.outflow[cell]
     (wear, limit) = match works.roles[cell] {
       :wild => (40.0 + running * 0.03, deepest_rill)
@@ -27,6 +31,17 @@ pub fn scour(edit land: Land, works: Works, flow: Flow, rain: F32) {
   }
 }
 
+// Turf is never cut more than 15 cm deep, nor a bank below its floor, and nothing else wears at
+// all.
+spec fn is_worn_within_limits(before: Land, after: Land, works: Works) -> Bool {
+  every cell: Cell {
+    (was, now) = (before.ground[cell], after.ground[cell])
+    now == was
+      or (works.roles[cell] is :wild and was > now >= hill.heights[cell] - 150 * mm)
+      or (works.roles[cell] is :bank and was > now >= floor_height(cell))
+  }
+}
+
 fn is_overflowing(land: Land, works: Works, bank: Cell) -> Bool {
   neighbors(bank)
     .any(cell => works.roles[cell] is :floor and land.surface(cell) > land.ground[bank])
@@ -34,7 +49,11 @@ fn is_overflowing(land: Land, works: Works, bank: Cell) -> Bool {
 
 // Silt fills what has been worn away, and lies thinly on the floors.
 pub fn settle(edit land: Land, works: Works) {
+  claim is_silted_within_limits(old land, land, works)
+
   for cell in hill.cells {
+    invariant is_silted_within_limits(old land, land, works)
+
     if land.silt[cell] == 0 { continue }
 
     room = works.shortfall(land, cell) + match works.roles[cell] {
@@ -44,5 +63,15 @@ pub fn settle(edit land: Land, works: Works) {
     }
 
     land.settle(cell, min(land.silt[cell].ceil_div(12), max(room, 0)))
+  }
+}
+
+// Silt never blocks a notch or a ditch, or lies so deep that a floor stops counting as level.
+spec fn is_silted_within_limits(before: Land, after: Land, works: Works) -> Bool {
+  every cell: Cell {
+    (was, now) = (before.ground[cell], after.ground[cell])
+    now == was
+      or (works.roles[cell] is :wild and was < now <= hill.heights[cell])
+      or (works.roles[cell] is :floor and was < now <= floor_height(cell) + 12 * mm)
   }
 }
