@@ -55,6 +55,9 @@ pub spec fn is_only_worked(before: Farm, after: Farm) -> Bool {
 }
 
 pub fn Farm.new(start_second: Size = 0) -> Farm {
+  claim result.land.ground == hill.heights
+    and result.land.earth_at_start == result.land.ground.sum()
+
   crops = List<Rice?>.filled(cell_count, none)
   Farm {
     land: Land(hill.heights),

@@ -25,4 +25,16 @@ test "a farmer who does as each need says goes from bare earth to a harvest" {
   expect condition(farm, farm.plots[0]).need is :mending
 }
 
+test "in a crop of two ages, the advice is for the younger" {
+  var farm = Farm()
+  field = terrace(edit farm, 7)
+  set_sill(edit farm, field, :shallow)
+  run(edit farm, 6)
+  cells = plot_at(farm, field).cells.keys()
+  for cell in cells[cells.size / 4..] { farm.plant(cell) }
+  run(edit farm, 1)
+  for cell in cells { farm.plant(cell) }
+  expect condition(farm, plot_at(farm, field)).laggard == Rice {}
+}
+
 expect need_of_crop(none, 101_000) is :less_water

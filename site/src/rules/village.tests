@@ -1,3 +1,5 @@
+import json
+import ./farm { Snapshot }
 import ./lattice
 import ./tools { Tool }
 
@@ -59,4 +61,11 @@ test "they keep every plot a field while the player wrecks the one that they're 
 
   work(edit farm, edit village, 25)
   expect farm.plots.size > 1 and farm.plots.all(plot => plot.is_field())
+}
+
+test "the third villager comes at 100 kg, and the last at 2,500" {
+  (grams, people) = each((99_999, 2), (100_000, 3), (2_499_999, 7), (9_000_000, 8))
+  saved =
+    json.encode(Farm().snapshot()).replace(`"harvested_grams":0`, "\"harvested_grams\":{grams}")
+  expect Village(Farm.restore(json.decode<Snapshot>(saved))).people.size == people
 }
