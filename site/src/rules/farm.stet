@@ -40,6 +40,11 @@ pub type Farm {
   claim fields.are_apart(@plots)
   claim every method { keeps_books(old @land, @land) }
   claim every pub method except [tick] { is_only_worked(old self, self) }
+  // Only reaping changes the harvest, and only planting puts rice in an empty cell.
+  claim every pub method except [reap] { @harvested_grams == old @harvested_grams }
+  claim every pub method except [plant] {
+    every cell in 0..cell_count { @crops[cell] is none or (old @crops)[cell] is not none }
+  }
 
 // All that anyone's work can do is move earth to and from the heap, sow seedlings, take plants away
 // and add to the harvest. It can't touch the water or the clock, or make a plant any older.
@@ -160,7 +165,6 @@ pub fn Farm.tick(edit self) {
 
   // Time alone does nobody's work for them.
   claim @works == old @works and @land.heap == old @land.heap
-  claim @harvested_grams == old @harvested_grams
 
   @ticks += 1
   now = @weather()
