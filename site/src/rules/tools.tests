@@ -166,3 +166,12 @@ test "mending a breach beside a notch leaves the notch open" {
   expect tap(edit farm, :bank, beside) is none
   expect farm.shortfall(beside) == 0 and sills(farm) == [:notch(:deep)]
 }
+
+test "a bank that's drawn across a field at a steady hand's pace splits it" {
+  var farm = Farm()
+  start = lattice.center(terrace(edit farm, 5)) + vec2(F32(each(-5..5)) / 10, -4)
+  var gesture = Gesture(edit farm, :bank, start)
+  for step in 1..=9 { gesture.drag(edit farm, start + vec2(0.18, 0.9) * F32(step)) }
+  expect gesture.finish(edit farm) is none
+  expect farm.plots.map(plot => plot.is_field()) == [true, true]
+}
