@@ -175,3 +175,28 @@ test "a bank that's drawn across a field at a steady hand's pace splits it" {
   expect gesture.finish(edit farm) is none
   expect farm.plots.map(plot => plot.is_field()) == [true, true]
 }
+
+// A pointer reports many small moves. These are in eighths of a cell.
+type Nudge = Int where -12 <= it <= 12
+
+test "however the hand moves, a bank or a ditch is drawn in one piece" (
+  moves: [(Nudge, Nudge); 12],
+) {
+  (tool, role) = each((Tool.bank, Role.bank), (Tool.ditch, Role.ditch))
+  var farm = Farm(), at: Vec2 = vec2(54, 31)
+  var gesture = Gesture(edit farm, tool, at)
+  for (across, down) in moves {
+    at += vec2(F32(across), F32(down)) / 8
+    gesture.drag(edit farm, at)
+  }
+
+  drawn = hill.cells.filter(cell => farm.works.roles[cell] == role)
+  var joined = Set.of(drawn[..1])
+  for _ in drawn {
+    for cell in drawn {
+      if lattice.neighbors(cell).any(next => joined.has(next)) { joined.add(cell) }
+    }
+  }
+
+  expect joined.size == drawn.size
+}
