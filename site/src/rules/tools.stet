@@ -48,12 +48,13 @@ pub fn Gesture.new(edit farm: Farm, tool: Tool, at: Vec2) -> Gesture {
   gesture
 }
 
-// The tool works all along the way, however quickly the hand moved.
+// The tool works all along the way, however quickly the hand moved. Cells that don't touch come
+// within 0.58 of each other, so no step is longer than 0.5.
 pub fn Gesture.drag(edit self, edit farm: Farm, to: Vec2) {
   claim is_only_worked(old farm, farm)
 
   from = @at
-  steps = ((to - from).length() * 2).to_int_clamped(0, 400)
+  steps = ((to - from).length() * 2).ceil().to_int_clamped(0, 400)
   for step in 1..=steps {
     @at = from.mix(to, F32(step) / F32(steps))
     if @work(edit farm) { @has_worked = true }
