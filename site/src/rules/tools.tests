@@ -200,3 +200,11 @@ test "however the hand moves, a bank or a ditch is drawn in one piece" (
 
   expect joined.size == drawn.size
 }
+
+test "unmaking a cut with too little earth says that the heap is empty" {
+  var farm = Farm()
+  middle = lattice.center(terrace(edit farm, 5))
+  snag = use(edit farm, :unmake, middle + vec2(-12, -3), middle + vec2(12, -3))
+  expect hill.cells.any(cell => farm.shortfall(cell) > 0)
+  expect snag == :no_earth
+}
