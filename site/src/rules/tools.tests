@@ -208,3 +208,25 @@ test "unmaking a cut with too little earth says that the heap is empty" {
   expect hill.cells.any(cell => farm.shortfall(cell) > 0)
   expect snag == :no_earth
 }
+
+type Swipe { tool: Tool, from: (Nudge, Nudge), to: (Nudge, Nudge) }
+
+// It's in or near the field that `terrace` carves on tier 5.
+fn near_terrace(offset: (Nudge, Nudge)) -> Vec2 { vec2(F32(54 + offset.0), F32(27 + offset.1)) }
+
+test "a tool leaves its work short of earth only when the heap is empty, and then says so" (
+  swipes: [Swipe; 6],
+) {
+  var farm = Farm()
+  _ = terrace(edit farm, 5)
+  for Swipe { tool, from, to } in swipes {
+    before = copy farm.works
+    snag = use(edit farm, tool, near_terrace(from), near_terrace(to))
+    made = hill.cells.filter(cell => farm.works.roles[cell] != before.roles[cell])
+    if made.any(cell => farm.works.roles[cell] is not :ditch and farm.shortfall(cell) > 0) {
+      expect snag == :no_earth
+    }
+
+    expect snag != :no_earth or farm.land.heap == 0
+  }
+}
