@@ -16,13 +16,14 @@ pub const crop_radius: F32 = 4.5
 pub const unmake_radius: F32 = 2.5
 
 // One use of a tool, from the press until it's let go. A ditch's bed never rises as it's drawn, so
-// that water will follow it.
+// that water will follow it. `unfinished` has the cells for which Bank or Unmake lacked the earth.
 pub type Gesture {
   tool: Tool,
   at: Vec2,
   pub readonly stroke: Stroke,
   is_mending: Bool,
   ditch_bed: Int = Int.max_value(),
+  unfinished: Map<Cell, Role> = Map(),
   has_worked: Bool = false,
 }
 
@@ -64,12 +65,20 @@ pub fn Gesture.drag(edit self, edit farm: Farm, to: Vec2) {
 pub fn Gesture.finish(self, edit farm: Farm) -> Snag? {
   claim is_only_worked(old farm, farm)
 
-  farm.survey()
-  cell = lattice.nearest(@at)
-  if @has_worked {
-    return if farm.land.heap == 0 and @tool is :hoe | :bank | :notch(_) { :no_earth } else { none }
+  // Later cells may have given the earth that earlier ones lacked.
+  var is_short = farm.land.heap == 0 and @tool is :hoe | :notch(_)
+  for cell, role in @unfinished {
+    if farm.works.roles[cell] != role { continue }
+    farm.make(cell, role)
+    if farm.shortfall(cell) > 0 { is_short = true }
   }
 
+  farm.survey()
+  if @has_worked {
+    return if is_short { :no_earth } else { none }
+  }
+
+  cell = lattice.nearest(@at)
   if @tool is :hoe | :bank | :ditch | :unmake { return :cannot_dig }
   if @tool is :notch(_) and farm.works.roles[cell] is :floor | :bank { return :no_room_for_notch }
   if not farm.is_in_field(cell) { return :no_field }
@@ -86,18 +95,22 @@ fn Gesture.work(edit self, edit farm: Farm) -> Bool {
     :notch(_) => false
     :plant => plant(edit farm, @at)
     :reap => lattice.within(crop_radius, @at).count(cell => farm.reap(cell)) > 0
-    :bank if @is_mending => mend(edit farm, @at)
-    :bank => make_all(edit farm, [lattice.nearest(@at)], :bank)
+    :bank if @is_mending => @mend(edit farm)
+    :bank => @make_all(edit farm, [lattice.nearest(@at)], :bank)
     :ditch => {
       @ditch_bed = min(@ditch_bed, hill.heights[lattice.nearest(@at)] - hill.meter / 2)
       lattice.within(0.9, @at).count(cell => farm.dig(cell, @ditch_bed)) > 0
     }
-    :unmake => make_all(edit farm, lattice.within(unmake_radius, @at), :wild)
+    :unmake => @make_all(edit farm, lattice.within(unmake_radius, @at), :wild)
   }
 }
 
-fn make_all(edit farm: Farm, cells: [Cell], role: Role) -> Bool {
-  for cell in cells { farm.make(cell, role) }
+fn Gesture.make_all(edit self, edit farm: Farm, cells: [Cell], role: Role) -> Bool {
+  for cell in cells {
+    farm.make(cell, role)
+    if is_workable(cell) and farm.shortfall(cell) > 0 { @unfinished[cell] = role }
+  }
+
   cells.any(is_workable)
 }
 
@@ -110,12 +123,9 @@ fn plant(edit farm: Farm, at: Vec2) -> Bool {
   reached.count(cell => farm.plant(cell)) > 0
 }
 
-fn mend(edit farm: Farm, at: Vec2) -> Bool {
-  make_all(
-    edit farm,
-    lattice.within(3.5, at).filter(cell => farm.works.roles[cell] is :bank),
-    :bank,
-  )
+fn Gesture.mend(edit self, edit farm: Farm) -> Bool {
+  banks = lattice.within(3.5, @at).filter(cell => farm.works.roles[cell] is :bank)
+  @make_all(edit farm, banks, :bank)
 }
 
 fn notch_near(farm: Farm, at: Vec2) -> Cell? {
