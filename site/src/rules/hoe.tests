@@ -1,4 +1,6 @@
 import shading { vec2 }
+import ./helpers { run, set_sill, terrace }
+import ./weather
 
 // Drags the hoe along the slope, and returns the cell where it began.
 fn drag(edit farm: Farm, from: Int, to: Int) -> Cell {
@@ -44,4 +46,17 @@ test "the hoe leaves the lake and the spring alone" {
   var stroke = Stroke(farm.works, lattice.nearest(place))
   stroke.carve(edit farm, place)
   for cell in lattice.within(2, place) { expect farm.land.ground[cell] == hill.heights[cell] }
+}
+
+test "making a field longer leaves the silt under its rice" {
+  var farm = Farm(start_second: weather.first_rain)
+  field = terrace(edit farm, 7)
+  set_sill(edit farm, field, :shallow)
+  run(edit farm, 10)
+  expect farm.plant(field) and farm.shortfall(field) < 0
+
+  silted = farm.land.ground[field]
+  var stroke = Stroke(farm.works, field)
+  stroke.carve(edit farm, lattice.center(field))
+  expect farm.land.ground[field] == silted
 }
