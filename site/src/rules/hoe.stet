@@ -31,7 +31,7 @@ pub fn Stroke.carve(edit self, edit farm: Farm, hand: Vec2) -> ignorable Bool {
   claim is_only_worked(old farm, farm)
 
   // It harms no rice, and never banks over a floor or a notch.
-  claim farm.crops == old farm.crops
+  claim farm.crops == old farm.crops and spares_level_floors(old farm, farm)
   claim buries_nothing(old farm.works, farm.works)
 
   middle = middle_of_tier(@tier, hand) else return false
@@ -46,6 +46,7 @@ pub fn Stroke.carve(edit self, edit farm: Farm, hand: Vec2) -> ignorable Bool {
   @unfinished.clear()
   for cell in cells {
     invariant farm.crops == old farm.crops and buries_nothing(old farm.works, farm.works)
+    invariant spares_level_floors(old farm, farm)
 
     // Someone else may have leveled or notched an unfinished bank.
     if not @floor.has(cell) and farm.works.roles[cell] is :floor | :notch(_) { continue }
@@ -57,6 +58,16 @@ pub fn Stroke.carve(edit self, edit farm: Farm, hand: Vec2) -> ignorable Bool {
   }
 
   not leveled.is_empty()
+}
+
+// A floor that was level is just as it was, with all the silt that feeds its crop.
+spec fn spares_level_floors(before: Farm, after: Farm) -> Bool {
+  every cell: Cell {
+    silt = before.land.ground[cell] - works.floor_height(cell)
+    if before.works.roles[cell] is :floor and 0 <= silt <= 12 * hill.mm {
+      after.works.roles[cell] is :floor and after.land.ground[cell] == before.land.ground[cell]
+    }
+  }
 }
 
 spec fn buries_nothing(before: Works, after: Works) -> Bool {
