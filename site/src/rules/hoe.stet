@@ -2,6 +2,7 @@
 // along the contour of the hill however the hand wanders.
 import shading { Vec2 }
 import ./farm { Farm, is_only_worked }
+import ./fields { deepest_silt }
 import ./hill
 import ./lattice { Cell }
 import ./works { Works, is_workable }
@@ -50,6 +51,9 @@ pub fn Stroke.carve(edit self, edit farm: Farm, hand: Vec2) -> ignorable Bool {
 
     // Someone else may have leveled or notched an unfinished bank.
     if not @floor.has(cell) and farm.works.roles[cell] is :floor | :notch(_) { continue }
+
+    // Silt is left for the crop.
+    if farm.works.roles[cell] is :floor and -deepest_silt <= farm.shortfall(cell) <= 0 { continue }
 
     spec before = farm.works
     farm.make(cell, if @floor.has(cell) { :floor } else { :bank })
