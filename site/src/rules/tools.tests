@@ -13,6 +13,11 @@ fn tap(edit farm: Farm, tool: Tool, cell: Cell) -> Snag? {
 
 fn sills(farm: Farm) -> List<Role> { farm.works.roles.filter(role => role is :notch(_)) }
 
+// Banking these cells, far down the hill, uses up the heap.
+fn hollows() -> List<Cell> {
+  hill.cells.filter(cell => hill.tier(cell) == 1 and hill.heights[cell] < works.floor_height(cell))
+}
+
 test "a tap on a bank cuts a notch, a tap in the field sets them all, and a bank closes one" {
   var farm = Farm()
   field = terrace(edit farm, 5)
@@ -156,11 +161,8 @@ test "mending a breach beside a notch leaves the notch open" {
 
   // The bank is cut down, and built again while its earth is tied up elsewhere.
   farm.make(beside, :notch(:drain))
-  hollows = hill.cells.filter(
-    cell => hill.tier(cell) == 1 and hill.heights[cell] < works.floor_height(cell)
-  )
-  for cell in hollows + [beside] { farm.make(cell, :bank) }
-  for cell in hollows { farm.make(cell, :wild) }
+  for cell in hollows() + [beside] { farm.make(cell, :bank) }
+  for cell in hollows() { farm.make(cell, :wild) }
   expect farm.is_worn(beside)
 
   expect tap(edit farm, :bank, beside) is none
@@ -219,6 +221,9 @@ test "a tool leaves its work short of earth only when the heap is empty, and the
 ) {
   var farm = Farm()
   _ = terrace(edit farm, 5)
+  for cell in hollows() { farm.make(cell, :bank) }
+  expect farm.land.heap == 0
+
   for Swipe { tool, from, to } in swipes {
     before = copy farm.works
     snag = use(edit farm, tool, near_terrace(from), near_terrace(to))
