@@ -1,5 +1,6 @@
 import json
 import ./farm { Snapshot }
+import ./helpers { run, terrace }
 import ./lattice
 import ./tools { Tool }
 
@@ -68,4 +69,20 @@ test "the third villager comes at 100 kg, and the last at 2,500" {
   saved =
     json.encode(Farm().snapshot()).replace(`"harvested_grams":0`, "\"harvested_grams\":{grams}")
   expect Village(Farm.restore(json.decode<Snapshot>(saved))).people.size == people
+}
+
+test "a villager who comes to mend a gap doesn't bank over what the player has since planted" {
+  var farm = Farm()
+  field = terrace(edit farm, 5)
+  farm.make(field, :wild)
+  run(edit farm, 9)
+  var village = Village(farm)
+  work(edit farm, edit village, 2)
+  expect village.people.any(one => one.errand?.tool == :bank)
+
+  farm.make(field, :floor)
+  run(edit farm, 1)
+  expect farm.plant(field)
+  work(edit farm, edit village, 5)
+  expect farm.works.roles[field] is :floor and farm.crops[field] is not none
 }
