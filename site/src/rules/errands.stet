@@ -12,7 +12,7 @@ import ./works { Sill, is_workable }
 
 // The tool is pressed at the start of the path, and dragged along the rest. `site` is a cell of the
 // plot, so that two people don't go to the same one.
-pub data Errand { tool: Tool, path: List<Vec2>, site: Cell }
+pub data Errand { tool: Tool, path: List<Vec2>, site: Cell } where tool is not :unmake
 
 table sill_for(stage: Stage) -> Sill {
   :seedling => :shallow

@@ -59,6 +59,13 @@ pub spec fn is_only_worked(before: Farm, after: Farm) -> Bool {
     }
 }
 
+// Every plant that was still growing is just as it was.
+pub spec fn spares_rice(before: Farm, after: Farm) -> Bool {
+  every cell in 0..cell_count {
+    if before.crops[cell] is some(rice) and rice.growth < 180 { after.crops[cell] == rice }
+  }
+}
+
 pub fn Farm.new(start_second: Size = 0) -> Farm {
   claim result.land.ground == hill.heights
     and result.land.earth_at_start == result.land.ground.sum()

@@ -7,6 +7,8 @@ import ./works { Sill, floor_height }
 
 // The banks and notches that are at the plot's own level, and so are its to change.
 pub fn rim(farm: Farm, plot: Plot) -> List<Cell> {
+  claim every cell in result { farm.works.roles[cell] is not :floor }
+
   var found = Set<Cell>()
   for cell in plot.cells {
     for next in neighbors(cell) {
@@ -37,6 +39,12 @@ pub fn can_cut(farm: Farm, cell: Cell) -> Bool {
     }
 }
 
+pub fn site_near(farm: Farm, at: Vec2) -> Cell? {
+  claim if result is some(cell) { farm.works.roles[cell] is :bank }
+
+  lattice.within(3, at).first_where(cell => can_cut(farm, cell))
+}
+
 fn is_floor_behind(farm: Farm, bank: Cell, next: Cell) -> Bool {
   farm.works.roles[next] is :floor and floor_height(next) == floor_height(bank)
 }
@@ -48,6 +56,8 @@ fn is_open(farm: Farm, bank: Cell, next: Cell) -> Bool {
 // Sets every notch of the plot. If it has none, one is cut as near to the place as can be. Returns
 // false if there's nowhere for it.
 pub fn set_outlets(edit farm: Farm, plot: Plot, sill: Sill, near: Vec2) -> ignorable Bool {
+  claim farm.crops == old farm.crops
+
   var chosen = outlets(farm, plot)
   if chosen.is_empty() {
     site = downhill_sites(farm, plot).min_by(cell => lattice.distance(cell, near)) else return false

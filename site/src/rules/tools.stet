@@ -1,6 +1,6 @@
 // What the player's tools do as they're pressed and dragged over the hill.
 import shading { Vec2 }
-import ./farm { Farm, is_only_worked }
+import ./farm { Farm, is_only_worked, spares_rice }
 import ./hill
 import ./hoe { Stroke }
 import ./lattice { Cell }
@@ -8,6 +8,9 @@ import ./notches
 import ./works { Role, Sill, is_workable }
 
 pub type Tool = hoe | notch(Sill) | plant | reap | bank | ditch | unmake
+
+// Only these can destroy rice that's still growing.
+pub spec fn Tool.can_uproot(self) -> Bool { self is :bank | :unmake }
 
 // Why a use of a tool didn't do what it's for.
 pub type Snag = cannot_dig | no_earth | no_field | no_water | not_ripe | no_room_for_notch
@@ -18,7 +21,7 @@ pub const unmake_radius: F32 = 2.5
 // One use of a tool, from the press until it's let go. A ditch's bed never rises as it's drawn, so
 // that water will follow it. `unfinished` has the cells for which Bank or Unmake lacked the earth.
 pub type Gesture {
-  tool: Tool,
+  pub readonly tool: Tool,
   at: Vec2,
   pub readonly stroke: Stroke,
   is_mending: Bool,
@@ -28,7 +31,10 @@ pub type Gesture {
 }
 
 pub fn Gesture.new(edit farm: Farm, tool: Tool, at: Vec2) -> Gesture {
-  claim is_only_worked(old farm, farm)
+  claim is_only_worked(old farm, farm) and result.tool == tool
+  claim spares_rice(old farm, farm)
+    or tool is :unmake
+    or (tool is :bank and (old farm).works.roles[lattice.nearest(at)] is :floor)
 
   // A bank that's begun at a notch or a breach builds up the old bank, and doesn't stray into the
   // field.
@@ -52,7 +58,8 @@ pub fn Gesture.new(edit farm: Farm, tool: Tool, at: Vec2) -> Gesture {
 // The tool works all along the way, however quickly the hand moved. Cells that don't touch come
 // within 0.58 of each other, so no step is longer than 0.5.
 pub fn Gesture.drag(edit self, edit farm: Farm, to: Vec2) {
-  claim is_only_worked(old farm, farm)
+  claim is_only_worked(old farm, farm) and @tool == old @tool
+  claim spares_rice(old farm, farm) or @tool.can_uproot()
 
   from = @at
   steps = ((to - from).length() * 2).ceil().to_int_clamped(0, 400)
@@ -63,7 +70,7 @@ pub fn Gesture.drag(edit self, edit farm: Farm, to: Vec2) {
 }
 
 pub fn Gesture.finish(self, edit farm: Farm) -> Snag? {
-  claim is_only_worked(old farm, farm)
+  claim is_only_worked(old farm, farm) and spares_rice(old farm, farm)
 
   // Later cells may have given the earth that earlier ones lacked.
   var is_short = farm.land.heap == 0 and @tool is :hoe | :notch(_)
@@ -89,6 +96,9 @@ pub fn Gesture.finish(self, edit farm: Farm) -> Snag? {
 // Returns whether there was anything here for the tool to work on.
 fn Gesture.work(edit self, edit farm: Farm) -> Bool {
   claim is_only_worked(old farm, farm)
+  claim spares_rice(old farm, farm)
+    or @tool is :unmake
+    or (@tool is :bank and (old farm).works.roles[lattice.nearest(@at)] is :floor)
 
   match @tool {
     :hoe => @stroke.carve(edit farm, @at)
@@ -129,18 +139,20 @@ fn Gesture.mend(edit self, edit farm: Farm) -> Bool {
 }
 
 fn notch_near(farm: Farm, at: Vec2) -> Cell? {
+  claim if result is some(cell) { farm.works.roles[cell] is :notch(_) }
+
   lattice.within(1.5, at).first_where(cell => farm.works.roles[cell] is :notch(_))
 }
 
 // On a notch, this sets that one. On a bank it cuts another, and in a field it sets them all.
 fn notch(edit farm: Farm, sill: Sill, at: Vec2) -> Bool {
+  claim farm.crops == old farm.crops
+
   if farm.plot_at(lattice.nearest(at)) is some(plot) {
     return notches.set_outlets(edit farm, copy plot, sill, at)
   }
 
-  site = notch_near(farm, at)
-    else lattice.within(3, at).first_where(cell => notches.can_cut(farm, cell))
-    else return false
+  site = notch_near(farm, at) else notches.site_near(farm, at) else return false
   farm.make(site, :notch(sill))
   true
 }

@@ -1,7 +1,7 @@
 // The villagers, who work the hill when the player asks them to. More come as rice is reaped.
 import shading { Vec2, vec2 }
 import ./errands { Errand }
-import ./farm { Farm, is_only_worked }
+import ./farm { Farm, is_only_worked, spares_rice }
 import ./hill
 import ./tools { Gesture }
 import ./weather { ticks_per_second }
@@ -20,6 +20,7 @@ pub type Villager {
   pub readonly errand: Errand? = none,
   gesture: Gesture? = none,
 }
+  claim if @gesture is some(held) { not held.tool.can_uproot() }
 
 pub type Village { pub readonly people: List<Villager> }
 
@@ -43,7 +44,7 @@ fn Village.welcome(edit self, farm: Farm) {
 fn doorstep(home: Vec2) -> Vec2 { home + vec2(1.2, 1.6) }
 
 pub fn Village.tick(edit self, edit farm: Farm, is_helping: Bool) {
-  claim is_only_worked(old farm, farm)
+  claim is_only_worked(old farm, farm) and spares_rice(old farm, farm)
 
   @welcome(farm)
   for edit villager in @people {
@@ -78,6 +79,8 @@ pub fn Villager.goal(self) -> Vec2 { @errand?.path.first() else doorstep(@home) 
 pub fn Villager.is_working(self) -> Bool { @gesture is not none }
 
 fn Villager.walk(edit self, edit farm: Farm) {
+  claim spares_rice(old farm, farm)
+
   goal = @goal()
   stride = cells_per_second / ticks_per_second
   if (goal - @place).length() > stride {
@@ -89,12 +92,20 @@ fn Villager.walk(edit self, edit farm: Farm) {
   edit errand = @errand else return
   if edit @gesture is some(gesture) {
     gesture.drag(edit farm, goal)
+  } else if errand.tool is :bank {
+    mend(edit farm, goal)
   } else {
     @gesture = Gesture(edit farm, errand.tool, goal)
   }
 
   _ = errand.path.remove(0)
   if errand.path.is_empty() { @stop(edit farm) }
+}
+
+fn mend(edit farm: Farm, at: Vec2) {
+  claim spares_rice(old farm, farm)
+
+  _ = Gesture(edit farm, :bank, at).finish(edit farm)
 }
 
 fn Villager.stop(edit self, edit farm: Farm) {
