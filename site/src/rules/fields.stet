@@ -113,6 +113,13 @@ fn holds(land: Land, works: Works, rim: Cell, level: Int) -> Bool {
   neighbors(rim).count(side => land.ground[side] >= level + lowest_bank) >= 2
 }
 
+// The cell borders a floor, and doesn't hold its water in.
+pub fn is_gap(land: Land, works: Works, cell: Cell) -> Bool {
+  works.roles[cell] is not :floor
+    and neighbors(cell)
+      .any(next => works.roles[next] is :floor and not holds(land, works, cell, floor_height(next)))
+}
+
 fn spilled(take land: Land, from: Cell, to: Cell, most: Size) -> Size {
   require from != to
   proved require neighbors(from).has(to)

@@ -2,7 +2,9 @@
 import shading { Vec2, vec2 }
 import ./errands { Errand }
 import ./farm { Farm, is_only_worked, spares_rice }
+import ./fields
 import ./hill
+import ./lattice
 import ./tools { Gesture }
 import ./weather { ticks_per_second }
 
@@ -102,9 +104,11 @@ fn Villager.walk(edit self, edit farm: Farm) {
   if errand.path.is_empty() { @stop(edit farm) }
 }
 
+// The player may have seen to the gap while the villager was on the way.
 fn mend(edit farm: Farm, at: Vec2) {
   claim spares_rice(old farm, farm)
 
+  if not fields.is_gap(farm.land, farm.works, lattice.nearest(at)) { return }
   _ = Gesture(edit farm, :bank, at).finish(edit farm)
 }
 

@@ -1,7 +1,6 @@
 import json
 import ./farm { Snapshot }
 import ./helpers { run, terrace }
-import ./lattice
 import ./tools { Tool }
 
 fn work(edit farm: Farm, edit village: Village, seconds: Int, is_helping: Bool = true) {
