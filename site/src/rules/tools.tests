@@ -235,3 +235,14 @@ test "a tool leaves its work short of earth only when the heap is empty, and the
     expect snag != :no_earth or farm.land.heap == 0
   }
 }
+
+test "a field can't be planted once someone else has cut its bank, even before the next beat" {
+  var farm = Farm()
+  field = terrace(edit farm, 7)
+  run(edit farm, 6)
+  edge = lattice.center(field) + vec2(5, 2)
+  var unmaking = Gesture(edit farm, :unmake, edge + vec2(0, 8))
+  unmaking.drag(edit farm, edge)
+  expect tap(edit farm, :plant, field - 3) == :no_field
+  expect farm.crops.all(crop => crop is none)
+}
