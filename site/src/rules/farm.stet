@@ -217,8 +217,11 @@ fn Farm.tend_rice(edit self) {
   grow(edit @crops, @land, cells_in_fields(@plots))
 }
 
+// The plots are true to the ground as it stands now.
+pub spec fn Farm.is_surveyed(self) -> Bool { fields.is_survey(@land, @works, @plots) }
+
 pub fn Farm.survey(edit self) {
-  claim fields.is_survey(@land, @works, @plots)
+  claim @is_surveyed()
 
   @plots = fields.survey(@land, @works)
 }
@@ -271,12 +274,12 @@ spec fn differ_only_at(cell: Cell, before: [Rice?], after: [Rice?]) -> Bool {
 // Seedlings go only where a field has water standing and nothing growing. The cell may have been
 // banked over since the last survey, so its role is checked too.
 pub fn Farm.plant(edit self, cell: Cell) -> ignorable Bool {
-  spec is_in_field = any plot in old @plots { plot.cells.has(cell) and plot.is_field() }
-  claim result
-    == (is_in_field
-      and @works.roles[cell] is :floor
-      and @land.water[cell] >= 10 * mm
-      and (old @crops)[cell] is none)
+  proved require @is_surveyed()
+  spec is_in_field = any plot in old @plots {
+    plot.cells.has(cell) and fields.is_enclosed(old @land, old @works, plot.cells, plot.level)
+  }
+
+  claim result == (is_in_field and @land.water[cell] >= 10 * mm and (old @crops)[cell] is none)
   claim @crops[cell]
     == if result { some(Rice { growth: 0, vigor: 360 }) } else { (old @crops)[cell] }
   claim differ_only_at(cell, old @crops, @crops)
