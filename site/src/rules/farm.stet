@@ -271,8 +271,7 @@ spec fn differ_only_at(cell: Cell, before: [Rice?], after: [Rice?]) -> Bool {
   every other in 0..cell_count { other == cell or after.get(other) == before.get(other) }
 }
 
-// Seedlings go only where a field has water standing and nothing growing. The cell may have been
-// banked over since the last survey, so its role is checked too.
+// Seedlings go only where a field has water standing and nothing growing.
 pub fn Farm.plant(edit self, cell: Cell) -> ignorable Bool {
   proved require @is_surveyed()
   spec is_in_field = any plot in old @plots {
@@ -285,8 +284,7 @@ pub fn Farm.plant(edit self, cell: Cell) -> ignorable Bool {
   claim differ_only_at(cell, old @crops, @crops)
   claim identical(self, Farm { ..old self, crops: @crops })
 
-  is_bare_floor = @works.roles[cell] is :floor and @crops[cell] is none
-  is_ready = is_bare_floor and @land.water[cell] >= planting_depth and @is_in_field(cell)
+  is_ready = @crops[cell] is none and @land.water[cell] >= planting_depth and @is_in_field(cell)
   if is_ready { @crops[cell] = Rice {} }
   is_ready
 }

@@ -45,6 +45,7 @@ pub fn Gesture.new(edit farm: Farm, tool: Tool, at: Vec2) -> Gesture {
     farm.make(cell, :bank)
   }
 
+  if tool is :plant { farm.survey() }
   gesture.has_worked = if tool is :notch(sill) {
     notch(edit farm, sill, at)
   } else {
@@ -60,6 +61,9 @@ pub fn Gesture.new(edit farm: Farm, tool: Tool, at: Vec2) -> Gesture {
 pub fn Gesture.drag(edit self, edit farm: Farm, to: Vec2) {
   claim is_only_worked(old farm, farm) and @tool == old @tool
   claim spares_rice(old farm, farm) or @tool.can_uproot()
+
+  // Someone else may have changed a bank since the last move.
+  if @tool is :plant { farm.survey() }
 
   from = @at
   steps = ((to - from).length() * 2).ceil().to_int_clamped(0, 400)
@@ -95,6 +99,8 @@ pub fn Gesture.finish(self, edit farm: Farm) -> Snag? {
 
 // Returns whether there was anything here for the tool to work on.
 fn Gesture.work(edit self, edit farm: Farm) -> Bool {
+  proved require @tool is not :plant or farm.is_surveyed()
+  claim @tool is not :plant or farm.is_surveyed()
   claim is_only_worked(old farm, farm)
   claim spares_rice(old farm, farm)
     or @tool is :unmake
@@ -126,6 +132,9 @@ fn Gesture.make_all(edit self, edit farm: Farm, cells: [Cell], role: Role) -> Bo
 
 // Seedlings don't stray over a bank, or the next field would get a crop of two ages.
 fn plant(edit farm: Farm, at: Vec2) -> Bool {
+  proved require farm.is_surveyed()
+  claim farm.is_surveyed()
+
   under_hand =
     lattice.within(2, at).first_where(cell => farm.works.roles[cell] is :floor) else return false
   plot = farm.plot_at(under_hand) else return false
