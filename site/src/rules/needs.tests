@@ -1,4 +1,7 @@
+import shading { vec2 }
 import ./helpers { plot_at, run, set_sill, terrace }
+import ./hill
+import ./tools { Gesture }
 
 test "a farmer who does as each need says goes from bare earth to a harvest" {
   var farm = Farm(), told = List<Need>()
@@ -35,6 +38,26 @@ test "in a crop of two ages, the advice is for the younger" {
   run(edit farm, 1)
   for cell in cells { farm.plant(cell) }
   expect condition(farm, plot_at(farm, field)).laggard == Rice {}
+}
+
+test "a long field that's drained at one end is too deep, though its average is right" {
+  var farm = Farm()
+  var hoe = Gesture(edit farm, :hoe, vec2(41, 22))
+  hoe.drag(edit farm, vec2(64, 26))
+  expect hoe.finish(edit farm) is none and farm.plots.size == 1
+  cells = farm.plots[0].cells.keys().sorted_by(hill.bearing)
+  set_sill(edit farm, cells[0], :shallow)
+  run(edit farm, 20)
+  for cell in cells { farm.plant(cell) }
+  run(edit farm, 25)
+  set_sill(edit farm, cells[0], :deep)
+  run(edit farm, 50)
+  set_sill(edit farm, cells[0], :drain)
+  run(edit farm, 25)
+
+  expect cells.sum(cell => Int(farm.land.water[cell])) < cells.size * 50_000
+  expect cells.count(cell => farm.crops[cell]?.growth == 130) > cells.size / 4
+  expect condition(farm, farm.plots[0]).need is :less_water
 }
 
 expect need_of_crop(none, 101_000) is :less_water
