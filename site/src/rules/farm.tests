@@ -1,4 +1,5 @@
 import ./helpers { depths, plot_at, run, set_sill, terrace }
+import ./needs
 import ./rice { Stage }
 import ./works { Sill }
 
@@ -138,4 +139,35 @@ test "a farm that's saved in a storm, with a crop and a harvest, reads back but 
 
   restored = Farm.restore(json.decode<Snapshot>(json.encode(farm.snapshot())))
   expect restored == Farm { ..farm, flow: Flow() }
+}
+
+type Millimeters = Int where 0 <= it <= 220
+type Percent = Int where 0 <= it <= 100
+
+test "the advice on depth agrees with how the plants fare, however uneven the water" (
+  growth: rice.Growth,
+  near: Millimeters,
+  far: Millimeters,
+  near_share: Percent,
+) {
+  var farm = Farm()
+  field = terrace(edit farm, 7)
+  set_sill(edit farm, field, :shallow)
+  plot = plot_at(farm, field)
+  cells = plot.cells.keys()
+  for index, cell in cells {
+    depth = if index * 100 < near_share * cells.size { near } else { far }
+    farm.land.add_water(cell, depth * mm, :rain)
+    farm.crops[cell] = Rice { growth }
+  }
+
+  advice = needs.condition(farm, plot)
+  farm.tend_rice()
+  weakened = cells.count(cell => farm.crops[cell]?.vigor != rice.full_vigor)
+  match advice.need {
+    :time => expect weakened * 5 <= cells.size
+    :more_water => expect weakened > 0 and advice.depth < Rice { growth }.stage().shallowest
+    :less_water => expect weakened > 0 and advice.depth > Rice { growth }.stage().deepest
+    else => expect advice.need is :reaping and growth == 180
+  }
 }
