@@ -2,20 +2,26 @@
 // by the water in its own cell.
 import ./farm { Farm }
 import ./fields { Plot }
+import ./lattice { Cell }
 import ./notches
 import ./rice { Rice, Stage }
 
 pub type Need = mending | notching | flooding | planting | more_water | less_water | time | reaping
 
-// `depth` is the average. `laggard` is a plant that nine in ten of the others have kept up with, so
-// that changing the water when it's ready strands few of them.
+// `laggard` is a plant that nine in ten of the others have kept up with, so that changing the water
+// when it's ready strands few of them. `depth` is for the plants at its stage, and in an empty plot
+// is the average.
 pub data Condition { area: Size, depth: Int, planted: Size, laggard: Rice?, need: Need }
 
 pub fn condition(farm: Farm, plot: Plot) -> Condition {
   cells = plot.cells.keys()
-  depth = cells.sum(cell => Int(farm.land.water[cell])) / cells.size
   crop = cells.filter_map(cell => farm.crops[cell]).sorted_by(rice => rice.growth)
   laggard: Rice? = crop.get(crop.size / 10)
+  depth = match laggard {
+    some(rice) => depth_under(farm, cells, rice.stage())
+    none => cells.sum(cell => Int(farm.land.water[cell])) / cells.size
+  }
+
   need = if not plot.is_field() {
     Need.mending
   } else if notches.outlets(farm, plot).is_empty() {
@@ -25,6 +31,17 @@ pub fn condition(farm: Farm, plot: Plot) -> Condition {
   }
 
   Condition { area: cells.size, depth, planted: crop.size, laggard, need }
+}
+
+// Water stands deeper far from a notch. So this is the usual depth under the plants of this stage,
+// unless over a tenth of them are too deep or too shallow, and then it's theirs.
+fn depth_under(farm: Farm, cells: [Cell], stage: Stage) -> Int {
+  planted = cells.filter(cell => farm.crops[cell]?.stage() == stage)
+  depths = planted.map(cell => Int(farm.land.water[cell])).sorted()
+  tenth = depths.size / 10
+  (low, high) = (depths[tenth], depths[depths.size - 1 - tenth])
+  if stage.fit(high) is :too_deep { return high }
+  if stage.fit(low) is :too_shallow { low } else { depths[depths.size / 2] }
 }
 
 fn need_of_crop(crop: Rice?, depth: Int) -> Need {
