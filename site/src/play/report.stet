@@ -24,6 +24,12 @@ pub fn Report.new(world: World, pointed_at: Cell?) -> Report {
   claim result.kilograms == world.farm.harvested_grams / 1000
   claim result.field_count == world.farm.plots.count(plot => plot.flaw is none)
 
+  // Until the first harvest, the lesson is to mend exactly when there's hoed ground but no field.
+  claim (result.lesson == :mend)
+    == (world.farm.harvested_grams == 0
+      and not world.farm.plots.is_empty()
+      and every plot in world.farm.plots { not plot.is_field() })
+
   farm = world.farm
   conditions = farm.plots.map(plot => needs.condition(farm, plot))
   field_count = farm.plots.count(plot => plot.is_field())
@@ -42,7 +48,7 @@ pub fn Report.new(world: World, pointed_at: Cell?) -> Report {
 }
 
 // The steps to a first harvest, and one beyond it.
-pub type Lesson = carve | notch | flood | plant | wait | deepen | drain | reap | spread
+pub type Lesson = carve | mend | notch | flood | plant | wait | deepen | drain | reap | spread
 
 // It's for whichever field has come the furthest.
 fn lesson(conditions: [Condition], has_reaped: Bool) -> Lesson? {

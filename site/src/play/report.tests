@@ -6,5 +6,5 @@ test "a first field whose bank ran out of earth is to be mended, and not left to
   var farm = Farm()
   expect Gesture(edit farm, :hoe, vec2(48, 7)).finish(edit farm) == :no_earth
   report = Report(World(farm), none)
-  expect report.field_count == 0 and report.lesson?.name == "mend"
+  expect report.field_count == 0 and report.lesson == :mend
 }

@@ -14,6 +14,8 @@ pub type Need = mending | notching | flooding | planting | more_water | less_wat
 pub data Condition { area: Size, depth: Int, planted: Size, laggard: Rice?, need: Need }
 
 pub fn condition(farm: Farm, plot: Plot) -> Condition {
+  claim (result.need is :mending) == not plot.is_field()
+
   cells = plot.cells.keys()
   crop = cells.filter_map(cell => farm.crops[cell]).sorted_by(rice => rice.growth)
   laggard: Rice? = crop.get(crop.size / 10)
