@@ -60,6 +60,7 @@ fn lesson(conditions: [Condition], has_reaped: Bool) -> Lesson? {
 }
 
 fn lesson_for(condition: Condition) -> Lesson {
+  if condition.need is :mending { return :mend }
   if condition.need is :notching { return :notch }
   rice = condition.laggard else return if condition.need is :planting { :plant } else { :flood }
   match rice.stage() {
