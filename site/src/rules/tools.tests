@@ -246,3 +246,11 @@ test "a field can't be planted once someone else has cut its bank, even before t
   expect tap(edit farm, :plant, field - 3) == :no_field
   expect farm.crops.all(crop => crop is none)
 }
+
+test "a field whose front bank is all zigzags can still be notched" {
+  var farm = Farm()
+  expect tap(edit farm, :hoe, lattice.nearest(vec2(25, 38))) is none
+  expect farm.plots[0].is_field() and farm.plots[0].cells.size > 35
+  expect tap(edit farm, :notch(:shallow), farm.plots[0].first_cell) is none
+  expect sills(farm) == [:notch(:shallow)] and farm.plots[0].is_field()
+}
