@@ -254,3 +254,25 @@ test "a field whose front bank is all zigzags can still be notched" {
   expect tap(edit farm, :notch(:shallow), farm.plots[0].first_cell) is none
   expect sills(farm) == [:notch(:shallow)] and farm.plots[0].is_field()
 }
+
+test "every field that a tap of the hoe makes can be notched, from inside or at its front bank" {
+  set_time_limit(120s)
+  bare = Farm()
+  middles = hill.cells.filter_map(cell => hoe.middle_of_tier(hill.tier(cell), lattice.center(cell)))
+  for middle in Set.of(middles) {
+    var farm = copy bare
+    if tap(edit farm, :hoe, middle) is not none { continue }
+
+    plot = copy farm.plots[0]
+    front = notches.rim(farm, plot).filter(cell => has_ground_below(farm, cell, plot.level))
+    var from_bank = copy farm
+    expect front.any(cell => tap(edit from_bank, :notch(:drain), cell) is none)
+    expect tap(edit farm, :notch(:drain), plot.first_cell) is none
+    expect notches.outlets(farm, plot).any(cell => has_ground_below(farm, cell, plot.level))
+    expect farm.plots[0].is_field() and from_bank.plots[0].is_field()
+  }
+}
+
+fn has_ground_below(farm: Farm, cell: Cell, level: Int) -> Bool {
+  lattice.neighbors(cell).any(next => farm.land.ground[next] < level)
+}
