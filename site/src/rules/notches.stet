@@ -1,7 +1,7 @@
 // Choosing where a bank should be notched, and setting the sills of a field's notches.
 import shading { Vec2 }
 import ./farm { Farm }
-import ./fields { Plot }
+import ./fields { Plot, lowest_bank }
 import ./lattice { Cell, neighbors }
 import ./works { Sill, floor_height }
 
@@ -42,7 +42,8 @@ pub fn can_cut(farm: Farm, cell: Cell) -> Bool {
 pub fn site_near(farm: Farm, at: Vec2) -> Cell? {
   claim if result is some(cell) { farm.works.roles[cell] is :bank }
 
-  lattice.within(3, at).first_where(cell => can_cut(farm, cell))
+  downhill = farm.plots.flat_map(plot => downhill_sites(farm, plot))
+  lattice.within(3, at).first_where(cell => can_cut(farm, cell) or downhill.has(cell))
 }
 
 fn is_floor_behind(farm: Farm, bank: Cell, next: Cell) -> Bool {
@@ -68,9 +69,23 @@ pub fn set_outlets(edit farm: Farm, plot: Plot, sill: Sill, near: Vec2) -> ignor
   true
 }
 
-// Where a notch would spill to the tier below.
+// Where a notch would spill to the tier below. A bank that zigzags may have no room for a wide one,
+// and then a narrow one has to do.
 pub fn downhill_sites(farm: Farm, plot: Plot) -> List<Cell> {
-  rim(farm, plot).filter(
+  claim every cell in result { farm.works.roles[cell] is :bank }
+
+  banks = rim(farm, plot).filter(cell => farm.works.roles[cell] is :bank)
+  wide = banks.filter(
     cell => can_cut(farm, cell) and neighbors(cell).any(next => floor_height(next) < plot.level)
   )
+
+  if wide.is_empty() { banks.filter(cell => can_cut_narrowly(farm, cell)) } else { wide }
+}
+
+// It has a way out, and takes no flank from another notch.
+fn can_cut_narrowly(farm: Farm, bank: Cell) -> Bool {
+  around = neighbors(bank)
+  around.any(next => farm.land.ground[next] < floor_height(bank))
+    and around.count(next => farm.land.ground[next] >= floor_height(bank) + lowest_bank) >= 2
+    and not around.any(next => farm.works.roles[next] is :notch(_))
 }
