@@ -1,7 +1,7 @@
 import json
-import test_tabs { BrowserTab, css, open_tab, wait }
+import test_tabs { css, open_tab, wait }
 import ./browsing {
-  color, colors_along, drag, use, is_brown, is_golden, is_green, is_red, is_watery, look, open_game,
+  color, colors_along, drag, figures_in_books, use, is_brown, is_golden, is_green, is_red, is_watery, look, open_game,
   open_game_at, open_saved_game,
 }
 import ./rules/farm { Farm }
@@ -142,10 +142,6 @@ test "the accounts balance in a storm, with rain and silt on their own lines" {
     figures_in_books(tab) else panic("something is unaccounted for")
   expect spring + rain == on_hill + soaked + ran_off and worn == silt + washed
   expect 2 * 1_440_000 < spring <= 3 * 1_440_000 < rain and silt > 0 and washed > 0
-}
-
-fn figures_in_books(tab: BrowserTab) -> List<Int> {
-  tab.texts(css(".books dd")).filter_map(text => text.replace(",", "").replace(".", "").to_int())
 }
 
 test "keys choose tools, a tool that can't work says why, and there's help" {

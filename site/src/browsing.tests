@@ -64,3 +64,8 @@ pub fn is_red(seen: TestColor) -> Bool { seen.r - seen.g > 70 }
 pub fn colors_along(tab: BrowserTab, x: F64, y: F64, count: Size) -> List<TestColor> {
   List.filled_by(count, step => color(tab, x + F64(step), y))
 }
+
+// The accounts have to be open. The figures are in milliliters.
+pub fn figures_in_books(tab: BrowserTab) -> List<Int> {
+  tab.texts(css(".books dd")).filter_map(text => text.replace(",", "").replace(".", "").to_int())
+}
