@@ -1,8 +1,8 @@
 import json
 import test_tabs { css, open_tab, wait }
 import ./browsing {
-  color, colors_along, drag, figures_in_books, use, is_brown, is_golden, is_green, is_red, is_watery, look, open_game,
-  open_game_at, open_saved_game,
+  color, colors_along, drag, figures_in_books, use, is_brown, is_golden, is_green, is_red,
+  is_watery, look, open_game, open_game_at, open_saved_game,
 }
 import ./rules/farm { Farm }
 
@@ -211,8 +211,9 @@ test "the rice and the harvest outlast a reload" {
   wait(500ms)
   expect tab.texts(css(".tally li")) == ["Day 1", "1 field", "21 kg of rice"]
 
-  // It has had three of its ninety seconds before the save, and half of one since.
-  expect tab.has_text(css(".field h2"), "Rice, 4% grown")
+  // It has had about four and a half of its ninety seconds before the reload, and half of one
+  // since.
+  expect tab.has_text(css(".field h2"), "Rice, 6% grown")
 }
 
 test "a save whose books don't balance gives a bare hill" {

@@ -4,14 +4,18 @@ import test_tabs { BrowserTab, TestColor, css, open_blank_tab, wait }
 import ./rules/farm { Farm }
 
 // At this size, a unit of the picture is 8 pixels. Drawing is slow, so it's off until `look`.
-pub fn open_game(has_touch_screen: Bool = false) -> BrowserTab {
-  tab = open_blank_tab()
+fn visit_game(tab: BrowserTab) {
   tab.add_gpu()
-  if has_touch_screen { tab.add_touch_screen() }
   tab.resize(896, 640)
   tab.visit("/")
   tab.set_gpu_drawing(false)
   tab.set_frame_rate(10)
+}
+
+pub fn open_game(has_touch_screen: Bool = false) -> BrowserTab {
+  tab = open_blank_tab()
+  if has_touch_screen { tab.add_touch_screen() }
+  visit_game(tab)
   wait(200ms)
   tab
 }
@@ -22,10 +26,9 @@ pub fn open_game_at(second: Size) -> BrowserTab {
 }
 
 pub fn open_saved_game(saved: Str) -> BrowserTab {
-  tab = open_game()
+  tab = open_blank_tab()
   tab.store(:local, "terraces", saved)
-  tab.reload()
-  tab.set_gpu_drawing(false)
+  visit_game(tab)
   tab
 }
 

@@ -50,7 +50,10 @@ pub fn play(canvas: HTMLCanvasElement) {
   var next_report = 0.0
   var next_save = last_frame + save_interval_ms
   loop {
-    now = await Window.next_frame()
+    now = await next_frame_or_leaving() else {
+      saving.save(game.world.farm)
+      continue
+    }
 
     // A hidden tab gets no frames, so the gap is limited.
     seconds = min(now - last_frame, 100.0) / 1000.0
@@ -72,6 +75,14 @@ pub fn play(canvas: HTMLCanvasElement) {
     if @pace is not :paused { scene.animate(seconds) }
     draw(canvas, scene, game)
   }
+}
+
+// It's none if the player turns away first, after which there may never be another frame.
+fn next_frame_or_leaving() -> F64? {
+  await race(() => some(await Window.next_frame()), () => {
+    await Window.wait_for(["blur", "visibilitychange", "pagehide"])
+    none
+  })
 }
 
 fn advance(edit game: Game, seconds: F64) {
