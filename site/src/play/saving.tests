@@ -38,3 +38,17 @@ test "however the player leaves, the save has the hill as they last saw it" {
   saved = saved_farm(open_blank_tab())
   expect saved.plots.size == 1 and (saved.land.from_spring, saved.land.heap) == (spring, heap)
 }
+
+test "going back to an old tab doesn't wipe out what was done in a new one" {
+  set_time_limit(20m)
+  forgotten = open_game()
+  forgotten.hide()
+  newer = open_game()
+  drag(newer, (220, 360), (250, 380))
+  newer.close()
+  expect saved_farm(forgotten).plots.size == 1
+
+  forgotten.show()
+  wait(11s)
+  expect saved_farm(forgotten).plots.size == 1
+}
