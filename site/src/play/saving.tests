@@ -52,3 +52,31 @@ test "going back to an old tab doesn't wipe out what was done in a new one" {
   wait(11s)
   expect saved_farm(forgotten).plots.size == 1
 }
+
+test "two tabs that take turns keep all of each other's work, whichever is closed last" {
+  set_time_limit(20m)
+  are_side_by_side = each(false, true)
+  first = open_game()
+  if not are_side_by_side { first.hide() }
+  second = open_game()
+
+  for turn, (playing, idle) in [(second, first), (first, second), (second, first)] {
+    if not are_side_by_side {
+      idle.hide()
+      playing.show()
+    }
+
+    if playing.is_visible("Play here") { playing.click("Play here") }
+    wait(300ms)
+    x = 250.0 + 150.0 * F64(turn)
+    drag(playing, (x, 400), (x, 400))
+    expect playing.is_visible((turn + 1).with_noun("field", "fields"))
+
+    // A test's windows never lose the focus, so these two have to save by the timer.
+    if are_side_by_side { wait(10s) }
+  }
+
+  second.close()
+  first.close()
+  expect saved_farm(open_blank_tab()).plots.size == 3
+}
