@@ -10,6 +10,7 @@ import ./panels/options { Options }
 import ./panels/status { Status }
 import ./panels/toolbar { Toolbar }
 import ./play/controls
+import ./play/saving
 import ./play/session
 
 // The hill is cleared only when the player has said yes.
@@ -31,6 +32,11 @@ view Page() {
     ></canvas>
     if session.has_gpu == false {
       <p class="panel notice">"This page needs WebGPU."</p>
+    } else if saving.is_elsewhere {
+      <div class="panel notice stack">
+        <p role="status">"Your hill has been opened in another tab."</p>
+        <button class="primary" on.click={session.play_here()}>"Play here"</button>
+      </div>
     } else if session.report is some(report) {
       <div class="corners">
         <Status report={report}/>

@@ -80,3 +80,16 @@ test "two tabs that take turns keep all of each other's work, whichever is close
   first.close()
   expect saved_farm(open_blank_tab()).plots.size == 3
 }
+
+test "a browser whose storage is full goes on playing, and says that it won't save" {
+  set_time_limit(20m)
+  tab = open_game()
+  tab.set_storage_full(true)
+  tab.reload()
+  tab.set_gpu_drawing(false)
+  wait(11s)
+  expect tab.is_visible("This browser won't save your hill.")
+  drag(tab, (220, 360), (250, 380))
+  wait(11s)
+  expect tab.is_visible("1 field")
+}

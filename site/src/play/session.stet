@@ -25,8 +25,10 @@ pub var report: Report? = none
 pub var pace = Pace.steady
 pub var villagers_help = false
 var is_starting_over = false
+var wants_hill_back = false
 
 pub fn start_over() { @is_starting_over = true }
+pub fn play_here() { @wants_hill_back = true }
 pub fn set_pace(chosen: Pace) { @pace = chosen }
 pub fn set_villagers_help(is_on: Bool) { @villagers_help = is_on }
 
@@ -43,13 +45,27 @@ task find_gpu {
   }
 }
 
-// The game keeps nothing on the GPU, so it only waits while that's gone.
 pub fn play(canvas: HTMLCanvasElement) {
-  var game = Game(saving.load()), scene = Scene()
+  loop {
+    await until @has_gpu == true
+    await play_turn(canvas)
+    await until @wants_hill_back
+
+    // These were aimed at the hill as it used to be.
+    _ = controls.take_inputs()
+  }
+}
+
+// Plays until another tab takes the hill. The game keeps nothing on the GPU, so it only waits while
+// that's gone.
+fn play_turn(canvas: HTMLCanvasElement) {
+  // A tab that's opened in the background takes nothing until it's shown.
   var last_frame = await Window.next_frame()
+  var game = Game(saving.take_hill()), scene = Scene()
+  @wants_hill_back = false
   var next_report = 0.0
   var next_save = last_frame + save_interval_ms
-  loop {
+  while not saving.is_elsewhere {
     now = await next_frame_or_leaving() else {
       saving.save(game.world.farm)
       continue
