@@ -1,7 +1,7 @@
 // Steps for tests that play the game in a tab that has a GPU.
 import json
 import test_tabs { BrowserTab, TestColor, css, open_blank_tab, wait }
-import ./rules/farm { Farm }
+import ./rules/farm { Farm, Snapshot }
 
 // At this size, a unit of the picture is 8 pixels. Drawing is slow, so it's off until `look`.
 fn visit_game(tab: BrowserTab) {
@@ -12,8 +12,8 @@ fn visit_game(tab: BrowserTab) {
   tab.set_frame_rate(10)
 }
 
-pub fn open_game(has_touch_screen: Bool = false) -> BrowserTab {
-  tab = open_blank_tab()
+pub fn open_game(has_touch_screen: Bool = false, browser: Str = "tab") -> BrowserTab {
+  tab = open_blank_tab(browser: browser)
   if has_touch_screen { tab.add_touch_screen() }
   visit_game(tab)
   wait(200ms)
@@ -30,6 +30,10 @@ pub fn open_saved_game(saved: Str) -> BrowserTab {
   tab.store(:local, "terraces", saved)
   visit_game(tab)
   tab
+}
+
+pub fn saved_farm(tab: BrowserTab) -> Farm {
+  Farm.restore(json.decode<Snapshot>(tab.stored(:local, "terraces") else panic("it isn't saved")))
 }
 
 pub fn look(tab: BrowserTab) {

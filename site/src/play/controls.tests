@@ -1,5 +1,6 @@
 import test_tabs { css, wait }
-import ../browsing { open_game }
+import ../browsing { open_game, saved_farm }
+import ../panels/toolbar { Choice }
 
 with test_tabs
 
@@ -9,4 +10,39 @@ test "someone with only a keyboard can carve a field and read its card" {
   for key in ["tab", "down", "space"] { tab.press(key) }
   wait(300ms)
   expect tab.is_visible("1 field") and tab.is_visible("It needs a notch.")
+}
+
+test "the keys do with each tool just what a mouse does" {
+  set_time_limit(20m)
+  (mouse, keys) = (open_game(browser: "mouse"), open_game(browser: "keys"))
+  for tab in [mouse, keys] { tab.press("p") }
+  keys.press("tab")
+
+  // The keys' aim starts in the middle of the window, and an arrow moves it by 8 pixels. With Look,
+  // an arrow moves the view that way instead, as a drag the other way does.
+  var x = 448.0, y = 320.0
+  keys.press("space")
+  for turn, choice in Choice.all[..] + [Choice.hoe] {
+    (arrow, across, down) = if turn % 3 == 2 { ("down", 0.0, 8.0) } else { ("left", -8.0, 0.0) }
+    for tab in [mouse, keys] { tab.press(choice.shortcut) }
+    mouse.point_at(css("canvas"), x, y)
+    mouse.pointer_down()
+    keys.key_down("space")
+    for step in 1..=3 {
+      moved = if choice is :look { -F64(step) } else { F64(step) }
+      mouse.point_at(css("canvas"), x + across * moved, y + down * moved)
+      keys.press(arrow)
+    }
+
+    mouse.pointer_up()
+    keys.key_up("space")
+    if choice is not :look { (x, y) = (x + across * 3.0, y + down * 3.0) }
+  }
+
+  wait(300ms)
+  expect keys.texts(css(".field")) == mouse.texts(css(".field"))
+  for tab in [mouse, keys] { tab.hide() }
+  (by_mouse, by_keys) = (saved_farm(mouse), saved_farm(keys))
+  expect by_mouse.plots.size > 1 and by_keys.plots.size == by_mouse.plots.size
+  expect by_keys.works == by_mouse.works and by_keys.land.ground == by_mouse.land.ground
 }

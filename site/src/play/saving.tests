@@ -1,6 +1,5 @@
-import json
-import test_tabs { BrowserTab, css, open_blank_tab, wait }
-import ../browsing { drag, figures_in_books, open_game }
+import test_tabs { css, open_blank_tab, wait }
+import ../browsing { drag, figures_in_books, open_game, saved_farm }
 
 with test_tabs
 
@@ -14,10 +13,6 @@ test "a field that's carved just before a reload is still there after it" {
   tab.set_gpu_drawing(false)
   wait(300ms)
   expect tab.is_visible("1 field")
-}
-
-fn saved_farm(tab: BrowserTab) -> Farm {
-  Farm.restore(json.decode<Snapshot>(tab.stored(:local, "terraces") else panic("it isn't saved")))
 }
 
 type Leaving = hiding | closing | closing_with_no_gpu
