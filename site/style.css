@@ -5,6 +5,9 @@
 html, body { margin: 0; height: 100%; overflow: hidden; background: var(--ink); }
 canvas { position: fixed; inset: 0; width: 100%; height: 100%; touch-action: none; cursor: crosshair; }
 canvas.looking { cursor: grab; }
+canvas:focus-visible { outline: 2px solid var(--gold); outline-offset: -2px; }
+.aim { position: fixed; width: 12px; height: 12px; translate: -50% -50%; border: 2px solid #fff; border-radius: 50%; box-shadow: 0 0 0 1px var(--ink); pointer-events: none; }
+canvas:not(:focus) + .aim { display: none; }
 
 .panel { padding: 0.6rem 0.85rem; border-radius: 12px; color: #f6f1e2; background: #12232bd4; box-shadow: 0 2px 12px #0003; }
 .panel h2 { font-size: 1rem; }

@@ -19,17 +19,24 @@ claim before session.start_over() { dialog.confirm returned true }
 view Page() {
   <main class="dark" on.keydown={commands.hear(event)}>
     <canvas
-      role="img"
-      aria-label="A hill in a lake, with a spring near its top. Drag over it to use the chosen tool."
+      role="application"
+      tabindex="0"
+      aria-label="A hill in a lake, with a spring near its top. Drag over it to use the chosen tool, or aim with the arrow keys and hold Space."
       class.looking={controls.tool is none}
       on.mount={await session.play(element)}
       on.pointerdown={controls.press(event)}
       on.pointermove={controls.move(event)}
       on.pointerup={controls.lift(event)}
       on.pointercancel={controls.cancel(event)}
+      on.keydown={controls.press_key(event)}
+      on.keyup={controls.lift_key(event)}
+      on.blur={controls.stop_work()}
       on.wheel={controls.turn_wheel(event)}
       on.contextmenu={event.prevent_default()}
     ></canvas>
+    if controls.aim is some(aim) {
+      <div class="aim" style.left="{aim.x * 100}%" style.top="{aim.y * 100}%"></div>
+    }
     if session.has_gpu == false {
       <p class="panel notice">"This page needs WebGPU."</p>
     } else if saving.is_elsewhere {

@@ -35,7 +35,13 @@ pub view Help() {
         <b>"Weather storms. "</b>
         "A field that overflows in the rain cuts through its own bank, and grows nothing until it's mended. The silt that it catches makes the next crop heavier."
       </p>
-      <details><summary>"Keys"</summary><shortcuts.Sheet commands={commands.all}/></details>
+      <details>
+        <summary>"Keys"</summary>
+        <p>
+          "Tab to the hill, aim with the arrows, and hold Space to use a tool. With Look, the arrows move the view. + and - zoom."
+        </p>
+        <shortcuts.Sheet commands={commands.all}/>
+      </details>
       <footer>
         <button
           on.click={

@@ -1,4 +1,4 @@
-// Turns the pointer into uses of a tool, or into panning and zooming.
+// Turns the pointer and the keys into uses of a tool, or into panning and zooming.
 import shading { Vec2, vec2 }
 import extra/gestures
 import ../draw/viewpoint { Viewpoint }
@@ -9,8 +9,15 @@ import ./game { Input }
 pub var tool: Tool? = Tool.hoe
 pub var viewpoint = Viewpoint()
 
-// The point of the picture that a mouse is over, or that a finger last touched.
+// The point of the picture that a mouse is over, or that a finger or the keys last pointed at.
 pub var pointer: Vec2? = none
+
+// Where the keys are pointing, from (0, 0) to (1, 1) across the window. It's none until they're
+// used.
+pub var aim: Vec2? = none
+
+// How many pixels an arrow key moves.
+const stride: F32 = 8
 
 var pointers = gestures.Pointers.new()
 var inputs: List<Input> = []
@@ -26,6 +33,7 @@ pub fn take_inputs() -> List<Input> { replace(edit @inputs, []) }
 
 pub fn press(event: PointerEvent) {
   @pointer = point_under(event)
+  @aim = none
   @pointers.press(event)
   stop_work()
   if @tool is some(held) and event.button == 0 and @pointers.count() == 1 {
@@ -56,13 +64,58 @@ pub fn turn_wheel(event: PointerEvent) {
   follow(event, gestures.wheel(event, always_zooms: true))
 }
 
+pub fn press_key(event: KeyEvent) {
+  if event.ctrl or event.alt or event.meta or @pointers.count() > 0 { return }
+  match event.key {
+    "ArrowLeft" => steer(vec2(-stride, 0))
+    "ArrowRight" => steer(vec2(stride, 0))
+    "ArrowUp" => steer(vec2(0, -stride))
+    "ArrowDown" => steer(vec2(0, stride))
+    "+" | "=" => steer(Vec2.zero(), scale: 1.25)
+    "-" => steer(Vec2.zero(), scale: 0.8)
+    " " => if not event.repeat { press_at_aim() }
+    else => return
+  }
+
+  event.prevent_default()
+}
+
+pub fn lift_key(event: KeyEvent) {
+  if event.key == " " and @pointers.count() == 0 { stop_work() }
+}
+
+// Moves the aim, or with no tool moves the view under it. A zoom is about the aim.
+fn steer(pixels: Vec2, scale: F32 = 1) {
+  (width, height) = Window.size()
+  size = vec2(F32(max(width, 1)), F32(max(height, 1)))
+  (aspect, from) = (size.x / size.y, @aim else vec2(0.5, 0.5))
+  ahead = (from + pixels / size).max(Vec2.zero()).min(vec2(1, 1))
+  to = if @tool is none { from } else { ahead }
+  @viewpoint.move(aspect, ahead, to, scale)
+  @aim = to
+  at = @viewpoint.point_under(aspect, to)
+  @pointer = at
+  if @hand is :working { @inputs.push(:drag(at)) }
+}
+
+// A first press only shows the aim, so that nobody digs where they can't see.
+fn press_at_aim() {
+  was_shown = @aim is not none
+  stop_work()
+  steer(Vec2.zero())
+  if was_shown and @tool is some(held) and @pointer is some(at) {
+    @hand = :poised(held, at)
+    start_work()
+  }
+}
+
 fn start_work() {
   :poised(held, at) = @hand else return
   @inputs.push(:press(held, at))
   @hand = :working
 }
 
-fn stop_work() {
+pub fn stop_work() {
   if @hand is :working { @inputs.push(:release) }
   @hand = :idle
 }

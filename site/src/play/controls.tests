@@ -1,5 +1,5 @@
 import test_tabs { css, wait }
-import ../browsing { open_game, saved_farm }
+import ../browsing { color, is_green, look, open_game, saved_farm }
 import ../panels/toolbar { Choice }
 
 with test_tabs
@@ -7,7 +7,7 @@ with test_tabs
 test "someone with only a keyboard can carve a field and read its card" {
   set_time_limit(20m)
   tab = open_game()
-  for key in ["tab", "down", "space"] { tab.press(key) }
+  for key in ["tab", "up", "up", "space"] { tab.press(key) }
   wait(300ms)
   expect tab.is_visible("1 field") and tab.is_visible("It needs a notch.")
 }
@@ -45,4 +45,18 @@ test "the keys do with each tool just what a mouse does" {
   (by_mouse, by_keys) = (saved_farm(mouse), saved_farm(keys))
   expect by_mouse.plots.size > 1 and by_keys.plots.size == by_mouse.plots.size
   expect by_keys.works == by_mouse.works and by_keys.land.ground == by_mouse.land.ground
+}
+
+test "a first press of Space only shows the aim, and + zooms in on it" {
+  set_time_limit(20m)
+  tab = open_game()
+  tab.press("tab")
+  expect not tab.is_visible(css(".aim"))
+  tab.press("space")
+  wait(300ms)
+  expect tab.is_visible(css(".aim")) and tab.is_visible("0 fields")
+
+  for _ in 0..3 { tab.press("+") }
+  look(tab)
+  expect is_green(color(tab, 20, 500))
 }
