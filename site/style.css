@@ -36,7 +36,7 @@ canvas:not(:focus) + .aim { display: none; }
 .gauge .depth { height: 100%; border-radius: 3px; background: #6db8ea; transition: width 0.2s linear; }
 .gauge .wanted { position: absolute; inset-block: -3px; border: 2px solid var(--gold); border-radius: 4px; }
 
-.books { margin: 0; padding-block: 0.35rem; border: 0; font-size: 13px; }
+.books { max-height: calc(100dvh - 8.5rem); overflow-y: auto; margin: 0; padding-block: 0.35rem; border: 0; font-size: 13px; }
 .books summary { min-height: 0; padding: 0.15rem 0; }
 .books h2 { margin-top: 0.5rem; }
 .books dl { display: block; margin: 0; font-variant-numeric: tabular-nums; }
@@ -58,9 +58,17 @@ canvas:not(:focus) + .aim { display: none; }
   .field { bottom: 5rem; }
 }
 
-@media (max-width: 720px) {
+@media (max-width: 720px) and (orientation: portrait) {
   .corners { flex-direction: column; align-items: stretch; }
   .summary { width: auto; }
+  .books { max-height: calc(100dvh - 22.5rem); }
+}
+
+@media (max-width: 720px) and (orientation: landscape) {
+  .books { max-height: calc(100dvh - 13rem); }
+}
+
+@media (max-width: 720px) {
   .field { bottom: 9.5rem; }
   .toasts { --toasts-inset: auto 0.6rem 9.5rem auto; }
   .tools { display: grid; grid-template-columns: repeat(5, auto); width: auto; margin: 0 0.5rem; }
