@@ -95,10 +95,13 @@ fn play_turn(canvas: HTMLCanvasElement) {
 
 // It's none if the player turns away first, after which there may never be another frame.
 fn next_frame_or_leaving() -> F64? {
-  await race(() => some(await Window.next_frame()), () => {
-    await Window.wait_for(["blur", "visibilitychange", "pagehide"])
-    none
-  })
+  await race(
+    () => some(await Window.next_frame()),
+    () => {
+      await Window.wait_for(["blur", "visibilitychange", "pagehide"])
+      none
+    },
+  )
 }
 
 fn advance(edit game: Game, seconds: F64) {
