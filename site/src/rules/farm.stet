@@ -162,8 +162,21 @@ pub spec fn is_one_tick_on(before: Farm, after: Farm) -> Bool {
     and if after.ticks % 30 == 0 { is_tended(before, after) } else { after.crops == before.crops }
 }
 
+// Only a storm lowers the ground, and then only turf and banks. Silt raises only turf and floors,
+// and never so far that a floor stops counting as level.
+spec fn is_only_weathered(before: Farm, after: Farm, is_storm: Bool) -> Bool {
+  every cell: Cell {
+    (was, now, role) = (before.land.ground[cell], after.land.ground[cell], before.works.roles[cell])
+    now == was
+      or (now < was and is_storm and role is :wild | :bank)
+      or (now > was and role is :wild)
+      or (was < now <= works.floor_height(cell) + 12 * mm and role is :floor)
+  }
+}
+
 pub fn Farm.tick(edit self) {
   claim is_one_tick_on(old self, self)
+  claim is_only_weathered(old self, self, @weather().spell is :storm)
 
   // The spring gives 24 liters in any weather. It rains only in a storm, and dries only when fair.
   claim @land.from_spring == old @land.from_spring + 24_000
@@ -188,6 +201,7 @@ pub fn Farm.tick(edit self) {
 fn Farm.beat(edit self, now: Weather) {
   claim is_tended(old self, self)
   claim @land.dried == old @land.dried or now.spell is :fair
+  claim is_only_weathered(old self, self, now.spell is :storm)
 
   if now.spell is :storm { erosion.scour(edit @land, @works, @flow, now.rain) }
   erosion.settle(edit @land, @works)

@@ -85,9 +85,9 @@ pub fn Works.dig(edit self, edit land: Land, cell: Cell, bed: Int) -> Bool {
     identical(self, old self) and identical(land, old land)
   }
 
-  // The deepest water that rice wants, on the tier below, is still under any bed that it digs.
+  // Any bed that it digs still counts as a bank for a field on the tier below.
   claim land.ground[cell] == was
-    or land.ground[cell] > floor_height(cell) - hill.tier_height + 190 * mm
+    or land.ground[cell] >= floor_height(cell) - hill.tier_height + 210 * mm
 
   if not is_workable(cell) or @roles[cell] is not :wild | :ditch { return false }
 
