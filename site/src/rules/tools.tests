@@ -276,3 +276,15 @@ test "every field that a tap of the hoe makes can be notched, from inside or at 
 fn has_ground_below(farm: Farm, cell: Cell, level: Int) -> Bool {
   lattice.neighbors(cell).any(next => farm.land.ground[next] < level)
 }
+
+test "Bank on an unmade gap beside a notch fills the gap, and leaves the notch open" {
+  var farm = Farm()
+  field = terrace(edit farm, 5)
+  site = notches.downhill_sites(farm, plot_at(farm, field))[0]
+  gap = lattice.neighbors(site).first_where(cell => farm.works.roles[cell] is :bank)
+    else panic("a bank flanks it")
+  farm.make(site, :notch(:deep))
+  farm.make(gap, :wild)
+  expect tap(edit farm, :bank, gap) is none
+  expect farm.is_in_field(field) and sills(farm) == [:notch(:deep)]
+}
