@@ -288,3 +288,23 @@ test "Bank on an unmade gap beside a notch fills the gap, and leaves the notch o
   expect tap(edit farm, :bank, gap) is none
   expect farm.is_in_field(field) and sills(farm) == [:notch(:deep)]
 }
+
+test "a tap of Bank on any gap in a notched bank makes the field whole, and closes no notch" {
+  var notched = Farm()
+  field = terrace(edit notched, 5)
+  plot = plot_at(notched, field)
+  for site in notches.downhill_sites(notched, plot) {
+    if notches.can_cut(notched, site) { notched.make(site, :notch(:deep)) }
+  }
+
+  for gap in notches.rim(notched, plot).filter(cell => notched.works.roles[cell] is :bank) {
+    for role in [Role.wild, Role.ditch] {
+      var farm = copy notched
+      farm.make(gap, role)
+      if farm.land.ground[gap] >= plot.level + 210_000 { continue }
+
+      expect tap(edit farm, :bank, gap) is none
+      expect farm.works == notched.works and farm.plots[0].is_field()
+    }
+  }
+}
