@@ -1,6 +1,7 @@
 // What the player's tools do as they're pressed and dragged over the hill.
 import shading { Vec2 }
 import ./farm { Farm, is_only_worked, spares_rice }
+import ./fields
 import ./hill
 import ./hoe { Stroke }
 import ./lattice { Cell }
@@ -37,11 +38,14 @@ pub fn Gesture.new(edit farm: Farm, tool: Tool, at: Vec2) -> Gesture {
     or (tool is :bank and (old farm).works.roles[lattice.nearest(at)] is :floor)
 
   // A bank that's begun at a notch or a breach builds up the old bank, and doesn't stray into the
-  // field.
+  // field. But where the bank is missing altogether, a new one is drawn.
+  start = lattice.nearest(at)
+  is_missing =
+    farm.works.roles[start] is :wild | :ditch and fields.is_gap(farm.land, farm.works, start)
   is_breached = lattice.within(2.5, at).any(cell => farm.is_worn(cell))
-  is_mending = is_breached or notch_near(farm, at) is not none
-  var gesture = Gesture { tool, at, is_mending, stroke: Stroke(farm.works, lattice.nearest(at)) }
-  if tool is :bank and not is_breached and notch_near(farm, at) is some(cell) {
+  is_mending = not is_missing and (is_breached or notch_near(farm, at) is not none)
+  var gesture = Gesture { tool, at, is_mending, stroke: Stroke(farm.works, start) }
+  if tool is :bank and is_mending and not is_breached and notch_near(farm, at) is some(cell) {
     farm.make(cell, :bank)
   }
 
