@@ -39,11 +39,13 @@ pub fn can_cut(farm: Farm, cell: Cell) -> Bool {
     }
 }
 
+// The nearest bank that has room for a notch.
 pub fn site_near(farm: Farm, at: Vec2) -> Cell? {
   claim if result is some(cell) { farm.works.roles[cell] is :bank }
 
   downhill = farm.plots.flat_map(plot => downhill_sites(farm, plot))
-  lattice.within(3, at).first_where(cell => can_cut(farm, cell) or downhill.has(cell))
+  banks = lattice.within(3, at).filter(cell => farm.works.roles[cell] is :bank)
+  banks.first_where(cell => can_cut(farm, cell) or downhill.has(cell))
 }
 
 fn is_floor_behind(farm: Farm, bank: Cell, next: Cell) -> Bool {
