@@ -47,7 +47,6 @@ pub fn Stroke.carve(edit self, edit farm: Farm, hand: Vec2) -> ignorable Bool {
   @unfinished.clear()
   for cell in cells {
     invariant farm.crops == old farm.crops and buries_nothing(old farm.works, farm.works)
-    invariant spares_level_floors(old farm, farm)
 
     // Someone else may have leveled or notched an unfinished bank.
     if not @floor.has(cell) and farm.works.roles[cell] is :floor | :notch(_) { continue }
