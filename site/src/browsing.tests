@@ -32,6 +32,12 @@ pub fn open_saved_game(saved: Str) -> BrowserTab {
   tab
 }
 
+pub fn reload_game(tab: BrowserTab) {
+  tab.reload()
+  tab.set_gpu_drawing(false)
+  wait(300ms)
+}
+
 pub fn saved_farm(tab: BrowserTab) -> Farm {
   Farm.restore(json.decode<Snapshot>(tab.stored(:local, "terraces") else panic("it isn't saved")))
 }

@@ -1,5 +1,7 @@
-import test_tabs { css, open_blank_tab, wait }
-import ../browsing { drag, figures_in_books, open_game, saved_farm }
+import test_tabs { BrowserTab, css, open_blank_tab, wait }
+import ../browsing {
+  color, drag, figures_in_books, is_green, look, open_game, reload_game, saved_farm,
+}
 
 with test_tabs
 
@@ -87,4 +89,30 @@ test "a browser whose storage is full goes on playing, and says that it won't sa
   drag(tab, (220, 360), (250, 380))
   wait(11s)
   expect tab.is_visible("1 field")
+}
+
+// The pace that's pressed, and whether the villagers help.
+fn switches_shown(tab: BrowserTab) -> (Text, Bool) {
+  (tab.name_of(css(`.options [aria-pressed="true"]`)), tab.is_checked("Villagers help"))
+}
+
+test "a reload leaves the villagers helping, and a paused hill paused" {
+  set_time_limit(20m)
+  tab = open_game()
+  for switch in ["Villagers help", "Fast"] { tab.click(switch) }
+  reload_game(tab)
+  expect switches_shown(tab) == ("Fast", true)
+
+  tab.click("Pause")
+  tab.click(css(".books summary"))
+  wait(300ms)
+  before = figures_in_books(tab)
+  reload_game(tab)
+  tab.click(css(".books summary"))
+  expect switches_shown(tab) == ("Pause", true)
+  expect before[0] > 0 and figures_in_books(tab) == before
+
+  wait(2s)
+  look(tab)
+  expect figures_in_books(tab) == before and is_green(color(tab, 250, 350))
 }
