@@ -2,6 +2,7 @@ import test_tabs { BrowserTab, css, open_blank_tab, wait }
 import ../browsing {
   color, drag, figures_in_books, is_green, look, open_game, reload_game, saved_farm,
 }
+import ./session { Pace }
 
 with test_tabs
 
@@ -115,4 +116,29 @@ test "a reload leaves the villagers helping, and a paused hill paused" {
   wait(2s)
   look(tab)
   expect figures_in_books(tab) == before and is_green(color(tab, 250, 350))
+}
+
+test "however the switches are left, a new tab, Play here, Start over and a reload all keep them" {
+  set_time_limit(20m)
+  var playing = open_game()
+  for switch in ["Villagers help", "Fast"] { playing.click(switch) }
+  var idle = replace(edit playing, open_game())
+  expect switches_shown(playing) == ("Fast", true)
+
+  for is_helping in [false, true] {
+    playing.click("Villagers help")
+    for pace in Pace.all {
+      playing.click(pace.label)
+      idle.click("Play here")
+      (playing, idle) = (idle, playing)
+      wait(300ms)
+      expect switches_shown(playing) == (pace.label, is_helping)
+    }
+  }
+
+  for button in ["How to play", "Start over", "Clear the hill"] { playing.click(button) }
+  wait(300ms)
+  expect switches_shown(playing) == ("Fast", true)
+  reload_game(playing)
+  expect switches_shown(playing) == ("Fast", true)
 }
