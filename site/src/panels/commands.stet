@@ -2,6 +2,7 @@
 import widgets/shortcuts { Command }
 import ./toolbar { Choice }
 import ../play/controls
+import ../play/saved_game { Switches }
 import ../play/session
 
 pub type Action = choose(Choice) | pause | hurry | villagers
@@ -21,10 +22,11 @@ var listener = shortcuts.Listener()
 
 pub fn hear(key: KeyEvent) {
   action = @listener.press(key, all) else return
+  Switches { pace, villagers_help } = session.switches
   match action {
     :choose(choice) => controls.choose(choice.tool)
-    :pause => session.set_pace(if session.pace is :paused { :steady } else { :paused })
-    :hurry => session.set_pace(if session.pace is :fast { :steady } else { :fast })
-    :villagers => session.set_villagers_help(not session.villagers_help)
+    :pause => session.set_pace(if pace is :paused { :steady } else { :paused })
+    :hurry => session.set_pace(if pace is :fast { :steady } else { :fast })
+    :villagers => session.set_villagers_help(not villagers_help)
   }
 }

@@ -1,6 +1,7 @@
 // The switches in the top corner.
 import icons { Icon }
-import ../play/session { Pace }
+import ../play/saved_game { Pace }
+import ../play/session
 import ./help { Help }
 
 pub view Options() {
@@ -9,7 +10,7 @@ pub view Options() {
       <input
         type="checkbox"
         role="switch"
-        checked={session.villagers_help}
+        checked={session.switches.villagers_help}
         on.change={session.set_villagers_help(checked)}
       />
       "Villagers help"
@@ -19,7 +20,7 @@ pub view Options() {
         class="ghost icon"
         aria-label={pace.label}
         data-tip={pace.label}
-        aria-pressed={session.pace == pace}
+        aria-pressed={session.switches.pace == pace}
         on.click={session.set_pace(pace)}
       >
         <Icon name={icon(pace)}/>

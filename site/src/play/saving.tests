@@ -1,8 +1,11 @@
+import json
 import test_tabs { BrowserTab, css, open_blank_tab, wait }
 import ../browsing {
-  color, drag, figures_in_books, is_green, look, open_game, reload_game, saved_farm,
+  color, drag, figures_in_books, is_green, look, open_game, open_saved_game, reload_game,
+  saved_farm,
 }
-import ./session { Pace }
+import ../rules/helpers { terrace }
+import ./saved_game { Pace }
 
 with test_tabs
 
@@ -141,4 +144,13 @@ test "however the switches are left, a new tab, Play here, Start over and a relo
   expect switches_shown(playing) == ("Fast", true)
   reload_game(playing)
   expect switches_shown(playing) == ("Fast", true)
+}
+
+test "a save that has no switches opens with its fields, at Play and with the help off" {
+  set_time_limit(20m)
+  var farm = Farm()
+  for tier in [7, 6] { _ = terrace(edit farm, tier) }
+  tab = open_saved_game(json.encode(farm.snapshot()))
+  wait(300ms)
+  expect tab.is_visible("2 fields") and switches_shown(tab) == ("Play", false)
 }

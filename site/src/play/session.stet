@@ -9,28 +9,22 @@ import ../rules/tools { Snag }
 import ./controls
 import ./game { Game }
 import ./report { Report }
+import ./saved_game { Pace, Switches }
 import ./saving
 
 const report_interval_ms = 190.0
 const save_interval_ms = 10_000.0
 
-pub table Pace | speed: F64 | label: Str {
-  paused       | 0.0        | "Pause"
-  steady       | 1.0        | "Play"
-  fast         | 4.0        | "Fast"
-}
-
 pub var has_gpu: Bool? = none
 pub var report: Report? = none
-pub var pace = Pace.steady
-pub var villagers_help = false
+pub var switches = Switches {}
 var is_starting_over = false
 var wants_hill_back = false
 
 pub fn start_over() { @is_starting_over = true }
 pub fn play_here() { @wants_hill_back = true }
-pub fn set_pace(chosen: Pace) { @pace = chosen }
-pub fn set_villagers_help(is_on: Bool) { @villagers_help = is_on }
+pub fn set_pace(chosen: Pace) { @switches.pace = chosen }
+pub fn set_villagers_help(is_on: Bool) { @switches.villagers_help = is_on }
 
 // A browser may take its GPU away, as after a long sleep, and then have none for a while.
 task find_gpu {
@@ -61,13 +55,15 @@ pub fn play(canvas: HTMLCanvasElement) {
 fn play_turn(canvas: HTMLCanvasElement) {
   // A tab that's opened in the background takes nothing until it's shown.
   var last_frame = await Window.next_frame()
-  var game = Game(saving.take_hill()), scene = Scene()
+  (farm, as_left) = saving.take_hill()
+  var game = Game(farm), scene = Scene()
+  @switches = as_left
   @wants_hill_back = false
   var next_report = 0.0
   var next_save = last_frame + save_interval_ms
   while not saving.is_elsewhere {
     now = await next_frame_or_leaving() else {
-      saving.save(game.world.farm)
+      saving.save(game.world.farm, @switches)
       continue
     }
 
@@ -85,20 +81,26 @@ fn play_turn(canvas: HTMLCanvasElement) {
 
     if now >= next_save {
       next_save = now + save_interval_ms
-      saving.save(game.world.farm)
+      saving.save(game.world.farm, @switches)
     }
 
-    if @pace is not :paused { scene.animate(seconds) }
+    if @switches.pace is not :paused { scene.animate(seconds) }
     draw(canvas, scene, game)
   }
 }
 
-// It's none if the player turns away first, after which there may never be another frame.
+// It's none if the player turns away first, after which there may never be another frame. It's
+// also none if a switch changes, since another tab may take the hill before the next save.
 fn next_frame_or_leaving() -> F64? {
+  before = @switches
   await race(
     () => some(await Window.next_frame()),
     () => {
       await Window.wait_for(["blur", "visibilitychange", "pagehide"])
+      none
+    },
+    () => {
+      await until @switches != before
       none
     },
   )
@@ -107,14 +109,14 @@ fn next_frame_or_leaving() -> F64? {
 fn advance(edit game: Game, seconds: F64) {
   if replace(edit @is_starting_over, false) {
     game = Game(Farm())
-    saving.save(game.world.farm)
+    saving.save(game.world.farm, @switches)
   }
 
   for input in controls.take_inputs() {
     if game.obey(input) is some(snag) { toasts.show(explain(snag)) }
   }
 
-  game.advance(seconds * @pace.speed, @villagers_help)
+  game.advance(seconds * @switches.pace.speed, @switches.villagers_help)
 }
 
 fn draw(canvas: HTMLCanvasElement, scene: Scene, game: Game) {
