@@ -1,0 +1,70 @@
+import ../draw/marks
+import ../rules/farm { Farm }
+import ../rules/helpers { plot_at, run, set_sill, terrace }
+import ../rules/lattice { Cell }
+import ../rules/needs
+
+fn card(farm: Farm, cell: Cell) -> Text {
+  describe(needs.condition(farm, plot_at(farm, cell)).need)
+}
+
+// It's 108 m², and is ready to plant.
+fn flooded_field(edit farm: Farm) -> Cell {
+  field = terrace(edit farm, 7)
+  set_sill(edit farm, field, :shallow)
+  run(edit farm, 8)
+  field
+}
+
+// Plants this many of the field's empty cells.
+fn plant(edit farm: Farm, field: Cell, count: Size) {
+  empty = plot_at(farm, field).cells.keys().filter(cell => farm.crops[cell] is none)
+  for cell in empty[..count] { expect farm.plant(cell) }
+}
+
+fn ripen(edit farm: Farm, field: Cell) {
+  run(edit farm, 26)
+  set_sill(edit farm, field, :deep)
+  run(edit farm, 50)
+  set_sill(edit farm, field, :drain)
+  run(edit farm, 40)
+}
+
+fn reap(edit farm: Farm, field: Cell) -> Int {
+  plot_at(farm, field).cells.keys().count(cell => farm.reap(cell))
+}
+
+test "the card counts the older plants that outgrow the water of the younger" {
+  set_time_limit(120s)
+  var farm = Farm()
+  field = flooded_field(edit farm)
+  plant(edit farm, field, 81)
+  run(edit farm, 20)
+  plant(edit farm, field, 27)
+  run(edit farm, 2)
+  expect card(farm, field) == "The rice is thriving." and marks.badges(farm).is_empty()
+
+  run(edit farm, 8)
+  expect card(farm, field) == "81 of 108 plants are at the wrong depth for their age."
+  expect marks.badges(farm).size == 1
+
+  run(edit farm, 20)
+  expect card(farm, field) == "Too shallow: raise the notch, or send more water."
+}
+
+test "the card says to reap the ripe rice that stands in the seedlings' water" {
+  set_time_limit(120s)
+  var farm = Farm()
+  field = flooded_field(edit farm)
+  plant(edit farm, field, 81)
+  ripen(edit farm, field)
+  set_sill(edit farm, field, :shallow)
+  run(edit farm, 5)
+  plant(edit farm, field, 27)
+  run(edit farm, 5)
+  expect card(farm, field)
+    == "81 of 108 plants are at the wrong depth for their age. Reap the ripe ones."
+
+  expect reap(edit farm, field) == 81
+  expect card(farm, field) == "The rice is thriving."
+}
