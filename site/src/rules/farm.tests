@@ -171,3 +171,31 @@ test "the advice on depth agrees with how the plants fare, however uneven the wa
     else => expect advice.need is :reaping and growth == 180
   }
 }
+
+type Area = Int where 0 <= it <= 36
+type Patch { growth: rice.Growth, depth: Millimeters, area: Area }
+
+test "whatever its ages and depths, a crop is called thriving only if nine plants in ten do" (
+  patches: [Patch; 2],
+) {
+  var farm = Farm()
+  field = terrace(edit farm, 7)
+  set_sill(edit farm, field, :shallow)
+  plot = plot_at(farm, field)
+  var empty = plot.cells.keys()
+
+  // The advice goes by the seedlings, and they have just what they want.
+  for patch in patches[..] + [Patch { growth: 0, depth: 60, area: 27 }] {
+    for _ in 0..patch.area {
+      cell = empty.pop() else panic("the field has 108 cells")
+      farm.land.add_water(cell, patch.depth * mm, :rain)
+      farm.crops[cell] = Rice { growth: patch.growth }
+    }
+  }
+
+  advice = needs.condition(farm, plot)
+  farm.tend_rice()
+  plants = farm.crops.filter_map(crop => crop)
+  weakened = plants.filter(plant => plant.vigor < rice.full_vigor)
+  if advice.need is :time { expect weakened.size * 10 <= plants.size }
+}

@@ -4,7 +4,7 @@ import ./farm { Farm }
 import ./fields { Plot }
 import ./lattice { Cell }
 import ./notches
-import ./rice { Rice, Stage }
+import ./rice { Rice, Stage, suits }
 
 pub type Need = mending | notching | flooding | planting | more_water | less_water | time | reaping
 
@@ -13,8 +13,21 @@ pub type Need = mending | notching | flooding | planting | more_water | less_wat
 // is the average.
 pub data Condition { area: Size, depth: Int, planted: Size, laggard: Rice?, need: Need }
 
+spec fn count_plants(farm: Farm, plot: Plot) -> Int {
+  plot.cells.keys().count(cell => farm.crops[cell] is not none)
+}
+
+// These will weaken at the next beat, if the water stays as it is.
+spec fn count_unsuited(farm: Farm, plot: Plot) -> Int {
+  plot.cells.keys()
+    .count(cell => farm.crops[cell] is some(rice) and not suits(rice, farm.land.water[cell]))
+}
+
 pub fn condition(farm: Farm, plot: Plot) -> Condition {
   claim (result.need is :mending) == not plot.is_field()
+
+  // A crop is never left to itself while over a tenth of it is at a wrong depth.
+  claim if result.need is :time { count_unsuited(farm, plot) * 10 <= count_plants(farm, plot) }
 
   cells = plot.cells.keys()
   crop = cells.filter_map(cell => farm.crops[cell]).sorted_by(rice => rice.growth)
