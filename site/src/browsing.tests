@@ -1,7 +1,13 @@
 // Steps for tests that play the game in a tab that has a GPU.
+import format { Flat }
 import json
+import shading { Vec2 }
 import test_tabs { BrowserTab, TestColor, css, open_blank_tab, wait }
+import ./draw/picture
+import ./draw/viewpoint { Viewpoint }
+import ./play/saved_game { SavedGame, Switches }
 import ./rules/farm { Farm, Snapshot }
+import ./rules/lattice { Cell }
 
 // At this size, a unit of the picture is 8 pixels. Drawing is slow, so it's off until `look`.
 fn visit_game(tab: BrowserTab) {
@@ -32,6 +38,13 @@ pub fn open_saved_game(saved: Str) -> BrowserTab {
   tab
 }
 
+pub fn open_paused(farm: Farm) -> BrowserTab {
+  saved = SavedGame { hill: Flat(farm.snapshot()), switches: Switches { pace: :paused } }
+  tab = open_saved_game(json.encode(saved))
+  wait(200ms)
+  tab
+}
+
 pub fn reload_game(tab: BrowserTab) {
   tab.reload()
   tab.set_gpu_drawing(false)
@@ -53,6 +66,18 @@ pub fn color(tab: BrowserTab, x: F64, y: F64) -> TestColor { tab.color_at(css("c
 pub fn is_green(seen: TestColor) -> Bool { seen.g > seen.r and seen.g - seen.b > 30 }
 pub fn is_brown(seen: TestColor) -> Bool { seen.r - seen.g > 15 and seen.g - seen.b > 10 }
 pub fn is_watery(seen: TestColor) -> Bool { seen.b >= seen.r and seen.b > 140 }
+
+// Where a point of the picture is in the window, until the view is moved.
+pub fn pixel_of(point: Vec2) -> (F64, F64) {
+  pixel = (point - Viewpoint().camera(896.0 / 640.0).top_left) * 8
+  (F64(pixel.x), F64(pixel.y))
+}
+
+pub fn point_at_cell(tab: BrowserTab, farm: Farm, cell: Cell) {
+  (x, y) = pixel_of(picture.foot(farm.land, lattice.center(cell)))
+  tab.point_at(css("canvas"), x, y)
+  wait(300ms)
+}
 
 pub fn drag(tab: BrowserTab, from: (F64, F64), to: (F64, F64)) {
   tab.point_at(css("canvas"), from.0, from.1)

@@ -84,6 +84,7 @@ table hue(need: Need) -> Rgb {
   :notching or :less_water => rgb(0.28, 0.08, 0.5)
   :flooding or :more_water => rgb(0.02, 0.18, 0.65)
   :planting or :time       => rgb(0.03, 0.3, 0.04)
+  :evening_out => rgb(0.6, 0.03, 0.25)
   :reaping                 => rgb(0.7, 0.28, 0.01)
 }
 
@@ -98,6 +99,7 @@ fn symbol(need: Need, at: Vec2) -> F32 {
     )
     :flooding | :more_water => min(stem, line(at, vec2(0, 0.5), vec2(0.4, 0.1), 0.1))
     :less_water => min(stem, line(at, vec2(0, -0.5), vec2(0.4, -0.1), 0.1))
+    :evening_out => min(stem, line(vec2(at.x, abs(at.y)), vec2(0, 0.58), vec2(0.3, 0.28), 0.1))
     :planting | :time =>
       min(max(stem, at.y), oval(at - vec2(0, at.x * 0.7), vec2(0.3, 0), vec2(0.3, 0.2)))
     :reaping => min(

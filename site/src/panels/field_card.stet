@@ -1,6 +1,6 @@
 // Describes the plot under the pointer.
 import ../rules/hill { mm }
-import ../rules/needs { Condition, Need }
+import ../rules/needs { Condition }
 import ../rules/rice { Stage }
 import ../rules/works { bank_height }
 
@@ -20,7 +20,7 @@ pub view FieldCard(condition: Condition) {
     <p>
       "{cm(condition.depth).to_fixed(1)} cm deep, wants {cm(stage.shallowest).to_fixed(0)} to {cm(stage.deepest).to_fixed(0)}"
     </p>
-    <p class="need">{describe(condition.need)}</p>
+    <p class="need">{describe(condition)}</p>
   </aside>
 }
 
@@ -34,13 +34,21 @@ fn title(condition: Condition) -> Text {
   if rice.is_ripe() { "Ripe rice" } else { "Rice, {(rice.maturity() * 100).to_fixed(0)}% grown" }
 }
 
-table describe(need: Need) -> Str {
-  :mending    => "Mend it at the red mark, with Bank or the hoe."
-  :notching   => "It needs a notch."
-  :flooding   => "It needs water from above."
-  :planting   => "It's ready to plant."
-  :more_water => "Too shallow: raise the notch, or send more water."
-  :less_water => "Too deep: lower the notch, or cut another."
-  :time       => "The rice is thriving."
-  :reaping    => "It's ready to reap."
+fn describe(condition: Condition) -> Text {
+  match condition.need {
+    :mending => "Mend it at the red mark, with Bank or the hoe."
+    :notching => "It needs a notch."
+    :flooding => "It needs water from above."
+    :planting => "It's ready to plant."
+    :more_water => "Too shallow: raise the notch, or send more water."
+    :less_water => "Too deep: lower the notch, or cut another."
+    :evening_out => describe_misfits(condition)
+    :time => "The rice is thriving."
+    :reaping => "It's ready to reap."
+  }
+}
+
+fn describe_misfits(condition: Condition) -> Text {
+  count = "{condition.misfits} of {condition.planted} plants are at the wrong depth for their age."
+  if condition.has_ripe_misfit { "{count} Reap the ripe ones." } else { count }
 }

@@ -1,12 +1,12 @@
+import test_tabs { css }
+import ../browsing { color, is_red, look, open_paused, pixel_of, point_at_cell }
 import ../draw/marks
 import ../rules/farm { Farm }
 import ../rules/helpers { plot_at, run, set_sill, terrace }
 import ../rules/lattice { Cell }
 import ../rules/needs
 
-fn card(farm: Farm, cell: Cell) -> Text {
-  describe(needs.condition(farm, plot_at(farm, cell)).need)
-}
+fn card(farm: Farm, cell: Cell) -> Text { describe(needs.condition(farm, plot_at(farm, cell))) }
 
 // It's 108 m², and is ready to plant.
 fn flooded_field(edit farm: Farm) -> Cell {
@@ -67,4 +67,22 @@ test "the card says to reap the ripe rice that stands in the seedlings' water" {
 
   expect reap(edit farm, field) == 81
   expect card(farm, field) == "The rice is thriving."
+}
+
+test "the page shows the count of plants at a wrong depth, and a badge" with test_tabs {
+  set_time_limit(20m)
+  var farm = Farm()
+  field = flooded_field(edit farm)
+  plant(edit farm, field, 81)
+  run(edit farm, 20)
+  plant(edit farm, field, 27)
+  run(edit farm, 10)
+
+  tab = open_paused(farm)
+  point_at_cell(tab, farm, field)
+  expect tab.texts(css(".need")) == ["81 of 108 plants are at the wrong depth for their age."]
+
+  look(tab)
+  (x, y) = pixel_of(marks.badges(farm)[0].quad().center)
+  expect is_red(color(tab, x + 4.0, y))
 }

@@ -165,7 +165,7 @@ test "the advice on depth agrees with how the plants fare, however uneven the wa
   farm.tend_rice()
   weakened = cells.count(cell => farm.crops[cell]?.vigor != rice.full_vigor)
   match advice.need {
-    :time => expect weakened * 5 <= cells.size
+    :time => expect weakened * 10 <= cells.size
     :more_water => expect weakened > 0 and advice.depth < Rice { growth }.stage().shallowest
     :less_water => expect weakened > 0 and advice.depth > Rice { growth }.stage().deepest
     else => expect advice.need is :reaping and growth == 180
@@ -198,4 +198,7 @@ test "whatever its ages and depths, a crop is called thriving only if nine plant
   plants = farm.crops.filter_map(crop => crop)
   weakened = plants.filter(plant => plant.vigor < rice.full_vigor)
   if advice.need is :time { expect weakened.size * 10 <= plants.size }
+  if advice.need is :evening_out { expect weakened.size * 10 > plants.size }
+  expect (advice.misfits, advice.planted) == (weakened.size, plants.size)
+  expect advice.has_ripe_misfit == weakened.any(plant => plant.growth == 180)
 }

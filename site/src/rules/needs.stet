@@ -6,12 +6,29 @@ import ./lattice { Cell }
 import ./notches
 import ./rice { Rice, Stage, suits }
 
-pub type Need = mending | notching | flooding | planting | more_water | less_water | time | reaping
+pub type Need =
+  | mending
+  | notching
+  | flooding
+  | planting
+  | more_water
+  | less_water
+  | evening_out
+  | time
+  | reaping
 
 // `laggard` is a plant that nine in ten of the others have kept up with, so that changing the water
 // when it's ready strands few of them. `depth` is for the plants at its stage, and in an empty plot
-// is the average.
-pub data Condition { area: Size, depth: Int, planted: Size, laggard: Rice?, need: Need }
+// is the average. `misfits` counts the plants that are at a wrong depth for their own stage.
+pub data Condition {
+  area: Size,
+  depth: Int,
+  planted: Size,
+  misfits: Size,
+  has_ripe_misfit: Bool,
+  laggard: Rice?,
+  need: Need,
+}
 
 spec fn count_plants(farm: Farm, plot: Plot) -> Int {
   plot.cells.keys().count(cell => farm.crops[cell] is not none)
@@ -28,6 +45,11 @@ pub fn condition(farm: Farm, plot: Plot) -> Condition {
 
   // A crop is never left to itself while over a tenth of it is at a wrong depth.
   claim if result.need is :time { count_unsuited(farm, plot) * 10 <= count_plants(farm, plot) }
+  claim if result.need is :evening_out {
+    count_unsuited(farm, plot) * 10 > count_plants(farm, plot)
+  }
+
+  claim result.planted == count_plants(farm, plot) and result.misfits == count_unsuited(farm, plot)
 
   cells = plot.cells.keys()
   crop = cells.filter_map(cell => farm.crops[cell]).sorted_by(rice => rice.growth)
@@ -37,15 +59,29 @@ pub fn condition(farm: Farm, plot: Plot) -> Condition {
     none => cells.sum(cell => Int(farm.land.water[cell])) / cells.size
   }
 
+  misfits = cells.filter(cell => is_misfit(farm, cell))
+  has_ripe_misfit = misfits.any(cell => farm.crops[cell]?.is_ripe() == true)
   need = if not plot.is_field() {
     Need.mending
   } else if notches.outlets(farm, plot).is_empty() {
     Need.notching
   } else {
-    need_of_crop(laggard, depth)
+    need_of_crop(laggard, depth, is_uneven: misfits.size * 10 > crop.size)
   }
 
-  Condition { area: cells.size, depth, planted: crop.size, laggard, need }
+  Condition {
+    area: cells.size,
+    depth,
+    planted: crop.size,
+    misfits: misfits.size,
+    has_ripe_misfit,
+    laggard,
+    need,
+  }
+}
+
+fn is_misfit(farm: Farm, cell: Cell) -> Bool {
+  farm.crops[cell] is some(rice) and rice.stage().fit(farm.land.water[cell]) is not :right
 }
 
 // Water stands deeper far from a notch. So this is the usual depth under the plants of this stage,
@@ -59,7 +95,7 @@ fn depth_under(farm: Farm, cells: [Cell], stage: Stage) -> Int {
   if stage.fit(low) is :too_shallow { low } else { depths[depths.size / 2] }
 }
 
-fn need_of_crop(crop: Rice?, depth: Int) -> Need {
+fn need_of_crop(crop: Rice?, depth: Int, is_uneven: Bool = false) -> Need {
   rice = crop else return match Stage.seedling.fit(depth) {
     :too_shallow => :flooding
     :right => :planting
@@ -70,7 +106,7 @@ fn need_of_crop(crop: Rice?, depth: Int) -> Need {
 
   match rice.stage().fit(depth) {
     :too_shallow => :more_water
-    :right => :time
+    :right => if is_uneven { :evening_out } else { :time }
     :too_deep => :less_water
   }
 }
