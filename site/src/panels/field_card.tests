@@ -1,3 +1,4 @@
+import shading { Vec2 }
 import test_tabs { css }
 import ../browsing { color, is_red, look, open_paused, pixel_of, point_at_cell }
 import ../draw/marks
@@ -5,6 +6,9 @@ import ../rules/farm { Farm }
 import ../rules/helpers { plot_at, run, set_sill, terrace }
 import ../rules/lattice { Cell }
 import ../rules/needs
+import ../rules/notches
+import ../rules/tools { Gesture, Snag, Tool }
+import ../rules/world { World }
 
 fn card(farm: Farm, cell: Cell) -> Text { describe(needs.condition(farm, plot_at(farm, cell))) }
 
@@ -85,4 +89,47 @@ test "the page shows the count of plants at a wrong depth, and a badge" with tes
   look(tab)
   (x, y) = pixel_of(marks.badges(farm)[0].quad().center)
   expect is_red(color(tab, x + 4.0, y))
+}
+
+fn tap(edit farm: Farm, tool: Tool, at: Vec2) -> Snag? {
+  Gesture(edit farm, tool, at).finish(edit farm)
+}
+
+fn ripe_field_with_no_notch(edit farm: Farm) -> Cell {
+  field = flooded_field(edit farm)
+  plant(edit farm, field, 108)
+  ripen(edit farm, field)
+  [notch] = notches.outlets(farm, plot_at(farm, field)) else panic("it has one notch")
+  expect tap(edit farm, :bank, lattice.center(notch)) is none
+  run(edit farm, 1)
+  field
+}
+
+test "ripe rice is to be reaped before its field is notched, but after it's mended" {
+  set_time_limit(120s)
+  var farm = Farm()
+  field = ripe_field_with_no_notch(edit farm)
+  expect card(farm, field) == "It's ready to reap."
+
+  var broken = copy farm
+  broken.make(notches.downhill_sites(farm, plot_at(farm, field))[0], :wild)
+  broken.survey()
+  expect card(broken, field) == "Mend it at the red mark, with Bank or the hoe."
+
+  expect reap(edit farm, field) == 108
+  expect card(farm, field) == "It needs a notch."
+}
+
+test "villagers reap a ripe field that has no notch, and only then cut one" {
+  set_time_limit(120s)
+  var farm = Farm()
+  field = ripe_field_with_no_notch(edit farm)
+  var world = World(farm)
+  for _ in 0..30 * 60 {
+    world.tick(true)
+    if not notches.outlets(world.farm, plot_at(world.farm, field)).is_empty() { break }
+  }
+
+  expect world.farm.crops.all(crop => crop is none) and world.farm.harvested_grams > 60_000
+  expect notches.outlets(world.farm, plot_at(world.farm, field)).size == 1
 }
