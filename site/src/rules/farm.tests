@@ -1,6 +1,9 @@
+import shading { vec2 }
+import ./errands
 import ./helpers { depths, plot_at, run, set_sill, terrace }
 import ./needs
 import ./rice { Stage }
+import ./tools { Gesture }
 import ./works { Sill }
 
 test "with the whole spring running through, each sill holds two fields at a depth for one stage" {
@@ -201,4 +204,34 @@ test "whatever its ages and depths, a crop is called thriving only if nine plant
   if advice.need is :evening_out { expect weakened.size * 10 > plants.size }
   expect (advice.misfits, advice.planted) == (weakened.size, plants.size)
   expect advice.has_ripe_misfit == weakened.any(plant => plant.growth == 180)
+}
+
+type Spacing = Int where 1 <= it <= 60
+
+test "villagers reap all the ripe rice of any field that has no notch, however sparse" (
+  x: Percent,
+  y: Percent,
+  across: Area,
+  spacing: Spacing,
+) {
+  var farm = Farm()
+  start = vec2(F32(x) + 4, F32(y) / 2 + 6)
+  var hoe = Gesture(edit farm, :hoe, start)
+  hoe.drag(edit farm, start + vec2(F32(across), 0))
+  _ = hoe.finish(edit farm)
+  for plot in copy farm.plots {
+    if not plot.is_field() { continue }
+
+    cells = plot.cells.keys()
+    for index in 0..cells.size by spacing { farm.crops[cells[index]] = Rice { growth: 180 } }
+    while cells.any(cell => farm.crops[cell] is not none) {
+      errand = errands.tending(farm, plot) else panic("the rice is left standing")
+      expect errand.tool is :reap
+
+      before = farm.harvested_grams
+      var sickle = Gesture(edit farm, errand.tool, errand.path[0])
+      for place in errand.path { sickle.drag(edit farm, place) }
+      expect farm.harvested_grams > before
+    }
+  }
 }

@@ -40,8 +40,19 @@ spec fn count_unsuited(farm: Farm, plot: Plot) -> Int {
     .count(cell => farm.crops[cell] is some(rice) and not suits(rice, farm.land.water[cell]))
 }
 
+spec fn is_all_ripe(farm: Farm, plot: Plot) -> Bool {
+  every cell in plot.cells {
+    if farm.crops[cell] is some(rice) { rice.growth == 180 }
+  }
+}
+
 pub fn condition(farm: Farm, plot: Plot) -> Condition {
   claim (result.need is :mending) == not plot.is_field()
+
+  // Nothing but mending comes before a crop that's all ripe.
+  claim if plot.is_field() and count_plants(farm, plot) > 0 and is_all_ripe(farm, plot) {
+    result.need is :reaping
+  }
 
   // A crop is never left to itself while over a tenth of it is at a wrong depth.
   claim if result.need is :time { count_unsuited(farm, plot) * 10 <= count_plants(farm, plot) }
