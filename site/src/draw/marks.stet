@@ -84,7 +84,7 @@ table hue(need: Need) -> Rgb {
   :notching or :less_water => rgb(0.28, 0.08, 0.5)
   :flooding or :more_water => rgb(0.02, 0.18, 0.65)
   :planting or :time       => rgb(0.03, 0.3, 0.04)
-  :evening_out => rgb(0.6, 0.03, 0.25)
+  :evening_out             => rgb(0.6, 0.03, 0.25)
   :reaping                 => rgb(0.7, 0.28, 0.01)
 }
 

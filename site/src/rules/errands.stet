@@ -29,6 +29,13 @@ pub fn tending(farm: Farm, plot: Plot) -> Errand? {
   }
 
   condition = needs.condition(farm, plot)
+  if condition.need is :reaping and notches.outlets(farm, plot).is_empty() {
+    // Starting at a plant, it's sure to take some, however scattered they are.
+    ripe =
+      plot.cells.keys().filter(cell => farm.crops[cell]?.is_ripe() == true).sorted_by(hill.bearing)
+    return Errand { tool: :reap, path: [center(ripe[0])] + path_along(ripe, 10), site }
+  }
+
   is_bare = condition.planted * 4 < condition.area
   stage = if is_bare { Stage.seedling } else { condition.laggard?.stage() else :seedling }
   if notch_to_set(farm, plot, sill_for(stage)) is some(cell) {

@@ -63,7 +63,7 @@ pub fn condition(farm: Farm, plot: Plot) -> Condition {
   claim result.planted == count_plants(farm, plot) and result.misfits == count_unsuited(farm, plot)
 
   cells = plot.cells.keys()
-  crop = cells.filter_map(cell => farm.crops[cell]).sorted_by(rice => rice.growth)
+  crop = youngest_first(farm, plot)
   laggard: Rice? = crop.get(crop.size / 10)
   depth = match laggard {
     some(rice) => depth_under(farm, cells, rice.stage())
@@ -74,6 +74,8 @@ pub fn condition(farm: Farm, plot: Plot) -> Condition {
   has_ripe_misfit = misfits.any(cell => farm.crops[cell]?.is_ripe() == true)
   need = if not plot.is_field() {
     Need.mending
+  } else if laggard?.is_ripe() == true {
+    Need.reaping
   } else if notches.outlets(farm, plot).is_empty() {
     Need.notching
   } else {
@@ -89,6 +91,15 @@ pub fn condition(farm: Farm, plot: Plot) -> Condition {
     laggard,
     need,
   }
+}
+
+fn youngest_first(farm: Farm, plot: Plot) -> List<Rice> {
+  claim result.size == count_plants(farm, plot)
+  claim if is_all_ripe(farm, plot) {
+    every rice in result { rice.growth == 180 }
+  }
+
+  plot.cells.keys().filter_map(cell => farm.crops[cell]).sorted_by(rice => rice.growth)
 }
 
 fn is_misfit(farm: Farm, cell: Cell) -> Bool {
@@ -112,8 +123,6 @@ fn need_of_crop(crop: Rice?, depth: Int, is_uneven: Bool = false) -> Need {
     :right => :planting
     :too_deep => :less_water
   }
-
-  if rice.is_ripe() { return :reaping }
 
   match rice.stage().fit(depth) {
     :too_shallow => :more_water
