@@ -1,6 +1,6 @@
-import shading { Vec2 }
-import test_tabs { css }
-import ../browsing { color, is_red, look, open_paused, pixel_of, point_at_cell }
+import shading { Vec2, vec2 }
+import test_tabs { css, wait }
+import ../browsing { color, is_red, look, open_paused, pixel_of, point_at_cell, saved_farm }
 import ../draw/marks
 import ../rules/farm { Farm }
 import ../rules/helpers { plot_at, run, set_sill, terrace }
@@ -132,4 +132,52 @@ test "villagers reap a ripe field that has no notch, and only then cut one" {
 
   expect world.farm.crops.all(crop => crop is none) and world.farm.harvested_grams > 60_000
   expect notches.outlets(world.farm, plot_at(world.farm, field)).size == 1
+}
+
+fn stroke(edit farm: Farm, tool: Tool, from: Vec2, to: Vec2) {
+  var gesture = Gesture(edit farm, tool, from)
+  gesture.drag(edit farm, to)
+  _ = gesture.finish(edit farm)
+}
+
+const nowhere = "It has nowhere to spill. Hoe it wider, or unmake it."
+
+// Returns a cell of the 8 m² at the back, which have no lower ground beside them.
+fn split_field(edit farm: Farm) -> Cell {
+  stroke(edit farm, :hoe, vec2(58, 18), vec2(58, 21))
+  stroke(edit farm, :hoe, vec2(67, 14), vec2(60, 15))
+  stroke(edit farm, :bank, vec2(61, 16), vec2(53, 19))
+  (farm.plots.first_where(plot => plot.cells.size == 8) else panic("it's split")).first_cell
+}
+
+test "the back half of a split field has nowhere to spill" {
+  var farm = Farm()
+  field = split_field(edit farm)
+  expect card(farm, field) == nowhere
+
+  before = copy farm
+  expect tap(edit farm, :notch(:shallow), lattice.center(field)) is not none
+  expect farm == before
+}
+
+test "the card, the lesson and a tap all say that a field has nowhere to spill" with test_tabs {
+  set_time_limit(20m)
+  var farm = Farm()
+  _ = tap(edit farm, :hoe, vec2(4, 6))
+  plot = farm.plots.first_where(one => one.is_field()) else panic("the tap makes a field")
+
+  tab = open_paused(farm)
+  tab.click("Shallow notch")
+  point_at_cell(tab, farm, plot.first_cell)
+  expect tab.texts(css(".field h2")) == ["Empty field · 1 m²"]
+  expect tab.texts(css(".need")) == [nowhere]
+  expect tab.texts(css(".summary p"))
+    == ["Your field has nowhere to spill. Hoe it wider, or unmake it."]
+
+  tab.pointer_down()
+  tab.pointer_up()
+  wait(300ms)
+  expect tab.has_text(css(".toast"), nowhere)
+  tab.hide()
+  expect saved_farm(tab) == farm
 }
