@@ -1,10 +1,12 @@
 // How a plot is doing as a whole, and what it needs next. This only advises. The rice itself goes
 // by the water in its own cell.
+import shading { Vec2 }
 import ./farm { Farm }
 import ./fields { Plot }
 import ./lattice { Cell }
 import ./notches
 import ./rice { Rice, Stage, suits }
+import ./works { Sill }
 
 pub type Need =
   | mending
@@ -90,6 +92,17 @@ pub fn condition(farm: Farm, plot: Plot) -> Condition {
     has_ripe_misfit,
     laggard,
     need,
+  }
+}
+
+fn finds_site(take farm: Farm, plot: Plot, sill: Sill, near: Vec2) -> Bool {
+  notches.set_outlets(edit farm, plot, sill, near)
+}
+
+// A notch is asked for only where the tool, used anywhere in that field, finds a place to cut one.
+pub proof fn asks_for_no_impossible_notch(farm: Farm, plot: Plot, sill: Sill, near: Vec2) {
+  claim if condition(farm, plot) returns advice and finds_site(farm, plot, sill, near) returns is_found {
+    advice.need is not :notching or is_found
   }
 }
 

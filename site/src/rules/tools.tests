@@ -1,5 +1,6 @@
 import shading { vec2 }
 import ./helpers { depths, plot_at, run, terrace }
+import ./needs
 
 fn use(edit farm: Farm, tool: Tool, from: Vec2, to: Vec2) -> Snag? {
   var gesture = Gesture(edit farm, tool, from)
@@ -305,6 +306,36 @@ test "a tap of Bank on any gap in a notched bank makes the field whole, and clos
 
       expect tap(edit farm, :bank, gap) is none
       expect farm.works == notched.works and farm.plots[0].is_field()
+    }
+  }
+}
+
+type Cut { from: (Nudge, Nudge), to: (Nudge, Nudge) }
+
+test "however fields are hoed and split, a notch is asked for exactly where a tap cuts one" (
+  cuts: [Cut; 4],
+  sill: Sill,
+) {
+  var farm = Farm()
+  middle = lattice.center(terrace(edit farm, 5))
+  _ = use(edit farm, :bank, middle - vec2(12, 1), middle + vec2(12, -1))
+  for index, Cut { from, to } in cuts {
+    _ = use(
+      edit farm,
+      if index % 2 == 0 { :hoe } else { :bank },
+      near_terrace(from),
+      near_terrace(to),
+    )
+  }
+
+  for plot in farm.plots {
+    if not plot.is_field() { continue }
+
+    need = needs.condition(farm, plot).need
+    for cell in [plot.first_cell, plot.cells.keys()[plot.cells.size - 1]] {
+      var tapped = copy farm
+      _ = tap(edit tapped, :notch(sill), cell)
+      expect (need is :notching) == (sills(tapped) == [:notch(sill)])
     }
   }
 }
