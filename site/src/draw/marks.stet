@@ -80,12 +80,12 @@ pub fn Badge.color(self, light: Light, point: Vec2) -> Rgba {
 }
 
 table hue(need: Need) -> Rgb {
-  :mending                 => rgb(0.75, 0.03, 0.02)
-  :notching or :less_water => rgb(0.28, 0.08, 0.5)
-  :flooding or :more_water => rgb(0.02, 0.18, 0.65)
-  :planting or :time       => rgb(0.03, 0.3, 0.04)
-  :evening_out             => rgb(0.6, 0.03, 0.25)
-  :reaping                 => rgb(0.7, 0.28, 0.01)
+  :mending                              => rgb(0.75, 0.03, 0.02)
+  :widening or :notching or :less_water => rgb(0.28, 0.08, 0.5)
+  :flooding or :more_water              => rgb(0.02, 0.18, 0.65)
+  :planting or :time                    => rgb(0.03, 0.3, 0.04)
+  :evening_out                          => rgb(0.6, 0.03, 0.25)
+  :reaping                              => rgb(0.7, 0.28, 0.01)
 }
 
 // Each symbol is the same on both sides, so `at.x` is never negative.
@@ -93,6 +93,10 @@ fn symbol(need: Need, at: Vec2) -> F32 {
   stem = line(at, vec2(0, -0.48), vec2(0, 0.48), 0.1)
   match need {
     :mending => max(stem - 0.04, 0.08 - abs(at.y + 0.24))
+    :widening => min(
+      line(at, Vec2.zero(), vec2(0.55, 0), 0.1),
+      line(vec2(at.x, abs(at.y)), vec2(0.6, 0), vec2(0.3, 0.3), 0.1),
+    )
     :notching => min(
       line(at, vec2(0, -0.35), vec2(0.3, 0.25), 0.1),
       line(at, vec2(0.3, 0.25), vec2(0.58, 0.25), 0.1),

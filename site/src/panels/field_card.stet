@@ -37,6 +37,7 @@ fn title(condition: Condition) -> Text {
 fn describe(condition: Condition) -> Text {
   match condition.need {
     :mending => "Mend it at the red mark, with Bank or the hoe."
+    :widening => "It has nowhere to spill. Hoe it wider, or unmake it."
     :notching => "It needs a notch."
     :flooding => "It needs water from above."
     :planting => "It's ready to plant."

@@ -156,7 +156,7 @@ test "the back half of a split field has nowhere to spill" {
   expect card(farm, field) == nowhere
 
   before = copy farm
-  expect tap(edit farm, :notch(:shallow), lattice.center(field)) is not none
+  expect tap(edit farm, :notch(:shallow), lattice.center(field)) == :nowhere_to_spill
   expect farm == before
 }
 

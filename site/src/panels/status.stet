@@ -32,6 +32,7 @@ table warning(spell: Spell) -> Str? {
 table teach(lesson: Lesson) -> Str {
   :carve  => "Drag the hoe across the stream to level your first field. Or let the villagers help, and watch."
   :mend   => "Nothing grows until the field is sound. Mend it at the red mark, with Bank or the hoe."
+  :widen  => "Your field has nowhere to spill. Hoe it wider, or unmake it."
   :notch  => "Choose Shallow notch and tap your field, so that spare water can spill out."
   :flood  => "Let the field fill to a shallow notch. If the stream misses it, dig a ditch."
   :plant  => "Choose Plant, and drag over the water."

@@ -48,7 +48,18 @@ pub fn Report.new(world: World, pointed_at: Cell?) -> Report {
 }
 
 // The steps to a first harvest, and one beyond it.
-pub type Lesson = carve | mend | notch | flood | plant | wait | deepen | drain | reap | spread
+pub type Lesson =
+  | carve
+  | mend
+  | widen
+  | notch
+  | flood
+  | plant
+  | wait
+  | deepen
+  | drain
+  | reap
+  | spread
 
 // It's for whichever field has come the furthest.
 fn lesson(conditions: [Condition], has_reaped: Bool) -> Lesson? {
@@ -61,6 +72,7 @@ fn lesson(conditions: [Condition], has_reaped: Bool) -> Lesson? {
 
 fn lesson_for(condition: Condition) -> Lesson {
   if condition.need is :mending { return :mend }
+  if condition.need is :widening { return :widen }
   if condition.need is :notching { return :notch }
   rice = condition.laggard else return if condition.need is :planting { :plant } else { :flood }
   match rice.stage() {

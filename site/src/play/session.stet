@@ -132,4 +132,5 @@ table explain(snag: Snag) -> Str {
   :no_water          => "Seedlings need standing water. Lead some here first."
   :not_ripe          => "There's no ripe rice here."
   :no_room_for_notch => "There's no good place for a notch here. Try farther along the front bank."
+  :nowhere_to_spill  => "It has nowhere to spill. Hoe it wider, or unmake it."
 }

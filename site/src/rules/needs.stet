@@ -10,6 +10,7 @@ import ./works { Sill }
 
 pub type Need =
   | mending
+  | widening
   | notching
   | flooding
   | planting
@@ -79,7 +80,7 @@ pub fn condition(farm: Farm, plot: Plot) -> Condition {
   } else if laggard?.is_ripe() == true {
     Need.reaping
   } else if notches.outlets(farm, plot).is_empty() {
-    Need.notching
+    if notches.downhill_sites(farm, plot).is_empty() { Need.widening } else { Need.notching }
   } else {
     need_of_crop(laggard, depth, is_uneven: misfits.size * 10 > crop.size)
   }
@@ -101,7 +102,8 @@ fn finds_site(take farm: Farm, plot: Plot, sill: Sill, near: Vec2) -> Bool {
 
 // A notch is asked for only where the tool, used anywhere in that field, finds a place to cut one.
 pub proof fn asks_for_no_impossible_notch(farm: Farm, plot: Plot, sill: Sill, near: Vec2) {
-  claim if condition(farm, plot) returns advice and finds_site(farm, plot, sill, near) returns is_found {
+  claim if condition(farm, plot) returns advice
+      and finds_site(farm, plot, sill, near) returns is_found {
     advice.need is not :notching or is_found
   }
 }

@@ -14,7 +14,7 @@ test "a farmer who does as each need says goes from bare earth to a harvest" {
       :planting => for cell in plot_at(farm, field).cells { farm.plant(cell) }
       :more_water => set_sill(edit farm, field, :deep)
       :less_water => set_sill(edit farm, field, :drain)
-      :mending | :flooding | :evening_out | :time | :reaping => {}
+      :mending | :widening | :flooding | :evening_out | :time | :reaping => {}
     }
 
     run(edit farm, 1)

@@ -14,7 +14,14 @@ pub type Tool = hoe | notch(Sill) | plant | reap | bank | ditch | unmake
 pub spec fn Tool.can_uproot(self) -> Bool { self is :bank | :unmake }
 
 // Why a use of a tool didn't do what it's for.
-pub type Snag = cannot_dig | no_earth | no_field | no_water | not_ripe | no_room_for_notch
+pub type Snag =
+  | cannot_dig
+  | no_earth
+  | no_field
+  | no_water
+  | not_ripe
+  | no_room_for_notch
+  | nowhere_to_spill
 
 pub const crop_radius: F32 = 4.5
 pub const unmake_radius: F32 = 2.5
@@ -26,6 +33,7 @@ pub type Gesture {
   at: Vec2,
   pub readonly stroke: Stroke,
   is_mending: Bool,
+  began_in_field: Bool,
   ditch_bed: Int = Int.max_value(),
   unfinished: Map<Cell, Role> = Map(),
   has_worked: Bool = false,
@@ -44,7 +52,8 @@ pub fn Gesture.new(edit farm: Farm, tool: Tool, at: Vec2) -> Gesture {
     farm.works.roles[start] is :wild | :ditch and fields.is_gap(farm.land, farm.works, start)
   is_breached = lattice.within(2.5, at).any(cell => farm.is_worn(cell))
   is_mending = not is_missing and (is_breached or notch_near(farm, at) is not none)
-  var gesture = Gesture { tool, at, is_mending, stroke: Stroke(farm.works, start) }
+  began_in_field = farm.is_in_field(start)
+  var gesture = Gesture { tool, at, is_mending, began_in_field, stroke: Stroke(farm.works, start) }
   if tool is :bank and is_mending and not is_breached and notch_near(farm, at) is some(cell) {
     farm.make(cell, :bank)
   }
@@ -95,6 +104,7 @@ pub fn Gesture.finish(self, edit farm: Farm) -> Snag? {
 
   cell = lattice.nearest(@at)
   if @tool is :hoe | :bank | :ditch | :unmake { return :cannot_dig }
+  if @tool is :notch(_) and @began_in_field { return :nowhere_to_spill }
   if @tool is :notch(_) and farm.works.roles[cell] is :floor | :bank { return :no_room_for_notch }
   if not farm.is_in_field(cell) { return :no_field }
   if @tool is :reap { return :not_ripe }

@@ -334,8 +334,22 @@ test "however fields are hoed and split, a notch is asked for exactly where a ta
     need = needs.condition(farm, plot).need
     for cell in [plot.first_cell, plot.cells.keys()[plot.cells.size - 1]] {
       var tapped = copy farm
-      _ = tap(edit tapped, :notch(sill), cell)
+      snag = tap(edit tapped, :notch(sill), cell)
       expect (need is :notching) == (sills(tapped) == [:notch(sill)])
+      expect if need is :widening {
+        snag == :nowhere_to_spill and tapped == farm
+      } else {
+        need is :notching and snag != :nowhere_to_spill
+      }
     }
   }
+}
+
+test "whether a notch has nowhere to spill goes by where it was pressed, if the hand then slips" {
+  var farm = Farm()
+  _ = use(edit farm, :hoe, vec2(4, 6), vec2(4, 6))
+  field = lattice.center(farm.plots[0].first_cell)
+  grass = vec2(25, 25)
+  expect use(edit farm, :notch(:shallow), field, grass) == :nowhere_to_spill
+  expect use(edit farm, :notch(:shallow), grass, field) == :no_room_for_notch
 }
