@@ -154,3 +154,43 @@ test "a save that has no switches opens with its fields, at Play and with the he
   wait(300ms)
   expect tab.is_visible("2 fields") and switches_shown(tab) == ("Play", false)
 }
+
+const notice = "Your saved hill couldn't be read, so this is a new one."
+
+// It has two fields, and is on its second day.
+fn worked_farm() -> Farm {
+  var farm = Farm(start_second: 200)
+  for tier in [7, 6] { _ = terrace(edit farm, tier) }
+  farm
+}
+
+type Damage = cut_off | heap_too_large
+
+fn damaged_save(damage: Damage) -> Text {
+  farm = worked_farm()
+  saved = json.encode(farm.snapshot())
+  match damage {
+    :cut_off => saved.first_bytes(5000)
+    :heap_too_large => saved.replace("\"heap\":{farm.land.heap}", "\"heap\":{farm.land.heap + 1}")
+  }
+}
+
+test "a save that can't be read gives a bare hill, and a notice that stays until it's dismissed" {
+  set_time_limit(20m)
+  damaged = damaged_save(each(Damage.all))
+  tab = open_saved_game(damaged)
+  wait(300ms)
+  expect tab.texts(css(".tally li")) == ["Day 1", "0 fields", "0 kg of rice"]
+  expect tab.is_visible(notice)
+
+  drag(tab, (220, 360), (250, 380))
+  expect tab.is_visible("1 field")
+  tab.click("Pause")
+  wait(30s)
+  expect tab.is_visible(notice)
+
+  tab.click("Dismiss")
+  reload_game(tab)
+  expect tab.is_visible("1 field") and not tab.is_visible(notice)
+  expect tab.stored(:local, "terraces.unread") == damaged
+}
