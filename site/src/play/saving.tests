@@ -148,11 +148,10 @@ test "however the switches are left, a new tab, Play here, Start over and a relo
 
 test "a save that has no switches opens with its fields, at Play and with the help off" {
   set_time_limit(20m)
-  var farm = Farm()
-  for tier in [7, 6] { _ = terrace(edit farm, tier) }
-  tab = open_saved_game(json.encode(farm.snapshot()))
+  tab = open_saved_game(json.encode(worked_farm().snapshot()))
   wait(300ms)
   expect tab.is_visible("2 fields") and switches_shown(tab) == ("Play", false)
+  expect not tab.is_visible(notice)
 }
 
 const notice = "Your saved hill couldn't be read, so this is a new one."
@@ -193,4 +192,60 @@ test "a save that can't be read gives a bare hill, and a notice that stays until
   reload_game(tab)
   expect tab.is_visible("1 field") and not tab.is_visible(notice)
   expect tab.stored(:local, "terraces.unread") == damaged
+}
+
+// Taking this up with Play here is much quicker than loading the page again.
+fn leave_from_another_tab(tab: BrowserTab, saved: Str) {
+  tab.store(:local, "terraces_turn", json.encode("another tab's"))
+  tab.store(:local, "terraces", saved)
+  wait(200ms)
+}
+
+test "whatever is found in the browser, the hill comes back or the player is told, and not both" {
+  set_time_limit(20m)
+  tab = open_game()
+  expect tab.is_visible("0 fields") and not tab.is_visible(notice)
+
+  whole = json.encode(worked_farm().snapshot())
+  fields = whole[1..]
+  for text in [
+    "",
+    "null",
+    `{}`,
+    whole,
+    whole.replace(`"floor"`, `"paddy"`),
+    whole.replace(`"crops":[null,`, `"crops":[`),
+    `{"switches":{"pace":"fast"},` + fields,
+    `{"switches":{"pace":"faster"},` + fields,
+    `{"switches":{"villagers_help":1},` + fields,
+  ] {
+    leave_from_another_tab(tab, text)
+    tab.click("Play here")
+    wait(300ms)
+    is_told = tab.is_visible(notice)
+    expect tab.is_visible(if is_told { "0 fields" } else { "2 fields" })
+
+    // The next save puts the old text aside.
+    tab.hide()
+    tab.show()
+    if is_told {
+      expect tab.stored(:local, "terraces.unread") == text
+      tab.click("Dismiss")
+    }
+  }
+}
+
+test "the notice of an unreadable save outlasts a reload, even in a browser that's full" {
+  set_time_limit(20m)
+  tab = open_game()
+  leave_from_another_tab(tab, damaged_save(:cut_off))
+  tab.set_storage_full(each(false, true))
+  tab.click("Play here")
+  wait(300ms)
+  expect tab.is_visible(notice)
+  reload_game(tab)
+  expect tab.is_visible(notice)
+  tab.click("Dismiss")
+  wait(1s)
+  expect not tab.is_visible(notice)
 }
