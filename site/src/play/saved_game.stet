@@ -17,3 +17,10 @@ pub data SavedGame { hill: Flat<Snapshot>, switches: Switches = Switches {} }
 pub Pace is Json
 pub Switches is Json
 pub SavedGame is Json
+
+// It's none if the text is damaged, or its accounts don't balance. The saved type is an optional,
+// but the game never saves "null", so that mustn't pass for a first visit.
+pub fn parse(text: Str) -> SavedGame?? {
+  some(some(saved)) = json.try_decode<SavedGame?>(text) else return none
+  some(some(saved))
+}

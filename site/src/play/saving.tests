@@ -208,7 +208,7 @@ test "whatever is found in the browser, the hill comes back or the player is tol
 
   whole = json.encode(worked_farm().snapshot())
   fields = whole[1..]
-  for text in [
+  for turn, text in [
     "",
     "null",
     `{}`,
@@ -225,11 +225,14 @@ test "whatever is found in the browser, the hill comes back or the player is tol
     is_told = tab.is_visible(notice)
     expect tab.is_visible(if is_told { "0 fields" } else { "2 fields" })
 
-    // The next save puts the old text aside.
+    // The next save puts the old text aside. One that's the same as the last, to the tick, is
+    // skipped.
+    wait(100ms * turn)
     tab.hide()
     tab.show()
     if is_told {
-      expect tab.stored(:local, "terraces.unread") == text
+      kept = tab.stored_keys(:local).filter(key => key.starts_with("terraces.unread"))
+      expect kept.any(key => tab.stored(:local, key) == text)
       tab.click("Dismiss")
     }
   }
