@@ -163,7 +163,7 @@ fn worked_farm() -> Farm {
   farm
 }
 
-type Damage = cut_off | heap_too_large
+type Damage = cut_off | heap_too_large | huge_totals
 
 fn damaged_save(damage: Damage) -> Text {
   farm = worked_farm()
@@ -171,6 +171,9 @@ fn damaged_save(damage: Damage) -> Text {
   match damage {
     :cut_off => saved.first_bytes(5000)
     :heap_too_large => saved.replace("\"heap\":{farm.land.heap}", "\"heap\":{farm.land.heap + 1}")
+    :huge_totals => json.encode(Farm().snapshot())
+      .replace(`"from_spring":0`, `"from_spring":72057594037927930`)
+      .replace(`"ran_off":0`, `"ran_off":72057594037927930`)
   }
 }
 
