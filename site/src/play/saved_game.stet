@@ -18,9 +18,12 @@ pub Pace is Json
 pub Switches is Json
 pub SavedGame is Json
 
-// It's none if the text is damaged, or its accounts don't balance. The saved type is an optional,
-// but the game never saves "null", so that mustn't pass for a first visit.
+// It's none if the text is damaged, its accounts don't balance, or it has figures that no game
+// could reach. The saved type is an optional, but the game never saves "null", so that mustn't pass
+// for a first visit.
 pub fn parse(text: Str) -> SavedGame?? {
+  claim if result is some(some(saved)) { saved.hill.value.has_no_huge_figure() }
+
   some(some(saved)) = json.try_decode<SavedGame?>(text) else return none
-  some(some(saved))
+  if saved.hill.value.is_within_limits() { some(some(saved)) } else { none }
 }

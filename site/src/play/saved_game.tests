@@ -99,3 +99,42 @@ test "however large a figure is made, the save is refused or can be played" {
 
   expect played > 0
 }
+
+test "a year at Fast can be read, even if it poured all the while and every cell was cropped" {
+  ticks = 366 * 24 * 3600 * 4 * 60
+  var edited = for_editing(Farm())
+  edited.set(:ticks, hill.spring, ticks)
+  edited.set(:ran_off, hill.spring, ticks * 24_000)
+  edited.set(:soaked, hill.spring, ticks * 160 * hill.cells.size, is_rain: true)
+
+  // A crop takes 90 seconds, and a plant in the deepest silt gives 1,065 grams.
+  edited.set(:harvest, hill.spring, ticks / (90 * 60) * 1065 * hill.cells.size)
+  expect parse(json.encode(edited)) is some(some(_))
+}
+
+test "a figure may be at its limit, and no higher" {
+  (figure, limit) = each(
+    (Figure.ran_off, Int(10).pow(16)),
+    (Figure.ticks, Int(10).pow(16)),
+    (Figure.harvest, Int(10).pow(16)),
+    (Figure.heap, Int(10).pow(12) - Farm().land.earth_at_start),
+  )
+
+  for over in [0, 1] {
+    var edited = for_editing(Farm())
+    edited.set(figure, hill.spring, limit + over)
+    expect (parse(json.encode(edited)) is none) == (over == 1)
+  }
+}
+
+test "a save whose cells add up to more than any number can hold is refused" {
+  var edited = for_editing(Farm())
+  huge = List.filled(lattice.cell_count, Int(2).pow(56))
+  match each(Figure.ground, :silt, :water) {
+    :ground => edited.land.ground = huge
+    :silt => edited.land.silt = huge
+    else => edited.land.water = huge
+  }
+
+  expect parse(json.encode(edited)) is none
+}

@@ -91,6 +91,43 @@ pub type Snapshot {
 
 pub Snapshot is Json
 
+// A year at Fast stays under the first, even in one long storm, and it leaves room for ten more.
+// Earth is never added to, and its limit is lower because sums multiply it. The hill has 3 * 10^10.
+const largest_total = 10_000_000_000_000_000
+const most_earth = 1_000_000_000_000
+
+// The books balance, so a limit on what came in is a limit on all that it turned into.
+pub fn Snapshot.is_within_limits(self) -> Bool {
+  claim if result { @has_no_huge_figure() }
+
+  max(@land.from_spring + @land.from_rain, max(@ticks, @harvested_grams)) <= largest_total
+    and @land.earth_at_start <= most_earth
+}
+
+pub spec fn Snapshot.has_no_huge_figure(self) -> Bool {
+  Land {
+    ground,
+    silt,
+    water,
+    heap,
+    washed_away,
+    from_spring,
+    from_rain,
+    soaked,
+    dried,
+    ran_off,
+    ..,
+  } = @land
+
+  (every total in [from_spring, from_rain, soaked, dried, ran_off, @ticks, @harvested_grams] {
+    total <= 10_000_000_000_000_000
+  })
+    and (every cell: Cell { water[cell] <= 10_000_000_000_000_000 })
+    and (every cell: Cell {
+      ground[cell] + silt[cell] + heap + washed_away <= 1_000_000_000_000
+    })
+}
+
 pub fn Farm.snapshot(self) -> Snapshot {
   Snapshot {
     land: @land,
