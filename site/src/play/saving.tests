@@ -40,6 +40,18 @@ test "however the player leaves, the save has the hill as they last saw it" {
   expect saved.plots.size == 1 and (saved.land.from_spring, saved.land.heap) == (spring, heap)
 }
 
+test "the hill is saved when its window loses the focus but stays in sight" {
+  set_time_limit(20m)
+  tab = open_game()
+  drag(tab, (220, 360), (250, 380))
+  tab.focus(css("canvas"))
+  expect tab.stored(:local, "terraces") is none
+
+  // The hill is the page's first control, so this takes the focus out of the window.
+  tab.press("shift+tab")
+  expect saved_farm(tab).plots.size == 1
+}
+
 test "going back to an old tab doesn't wipe out what was done in a new one" {
   set_time_limit(20m)
   forgotten = open_game()
@@ -73,7 +85,7 @@ test "two tabs that take turns keep all of each other's work, whichever is close
     drag(playing, (x, 400), (x, 400))
     expect playing.is_visible((turn + 1).with_noun("field", "fields"))
 
-    // A test's windows never lose the focus, so these two have to save by the timer.
+    // Using one test window takes no focus from another, so these two have to save by the timer.
     if are_side_by_side { wait(10s) }
   }
 
