@@ -1,10 +1,10 @@
 import json
 import test_tabs { BrowserTab, css, open_blank_tab, wait }
 import ../browsing {
-  color, drag, figures_in_books, is_green, look, open_game, open_saved_game, reload_game,
-  saved_farm,
+  color, drag, figures_in_books, is_green, is_watery, look, open_game, open_paused, open_saved_game,
+  reload_game, saved_farm,
 }
-import ../rules/helpers { terrace }
+import ../rules/helpers { run, terrace }
 import ./saved_game { Pace }
 
 with test_tabs
@@ -266,4 +266,13 @@ test "the notice of an unreadable save outlasts a reload, even in a browser that
   tab.click("Dismiss")
   wait(1s)
   expect not tab.is_visible(notice)
+}
+
+test "a hill that opens paused still shows its stream" {
+  set_time_limit(20m)
+  var farm = Farm()
+  run(edit farm, 5)
+  tab = open_paused(farm)
+  look(tab)
+  expect is_watery(color(tab, 440, 300))
 }
