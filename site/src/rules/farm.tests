@@ -235,3 +235,28 @@ test "villagers reap all the ripe rice of any field that has no notch, however s
     }
   }
 }
+
+test "a restored farm shows water running wherever it ran, before any time has passed" {
+  var farm = Farm(start_second: each(0, weather.first_rain))
+  for tier in each(List<Int>(), [7], [7, 6, 4]) {
+    field = terrace(edit farm, tier)
+    set_sill(edit farm, field, :shallow)
+  }
+
+  run(edit farm, 12)
+
+  var restored = Farm.restore(farm.snapshot())
+  streams = hill.cells.filter(
+    cell => farm.works.roles[cell] is not :floor and farm.flow.outflow[cell] > 5000.0
+  )
+  expect streams.size > 10
+  for cell in streams {
+    expect restored.flow.outflow[cell] > farm.flow.outflow[cell] / 4.0
+  }
+
+  // That's only for show, and the water goes on just as it would from rest.
+  var from_rest = Farm { ..restored, flow: Flow() }
+  run(edit restored, 1)
+  run(edit from_rest, 1)
+  expect restored == from_rest
+}
