@@ -179,5 +179,5 @@ test "the card, the lesson and a tap all say that a field has nowhere to spill" 
   wait(300ms)
   expect tab.has_text(css(".toast"), nowhere)
   tab.hide()
-  expect saved_farm(tab) == farm
+  expect saved_farm(tab).snapshot() == farm.snapshot()
 }

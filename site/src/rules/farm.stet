@@ -149,7 +149,13 @@ pub fn Farm.restore(take saved: Snapshot) -> Farm {
     none
   })
 
-  Farm { land, works, flow: Flow(), plots, crops: standing, harvested_grams, ticks }
+  flow = flow_at_rest(land)
+  Farm { land, works, flow, plots, crops: standing, harvested_grams, ticks }
+}
+
+fn flow_at_rest(take land: Land) -> Flow {
+  land.add_water(hill.spring, spring_per_tick, :spring)
+  Flow.over(land)
 }
 
 // A reload loses nothing but the currents.

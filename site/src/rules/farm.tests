@@ -141,7 +141,7 @@ test "a farm that's saved in a storm, with a crop and a harvest, reads back but 
   expect farm.harvested_grams >= 720 and farm.land.washed_away > 0
 
   restored = Farm.restore(json.decode<Snapshot>(json.encode(farm.snapshot())))
-  expect restored == Farm { ..farm, flow: Flow() }
+  expect restored == Farm { ..farm, flow: flow_at_rest(farm.land) }
 }
 
 type Millimeters = Int where 0 <= it <= 220

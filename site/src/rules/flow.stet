@@ -38,6 +38,14 @@ pub fn Flow.new() -> Flow {
   Flow { sides, brink, demand: still, outflow: still }
 }
 
+// The currents are at rest, but `outflow` is from a trial tick. Streams are drawn from that, and a
+// hill that opens paused may wait a long time for its first tick.
+pub fn Flow.over(take land: Land) -> Flow {
+  var trial = Flow()
+  trial.tick(edit land)
+  Flow { ..Flow(), outflow: trial.outflow }
+}
+
 // All the currents are worked out before any water moves, or the pond would never settle.
 pub fn Flow.tick(edit self, edit land: Land) {
   claim has_only_flowed(old land, land)
