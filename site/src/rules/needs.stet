@@ -82,7 +82,7 @@ pub fn condition(farm: Farm, plot: Plot) -> Condition {
   } else if notches.outlets(farm, plot).is_empty() {
     if notches.downhill_sites(farm, plot).is_empty() { Need.widening } else { Need.notching }
   } else {
-    need_of_crop(laggard, depth, is_uneven: misfits.size * 10 > crop.size)
+    need_of_crop(laggard, depth, misfits.size * 10 > crop.size)
   }
 
   Condition {
@@ -93,18 +93,6 @@ pub fn condition(farm: Farm, plot: Plot) -> Condition {
     has_ripe_misfit,
     laggard,
     need,
-  }
-}
-
-fn finds_site(take farm: Farm, plot: Plot, sill: Sill, near: Vec2) -> Bool {
-  notches.set_outlets(edit farm, plot, sill, near)
-}
-
-// A notch is asked for only where the tool, used anywhere in that field, finds a place to cut one.
-pub proof fn asks_for_no_impossible_notch(farm: Farm, plot: Plot, sill: Sill, near: Vec2) {
-  claim if condition(farm, plot) returns advice
-      and finds_site(farm, plot, sill, near) returns is_found {
-    advice.need is not :notching or is_found
   }
 }
 
@@ -132,7 +120,7 @@ fn depth_under(farm: Farm, cells: [Cell], stage: Stage) -> Int {
   if stage.fit(low) is :too_shallow { low } else { depths[depths.size / 2] }
 }
 
-fn need_of_crop(crop: Rice?, depth: Int, is_uneven: Bool = false) -> Need {
+fn need_of_crop(crop: Rice?, depth: Int, is_uneven: Bool) -> Need {
   rice = crop else return match Stage.seedling.fit(depth) {
     :too_shallow => :flooding
     :right => :planting
@@ -143,5 +131,17 @@ fn need_of_crop(crop: Rice?, depth: Int, is_uneven: Bool = false) -> Need {
     :too_shallow => :more_water
     :right => if is_uneven { :evening_out } else { :time }
     :too_deep => :less_water
+  }
+}
+
+fn finds_site(take farm: Farm, plot: Plot, sill: Sill, near: Vec2) -> Bool {
+  notches.set_outlets(edit farm, plot, sill, near)
+}
+
+// A notch is asked for only where the tool, used anywhere in that field, finds a place to cut one.
+pub proof fn asks_for_no_impossible_notch(farm: Farm, plot: Plot, sill: Sill, near: Vec2) {
+  claim if condition(farm, plot) returns advice
+      and finds_site(farm, plot, sill, near) returns is_found {
+    advice.need is not :notching or is_found
   }
 }

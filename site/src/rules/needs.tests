@@ -60,4 +60,4 @@ test "a long field that's drained at one end is too deep, though its average is 
   expect condition(farm, farm.plots[0]).need is :less_water
 }
 
-expect need_of_crop(none, 101_000) is :less_water
+expect need_of_crop(none, 101_000, false) is :less_water
