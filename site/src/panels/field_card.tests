@@ -1,38 +1,15 @@
-import shading { Vec2, vec2 }
+import shading { vec2 }
 import test_tabs { css, wait }
 import ../browsing { color, is_red, look, open_paused, pixel_of, point_at_cell, saved_farm }
 import ../draw/marks
 import ../rules/farm { Farm }
-import ../rules/helpers { plot_at, run, set_sill, terrace }
+import ../rules/helpers { flooded_field, plant, plot_at, ripen, run, set_sill, stroke, tap }
 import ../rules/lattice { Cell }
 import ../rules/needs
 import ../rules/notches
-import ../rules/tools { Gesture, Snag, Tool }
 import ../rules/world { World }
 
 fn card(farm: Farm, cell: Cell) -> Text { describe(needs.condition(farm, plot_at(farm, cell))) }
-
-// It's 108 m², and is ready to plant.
-fn flooded_field(edit farm: Farm) -> Cell {
-  field = terrace(edit farm, 7)
-  set_sill(edit farm, field, :shallow)
-  run(edit farm, 8)
-  field
-}
-
-// Plants this many of the field's empty cells.
-fn plant(edit farm: Farm, field: Cell, count: Size) {
-  empty = plot_at(farm, field).cells.keys().filter(cell => farm.crops[cell] is none)
-  for cell in empty[..count] { expect farm.plant(cell) }
-}
-
-fn ripen(edit farm: Farm, field: Cell) {
-  run(edit farm, 26)
-  set_sill(edit farm, field, :deep)
-  run(edit farm, 50)
-  set_sill(edit farm, field, :drain)
-  run(edit farm, 40)
-}
 
 fn reap(edit farm: Farm, field: Cell) -> Int {
   plot_at(farm, field).cells.keys().count(cell => farm.reap(cell))
@@ -91,10 +68,6 @@ test "the page shows the count of plants at a wrong depth, and a badge" with tes
   expect is_red(color(tab, x + 4.0, y))
 }
 
-fn tap(edit farm: Farm, tool: Tool, at: Vec2) -> Snag? {
-  Gesture(edit farm, tool, at).finish(edit farm)
-}
-
 fn ripe_field_with_no_notch(edit farm: Farm) -> Cell {
   field = flooded_field(edit farm)
   plant(edit farm, field, 108)
@@ -132,12 +105,6 @@ test "villagers reap a ripe field that has no notch, and only then cut one" {
 
   expect world.farm.crops.all(crop => crop is none) and world.farm.harvested_grams > 60_000
   expect notches.outlets(world.farm, plot_at(world.farm, field)).size == 1
-}
-
-fn stroke(edit farm: Farm, tool: Tool, from: Vec2, to: Vec2) {
-  var gesture = Gesture(edit farm, tool, from)
-  gesture.drag(edit farm, to)
-  _ = gesture.finish(edit farm)
 }
 
 const nowhere = "It has nowhere to spill. Hoe it wider, or unmake it."

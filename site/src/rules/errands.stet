@@ -29,14 +29,14 @@ pub fn tending(farm: Farm, plot: Plot) -> Errand? {
   }
 
   condition = needs.condition(farm, plot)
-  if condition.need is :reaping and notches.outlets(farm, plot).is_empty() {
+  is_bare = condition.planted * 4 < condition.area
+  if condition.need is :reaping and (is_bare or notches.outlets(farm, plot).is_empty()) {
     // Starting at a plant, it's sure to take some, however scattered they are.
     ripe =
       plot.cells.keys().filter(cell => farm.crops[cell]?.is_ripe() == true).sorted_by(hill.bearing)
     return Errand { tool: :reap, path: [center(ripe[0])] + path_along(ripe, 10), site }
   }
 
-  is_bare = condition.planted * 4 < condition.area
   stage = if is_bare { Stage.seedling } else { condition.laggard?.stage() else :seedling }
   if notch_to_set(farm, plot, sill_for(stage)) is some(cell) {
     return Errand { tool: :notch(sill_for(stage)), path: [center(cell)], site }
@@ -54,6 +54,13 @@ pub fn tending(farm: Farm, plot: Plot) -> Errand? {
     path: path_along(plot.cells.keys(), 10),
     site,
   }
+}
+
+// A few plants may ripen while someone is on the way to flood or plant their field.
+pub fn Errand.must_wait_for_reaping(self, farm: Farm) -> Bool {
+  @tool is :plant | :notch(:shallow | :deep)
+    and farm.plot_at(@site) is some(plot)
+    and needs.condition(farm, plot).need is :reaping
 }
 
 // Where to tap so that the plot spills into every field below it, over sills of this height.

@@ -1,12 +1,14 @@
-import shading { vec2 }
+import shading { Vec2, vec2 }
 import ./farm { Farm }
 import ./fields { Plot }
 import ./hill { mm }
 import ./hoe { Stroke }
 import ./lattice { Cell }
 import ./notches
+import ./rice { Rice }
+import ./tools { Gesture, Snag, Tool }
 import ./weather { ticks_per_second }
-import ./works { Sill }
+import ./works { Role, Sill }
 
 // Carves a field across the stream, and returns a cell in the middle of it.
 pub fn terrace(edit farm: Farm, tier: Int) -> Cell {
@@ -34,4 +36,44 @@ pub fn run(edit farm: Farm, seconds: Int) {
 pub fn depths(farm: Farm, cell: Cell) -> (Int, Int) {
   all = plot_at(farm, cell).cells.keys().map(each_cell => farm.land.water[each_cell] / mm).sorted()
   (all[0], all[all.size - 1])
+}
+
+// It's 108 m², and is ready to plant.
+pub fn flooded_field(edit farm: Farm) -> Cell {
+  field = terrace(edit farm, 7)
+  set_sill(edit farm, field, :shallow)
+  run(edit farm, 8)
+  field
+}
+
+// Plants this many of the field's empty cells.
+pub fn plant(edit farm: Farm, field: Cell, count: Size) {
+  empty = plot_at(farm, field).cells.keys().filter(cell => farm.crops[cell] is none)
+  for cell in empty[..count] { expect farm.plant(cell) }
+}
+
+pub fn ripen(edit farm: Farm, field: Cell) {
+  run(edit farm, 26)
+  set_sill(edit farm, field, :deep)
+  run(edit farm, 50)
+  set_sill(edit farm, field, :drain)
+  run(edit farm, 40)
+}
+
+pub fn tap(edit farm: Farm, tool: Tool, at: Vec2) -> Snag? {
+  Gesture(edit farm, tool, at).finish(edit farm)
+}
+
+pub fn stroke(edit farm: Farm, tool: Tool, from: Vec2, to: Vec2) {
+  var gesture = Gesture(edit farm, tool, from)
+  gesture.drag(edit farm, to)
+  _ = gesture.finish(edit farm)
+}
+
+pub fn plants(farm: Farm, field: Cell) -> List<Rice> {
+  plot_at(farm, field).cells.filter_map(cell => farm.crops[cell])
+}
+
+pub fn sills(farm: Farm, field: Cell) -> List<Role> {
+  notches.outlets(farm, plot_at(farm, field)).map(cell => farm.works.roles[cell])
 }

@@ -91,6 +91,7 @@ fn Villager.walk(edit self, edit farm: Farm) {
   }
 
   @place = goal
+  if @errand?.must_wait_for_reaping(farm) == true { @stop(edit farm) }
   edit errand = @errand else return
   if edit @gesture is some(gesture) {
     gesture.drag(edit farm, goal)

@@ -1,7 +1,8 @@
 import json
 import ./farm { Snapshot }
-import ./helpers { run, terrace }
+import ./helpers { flooded_field, plant, plants, ripen, run, set_sill, sills, terrace }
 import ./tools { Tool }
+import ./works { Sill }
 
 fn work(edit farm: Farm, edit village: Village, seconds: Int, is_helping: Bool = true) {
   for _ in 0..seconds * ticks_per_second {
@@ -84,4 +85,49 @@ test "a villager who comes to mend a gap doesn't bank over what the player has s
   expect farm.plant(field)
   work(edit farm, edit village, 5)
   expect farm.works.roles[field] is :floor and farm.crops[field] is not none
+}
+
+test "a few ripe plants are reaped before their field is flooded or planted again" {
+  set_time_limit(120s)
+  var farm = Farm()
+  field = flooded_field(edit farm)
+  plant(edit farm, field, 10)
+  ripen(edit farm, field)
+  var village = Village(farm)
+  for _ in 0..30 * ticks_per_second {
+    farm.tick()
+    village.tick(edit farm, true)
+    if plants(farm, field).is_empty() { break }
+    expect sills(farm, field) == [:notch(:drain)]
+    expect plants(farm, field).all(rice => rice.is_ripe())
+  }
+
+  expect farm.harvested_grams > 6000
+  work(edit farm, edit village, 20)
+  expect plants(farm, field).size == 108
+}
+
+test "a villager on the way to flood a few plants reaps them instead, if they ripen meanwhile" {
+  set_time_limit(120s)
+  var farm = Farm()
+  field = flooded_field(edit farm)
+  plant(edit farm, field, 10)
+  for (seconds, sill) in [(26, Sill.deep), (50, Sill.drain)] {
+    run(edit farm, seconds)
+    set_sill(edit farm, field, sill)
+  }
+
+  while plants(farm, field).any(rice => rice.growth < 179) { farm.tick() }
+  var village = Village(farm)
+  village.people[0].errand = village.find_errand(farm, village.people[0].place)
+  expect village.people[0].errand?.tool == :notch(:shallow)
+
+  for _ in 0..20 * ticks_per_second {
+    if plants(farm, field).is_empty() { break }
+    expect sills(farm, field) == [:notch(:drain)]
+    farm.tick()
+    village.tick(edit farm, true)
+  }
+
+  expect farm.harvested_grams > 6000
 }
