@@ -1,5 +1,6 @@
 // The work that's waiting on the hill. Each errand is a use of one of the player's own tools.
 import shading { Vec2, random }
+import ./chores { Chore, Chores }
 import ./farm { Farm, planting_depth }
 import ./fields { Plot }
 import ./hill { mm }
@@ -12,7 +13,9 @@ import ./works { Sill, is_workable }
 
 // The tool is pressed at the start of the path, and dragged along the rest. `site` is a cell of the
 // plot, so that two people don't go to the same one.
-pub data Errand { tool: Tool, path: List<Vec2>, site: Cell } where tool is not :unmake
+pub data Errand { chore: Chore, tool: Tool, path: List<Vec2>, site: Cell }
+  where (chore, tool)
+    is (:carve, :hoe) | (:mend, :hoe | :bank) | (:set_notches, :notch(_)) | (:plant, :plant) | (:reap, :reap)
 
 table sill_for(stage: Stage) -> Sill {
   :seedling => :shallow
@@ -20,40 +23,42 @@ table sill_for(stage: Stage) -> Sill {
   :ripening => :drain
 }
 
-pub fn tending(farm: Farm, plot: Plot) -> Errand? {
+// The plot's most pressing work, passing over any whose chore is off.
+pub fn tending(farm: Farm, plot: Plot, chores: Chores = Chores {}) -> Errand? {
   site = plot.first_cell
-  if plot.flaw is some(flaw) {
+  if chores.mend and plot.flaw is some(flaw) {
     if farm.land.heap == 0 { return none }
     tool = if farm.works.roles[flaw] is :floor { Tool.hoe } else { Tool.bank }
-    return Errand { tool, path: [center(flaw)], site }
+    return Errand { chore: :mend, tool, path: [center(flaw)], site }
   }
 
   condition = needs.condition(farm, plot)
+  is_ripe = condition.laggard?.is_ripe() == true
   is_bare = condition.planted * 4 < condition.area
-  if condition.need is :reaping and (is_bare or notches.outlets(farm, plot).is_empty()) {
+  if chores.reap
+      and is_ripe
+      and (is_bare or not plot.is_field() or notches.outlets(farm, plot).is_empty()) {
     // Starting at a plant, it's sure to take some, however scattered they are.
     ripe =
       plot.cells.keys().filter(cell => farm.crops[cell]?.is_ripe() == true).sorted_by(hill.bearing)
-    return Errand { tool: :reap, path: [center(ripe[0])] + path_along(ripe, 10), site }
+    return Errand { chore: :reap, tool: :reap, path: [center(ripe[0])] + path_along(ripe, 10), site }
   }
 
-  stage = if is_bare { Stage.seedling } else { condition.laggard?.stage() else :seedling }
-  if notch_to_set(farm, plot, sill_for(stage)) is some(cell) {
-    return Errand { tool: :notch(sill_for(stage)), path: [center(cell)], site }
+  if not plot.is_field() { return none }
+
+  // If nobody is going to plant, the water is for whatever is growing.
+  will_plant = chores.plant and is_bare and not is_ripe
+  stage = if will_plant { Stage.seedling } else { condition.laggard?.stage() else :seedling }
+  if chores.set_notches and notch_to_set(farm, plot, sill_for(stage)) is some(cell) {
+    return Errand { chore: :set_notches, tool: :notch(sill_for(stage)), path: [center(cell)], site }
   }
 
-  is_ready = if is_bare {
-    3 * planting_depth <= condition.depth <= stage.deepest
-  } else {
-    condition.need is :reaping
+  if will_plant and 3 * planting_depth <= condition.depth <= stage.deepest {
+    return Errand { chore: :plant, tool: :plant, path: path_along(plot.cells.keys(), 10), site }
   }
 
-  if not is_ready { return none }
-  Errand {
-    tool: if is_bare { :plant } else { :reap },
-    path: path_along(plot.cells.keys(), 10),
-    site,
-  }
+  if not (chores.reap and is_ripe) { return none }
+  Errand { chore: :reap, tool: :reap, path: path_along(plot.cells.keys(), 10), site }
 }
 
 // A few plants may ripen while someone is on the way to flood or plant their field.
@@ -92,6 +97,7 @@ pub fn carving(farm: Farm) -> Errand? {
     length = (24 + random(start) * 12).to_int_clamped(24, 36)
     taken = if stretch.size < length + 18 { stretch.size } else { length }
     return Errand {
+      chore: :carve,
       tool: :hoe,
       path: [center(start)] + path_along(stretch[..taken], 3),
       site: stretch[2],

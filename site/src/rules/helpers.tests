@@ -1,4 +1,5 @@
 import shading { Vec2, vec2 }
+import ./chores { Chore, Chores }
 import ./farm { Farm }
 import ./fields { Plot }
 import ./hill { mm }
@@ -9,6 +10,7 @@ import ./rice { Rice }
 import ./tools { Gesture, Snag, Tool }
 import ./weather { ticks_per_second }
 import ./works { Role, Sill }
+import ./world { World }
 
 // Carves a field across the stream, and returns a cell in the middle of it.
 pub fn terrace(edit farm: Farm, tier: Int) -> Cell {
@@ -76,4 +78,18 @@ pub fn plants(farm: Farm, field: Cell) -> List<Rice> {
 
 pub fn sills(farm: Farm, field: Cell) -> List<Role> {
   notches.outlets(farm, plot_at(farm, field)).map(cell => farm.works.roles[cell])
+}
+
+pub fn help(edit world: World, chores: Chores, seconds: Int) {
+  for _ in 0..seconds * ticks_per_second { world.tick(true, chores: chores) }
+}
+
+// Runs the world until someone has begun this chore, and has more of it to do.
+pub fn help_until_partway(edit world: World, chores: Chores, chore: Chore) {
+  for _ in 0..60 * ticks_per_second {
+    world.tick(true, chores: chores)
+    if world.village.people.any(one => one.is_working() and one.errand?.chore == chore) { return }
+  }
+
+  panic("nobody began it")
 }

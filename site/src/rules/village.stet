@@ -1,5 +1,6 @@
 // The villagers, who work the hill when the player asks them to. More come as rice is reaped.
 import shading { Vec2, vec2 }
+import ./chores { Chores }
 import ./errands { Errand }
 import ./farm { Farm, is_only_worked, spares_rice }
 import ./fields
@@ -45,12 +46,15 @@ fn Village.welcome(edit self, farm: Farm) {
 
 fn doorstep(home: Vec2) -> Vec2 { home + vec2(1.2, 1.6) }
 
-pub fn Village.tick(edit self, edit farm: Farm, is_helping: Bool) {
+pub fn Village.tick(edit self, edit farm: Farm, is_helping: Bool, chores: Chores = Chores {}) {
   claim is_only_worked(old farm, farm) and spares_rice(old farm, farm)
 
   @welcome(farm)
   for edit villager in @people {
-    if not is_helping { villager.stop(edit farm) }
+    if villager.errand is some(errand) and not (is_helping and chores.has(errand.chore)) {
+      villager.stop(edit farm)
+    }
+
     villager.walk(edit farm)
   }
 
@@ -58,22 +62,23 @@ pub fn Village.tick(edit self, edit farm: Farm, is_helping: Bool) {
   if not is_helping or farm.ticks % 8 != 0 { return }
   turn = farm.ticks / 8 % houses.size
   if @people.get(turn) is some(seeker) and seeker.errand is none {
-    @people[turn].errand = @find_errand(farm, seeker.place)
+    @people[turn].errand = @find_errand(farm, chores, seeker.place)
   }
 }
 
 // New ground is broken only when every field has been seen to, and by one person at a time.
-fn Village.find_errand(self, farm: Farm, from: Vec2) -> Errand? {
+fn Village.find_errand(self, farm: Farm, chores: Chores, from: Vec2) -> Errand? {
   waiting = farm.plots.filter_map(plot => {
     if @people.any(other => other.errand is some(errand) and plot.cells.has(errand.site)) {
       return none
     }
 
-    errands.tending(farm, plot)
+    errands.tending(farm, plot, chores: chores)
   })
 
   if waiting.min_by(errand => (errand.path[0] - from).length()) is some(nearest) { return nearest }
-  if @people.any(other => other.errand?.tool == :hoe) { none } else { errands.carving(farm) }
+  if not chores.carve or @people.any(other => other.errand?.tool == :hoe) { return none }
+  errands.carving(farm)
 }
 
 pub fn Villager.goal(self) -> Vec2 { @errand?.path.first() else doorstep(@home) }

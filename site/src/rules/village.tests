@@ -119,7 +119,7 @@ test "a villager on the way to flood a few plants reaps them instead, if they ri
 
   while plants(farm, field).any(rice => rice.growth < 179) { farm.tick() }
   var village = Village(farm)
-  village.people[0].errand = village.find_errand(farm, village.people[0].place)
+  village.people[0].errand = village.find_errand(farm, Chores {}, village.people[0].place)
   expect village.people[0].errand?.tool == :notch(:shallow)
 
   for _ in 0..20 * ticks_per_second {

@@ -1,4 +1,5 @@
 // The farm, and everyone who lives on it.
+import ./chores { Chores }
 import ./egrets { Egret }
 import ./farm { Farm, is_one_tick_on, is_only_worked }
 import ./land { keeps_books }
@@ -25,7 +26,7 @@ pub spec fn carries_on(before: Farm, after: Farm) -> Bool {
 
 spec fn growth_at(farm: Farm, cell: Cell) -> Int { farm.crops[cell]?.growth else 0 }
 
-pub fn World.tick(edit self, villagers_help: Bool) {
+pub fn World.tick(edit self, villagers_help: Bool, chores: Chores = Chores {}) {
   claim any ticked: Farm {
     is_one_tick_on(old @farm, ticked) and is_only_worked(ticked, @farm)
   }
@@ -33,6 +34,6 @@ pub fn World.tick(edit self, villagers_help: Bool) {
   claim carries_on(old @farm, @farm)
 
   @farm.tick()
-  @village.tick(edit @farm, villagers_help)
+  @village.tick(edit @farm, villagers_help, chores: chores)
   egrets.tick(edit @birds, @farm)
 }

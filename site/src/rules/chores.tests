@@ -1,0 +1,129 @@
+import ./farm { Farm }
+import ./helpers {
+  flooded_field, help, help_until_partway, plant, plants, plot_at, ripen, run, set_sill, sills,
+  terrace,
+}
+import ./needs
+import ./notches
+import ./world { World }
+import ./works
+
+test "with Carve off, villagers tend the player's two fields and make no more" {
+  set_time_limit(3m)
+  var farm = Farm()
+  both = [terrace(edit farm, 7), terrace(edit farm, 6)]
+  var world = World(farm), was_reaped = [false, false]
+  for _ in 0..200 {
+    was_ripe = both.map(field => plants(world.farm, field).count(rice => rice.is_ripe()) > 80)
+    help(edit world, Chores { carve: false }, 1)
+    for index, field in both {
+      if was_ripe[index] and plants(world.farm, field).size <= 80 { was_reaped[index] = true }
+    }
+  }
+
+  expect world.farm.plots.map(plot => (plot.cells.size, plot.is_field()))
+    == [(108, true), (97, true)]
+  expect both.all(field => not sills(world.farm, field).is_empty())
+  expect was_reaped == [true, true] and world.farm.harvested_grams > 100_000
+}
+
+test "with Set notches off, villagers plant and reap while the player minds the water" {
+  set_time_limit(3m)
+  var farm = Farm()
+  field = flooded_field(edit farm)
+  var world = World(farm)
+  chores = Chores { carve: false, set_notches: false }
+  help(edit world, chores, 20)
+  expect plants(world.farm, field).size == 108
+
+  help(edit world, chores, 40)
+  expect sills(world.farm, field) == [:notch(:shallow)]
+  expect needs.condition(world.farm, plot_at(world.farm, field)).need is :more_water
+
+  set_sill(edit world.farm, field, :deep)
+  help(edit world, chores, 55)
+  set_sill(edit world.farm, field, :drain)
+  help(edit world, chores, 60)
+  expect world.farm.harvested_grams > 50_000
+  expect not plants(world.farm, field).any(rice => rice.growth >= 130)
+  expect sills(world.farm, field) == [:notch(:drain)]
+}
+
+test "with Reap off, a few ripe plants wait, and with it on they're reaped before anything else" {
+  set_time_limit(3m)
+  var farm = Farm()
+  field = flooded_field(edit farm)
+  plant(edit farm, field, 10)
+  ripen(edit farm, field)
+  var world = World(farm)
+  help(edit world, Chores { carve: false, reap: false }, 30)
+  expect plants(world.farm, field).map(rice => rice.is_ripe()) == List.filled(10, true)
+
+  for _ in 0..30 * 60 {
+    if plants(world.farm, field).is_empty() { break }
+    expect sills(world.farm, field) == [:notch(:drain)]
+    expect plants(world.farm, field).all(rice => rice.is_ripe())
+    world.tick(true, chores: Chores { carve: false })
+  }
+
+  expect plants(world.farm, field).is_empty() and world.farm.harvested_grams > 6000
+}
+
+test "with Reap off, a ripe field is still drained" {
+  set_time_limit(3m)
+  var farm = Farm()
+  field = flooded_field(edit farm)
+  plant(edit farm, field, each(10, 108))
+  ripen(edit farm, field)
+  notch = notches.outlets(farm, plot_at(farm, field))[0]
+  farm.make(notch, each(works.Role.bank, :notch(:deep)))
+  var world = World(farm)
+  help(edit world, Chores { carve: false, reap: false }, 8)
+  expect sills(world.farm, field) == [:notch(:drain)] and world.farm.harvested_grams == 0
+}
+
+test "with Plant off, the player's few plants get the water that they need, and are reaped" {
+  set_time_limit(3m)
+  var farm = Farm()
+  field = flooded_field(edit farm)
+  plant(edit farm, field, 10)
+  var world = World(farm)
+  help(edit world, Chores { carve: false, plant: false }, 130)
+  expect plants(world.farm, field).is_empty() and world.farm.harvested_grams > 6000
+}
+
+test "with Mend off, a broken plot stays broken, but its ripe rice is reaped" {
+  set_time_limit(3m)
+  var farm = Farm()
+  field = flooded_field(edit farm)
+  plant(edit farm, field, 108)
+  ripen(edit farm, field)
+  farm.make(notches.downhill_sites(farm, plot_at(farm, field))[0], :wild)
+  farm.survey()
+  var world = World(farm)
+  help(edit world, Chores { carve: false, mend: false }, 20)
+  expect world.farm.works == farm.works and not world.farm.is_in_field(field)
+  expect plants(world.farm, field).is_empty() and world.farm.harvested_grams > 60_000
+}
+
+test "a villager drops the hoe partway through the first field when Carve is switched off" {
+  set_time_limit(3m)
+  var world = World(Farm())
+  help_until_partway(edit world, Chores {}, :carve)
+  help(edit world, Chores {}, 1)
+  expect world.village.people.any(one => one.is_working() and one.errand?.chore == :carve)
+
+  floors = world.farm.works.roles.map(role => role is :floor)
+  help(edit world, Chores { carve: false }, 60)
+  expect floors.has(true) and world.farm.works.roles.map(role => role is :floor) == floors
+}
+
+test "a villager stops planting at once when Plant is switched off" {
+  var farm = Farm()
+  field = flooded_field(edit farm)
+  var world = World(farm)
+  help_until_partway(edit world, Chores { carve: false }, :plant)
+  planted = plants(world.farm, field).size
+  help(edit world, Chores { carve: false, plant: false }, 5)
+  expect 0 < planted < 108 and plants(world.farm, field).size == planted
+}
