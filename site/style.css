@@ -46,8 +46,12 @@ canvas:not(:focus) + .aim { display: none; }
 .books .balance { border-top: 1px solid #fff4; }
 
 .options { display: flex; align-items: center; gap: 2px; padding: 4px 4px 4px 0.75rem; }
-.options label { margin-right: 0.5rem; white-space: nowrap; }
+.options > label { margin-right: 0.25rem; white-space: nowrap; }
+.options > button:not(.icon) { padding-inline: 0.5rem; }
 .options button[aria-pressed="true"] { color: var(--ink); background: var(--gold); }
+
+.chores { --popover-width: 11rem; color: #f6f1e2; background: var(--ink); }
+.chores label { padding-block: 0.35rem; }
 
 .help { width: 36rem; }
 .help h2 { outline: none; }

@@ -2,7 +2,7 @@
 import format { Flat }
 import json
 import shading { Vec2 }
-import test_tabs { BrowserTab, TestColor, css, open_blank_tab, wait }
+import test_tabs { BrowserTab, TestColor, css, open_blank_tab, role, wait }
 import ./draw/picture
 import ./draw/viewpoint { Viewpoint }
 import ./play/saved_game { SavedGame, Switches }
@@ -106,4 +106,20 @@ pub fn colors_along(tab: BrowserTab, x: F64, y: F64, count: Size) -> List<TestCo
 // The accounts have to be open. The figures are in milliliters.
 pub fn figures_in_books(tab: BrowserTab) -> List<Int> {
   tab.texts(css(".books dd")).filter_map(text => text.replace(",", "").replace(".", "").to_int())
+}
+
+// Chores has to be open. Plant and Reap are also the names of tools.
+pub fn chore_switch(title: Str) -> Text { role(:switch, title) }
+
+pub fn chores_shown(tab: BrowserTab) -> List<Text> {
+  tab.click("Chores")
+  on = tab.texts(css(".chores label")).filter(title => tab.is_checked(chore_switch(title)))
+  tab.press("escape")
+  on
+}
+
+pub fn switch_chores(tab: BrowserTab, titles: [Str]) {
+  tab.click("Chores")
+  for title in titles { tab.click(chore_switch(title)) }
+  tab.press("escape")
 }

@@ -22,7 +22,7 @@ var listener = shortcuts.Listener()
 
 pub fn hear(key: KeyEvent) {
   action = @listener.press(key, all) else return
-  Switches { pace, villagers_help } = session.switches
+  Switches { pace, villagers_help, .. } = session.switches
   match action {
     :choose(choice) => controls.choose(choice.tool)
     :pause => session.set_pace(if pace is :paused { :steady } else { :paused })

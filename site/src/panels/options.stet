@@ -1,7 +1,9 @@
 // The switches in the top corner.
 import icons { Icon }
+import widgets/menus
 import ../play/saved_game { Pace }
 import ../play/session
+import ../rules/chores { Chore }
 import ./help { Help }
 
 pub view Options() {
@@ -15,6 +17,7 @@ pub view Options() {
       />
       "Villagers help"
     </label>
+    <ChoreSwitches/>
     for pace in Pace.all {
       <button
         class="ghost icon"
@@ -28,6 +31,31 @@ pub view Options() {
     }
     <Help/>
   </div>
+}
+
+view ChoreSwitches() {
+  <menus.Popover class="ghost" popup_label="What villagers may do" popup_class="chores">
+    view label() { "Chores" }
+    for chore in Chore.all {
+      <label>
+        <input
+          type="checkbox"
+          role="switch"
+          checked={session.switches.chores.has(chore)}
+          on.change={session.set_chore(chore, checked)}
+        />
+        {title(chore)}
+      </label>
+    }
+  </menus.Popover>
+}
+
+table title(chore: Chore) -> Str {
+  :carve       => "Carve"
+  :mend        => "Mend"
+  :set_notches => "Set notches"
+  :plant       => "Plant"
+  :reap        => "Reap"
 }
 
 table icon(pace: Pace) -> icons.Drawing {

@@ -2,6 +2,7 @@
 import shading { Vec2 }
 import ../draw/cursor { Cursor }
 import ../draw/picture { place_under }
+import ../rules/chores { Chores }
 import ../rules/farm { Farm, is_only_worked }
 import ../rules/hill
 import ../rules/lattice
@@ -35,10 +36,10 @@ pub fn Game.obey(edit self, input: Input) -> Snag? {
   none
 }
 
-pub fn Game.advance(edit self, seconds: F64, villagers_help: Bool) {
+pub fn Game.advance(edit self, seconds: F64, villagers_help: Bool, chores: Chores = Chores {}) {
   @ticks_due += seconds * ticks_per_second
   while @ticks_due >= 1.0 {
-    @world.tick(villagers_help)
+    @world.tick(villagers_help, chores: chores)
     @ticks_due -= 1.0
   }
 }

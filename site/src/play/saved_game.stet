@@ -1,6 +1,7 @@
 // What's kept between visits: the hill, and how the player left its switches.
 import format { Flat }
 import json { Json }
+import ../rules/chores { Chores }
 import ../rules/farm { Snapshot }
 
 pub table Pace | speed: F64 | label: Str {
@@ -9,7 +10,7 @@ pub table Pace | speed: F64 | label: Str {
   fast         | 4.0        | "Fast"
 }
 
-pub data Switches { pace: Pace = :steady, villagers_help: Bool = false }
+pub data Switches { pace: Pace = :steady, villagers_help: Bool = false, chores: Chores = Chores {} }
 
 // A save from an earlier version has only the hill's fields.
 pub data SavedGame { hill: Flat<Snapshot>, switches: Switches = Switches {} }

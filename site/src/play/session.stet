@@ -4,6 +4,7 @@ import gpu
 import graphics
 import widgets/toasts
 import ../draw/scene { Scene }
+import ../rules/chores { Chore }
 import ../rules/farm { Farm }
 import ../rules/tools { Snag }
 import ./controls
@@ -25,6 +26,7 @@ pub fn start_over() { @is_starting_over = true }
 pub fn play_here() { @wants_hill_back = true }
 pub fn set_pace(chosen: Pace) { @switches.pace = chosen }
 pub fn set_villagers_help(is_on: Bool) { @switches.villagers_help = is_on }
+pub fn set_chore(chore: Chore, is_on: Bool) { @switches.chores.set(chore, is_on) }
 
 // A browser may take its GPU away, as after a long sleep, and then have none for a while.
 task find_gpu {
@@ -116,7 +118,7 @@ fn advance(edit game: Game, seconds: F64) {
     if game.obey(input) is some(snag) { toasts.show(explain(snag)) }
   }
 
-  game.advance(seconds * @switches.pace.speed, @switches.villagers_help)
+  game.advance(seconds * @switches.pace.speed, @switches.villagers_help, chores: @switches.chores)
 }
 
 fn draw(canvas: HTMLCanvasElement, scene: Scene, game: Game) {

@@ -23,3 +23,17 @@ pub fn Chores.has(self, chore: Chore) -> Bool {
     :reap => @reap
   }
 }
+
+pub fn Chores.set(edit self, chore: Chore, is_on: Bool) {
+  claim every other: Chore {
+    @has(other) == if other == chore { is_on } else { (old self).has(other) }
+  }
+
+  match chore {
+    :carve => @carve = is_on
+    :mend => @mend = is_on
+    :set_notches => @set_notches = is_on
+    :plant => @plant = is_on
+    :reap => @reap = is_on
+  }
+}
