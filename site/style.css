@@ -75,6 +75,6 @@ canvas:not(:focus) + .aim { display: none; }
 @media (max-width: 720px) {
   .field { bottom: 9.5rem; }
   .toasts { --toasts-inset: auto 0.6rem 9.5rem auto; }
-  .tools { display: grid; grid-template-columns: repeat(5, auto); width: auto; margin: 0 0.5rem; }
+  .tools { display: grid; grid-template-columns: repeat(6, auto); width: auto; margin: 0 0.5rem; }
   .tools button { min-width: 0; padding-inline: 0.2rem; font-size: 11px; }
 }

@@ -15,7 +15,7 @@ pub fn Cursor.new(tool: Tool, place: Vec2, tier: Int) -> Cursor {
     :hoe => Cursor { place, lowest: F32(tier) * rise, highest: F32(tier + 1) * rise }
     :plant | :reap => Cursor { place, radius: crop_radius }
     :unmake => Cursor { place, radius: tools.unmake_radius }
-    :notch(_) | :bank | :ditch => Cursor { place, radius: 1 }
+    :notch(_) | :bank | :ditch | :stake => Cursor { place, radius: 1 }
   }
 }
 

@@ -45,6 +45,7 @@ test "the keys do with each tool just what a mouse does" {
   (by_mouse, by_keys) = (saved_farm(mouse), saved_farm(keys))
   expect by_mouse.plots.size > 1 and by_keys.plots.size == by_mouse.plots.size
   expect by_keys.works == by_mouse.works and by_keys.land.ground == by_mouse.land.ground
+  expect by_keys.flags == by_mouse.flags
 }
 
 test "a first press of Space only shows the aim, and + zooms in on it" {

@@ -26,17 +26,22 @@ const floor_soaks_per_beat = 30
 const turf_soaks_per_beat = 150
 
 // `plots` is from the last survey, which is made at each beat. `crops` has an item for each cell.
+// `flags` has the cells in which the player has set one, to keep a plot from the villagers.
 pub type Farm {
   pub readonly land: Land,
   pub readonly works: Works,
   pub readonly flow: Flow,
   pub readonly plots: List<Plot> = [],
   pub readonly crops: List<Rice?>,
+  pub readonly flags: Set<Cell> = Set(),
   pub readonly harvested_grams: Size = 0,
   pub readonly ticks: Size = 0,
 } where crops.size == cell_count
   // Rice stands nowhere but on a floor.
   claim every cell in 0..cell_count { @crops[cell] is none or @works.roles[cell] is :floor }
+  // So does a flag, and only `toggle_stake` and `make` can set or pull one.
+  claim every cell in @flags { @works.roles[cell] is :floor }
+  claim every pub method except [toggle_stake, make] { identical(@flags, old @flags) }
   claim fields.are_apart(@plots)
   claim every method { keeps_books(old @land, @land) }
   claim every pub method except [tick] { is_only_worked(old self, self) }
@@ -87,6 +92,7 @@ pub type Snapshot {
   crops: List<Rice?>,
   harvested_grams: Size,
   ticks: Size,
+  flags: List<Int> = [],
 } where crops.size == cell_count
 
 pub Snapshot is Json
@@ -135,11 +141,12 @@ pub fn Farm.snapshot(self) -> Snapshot {
     crops: @crops,
     harvested_grams: @harvested_grams,
     ticks: @ticks,
+    flags: @flags.map(cell => Int(cell)),
   }
 }
 
 pub fn Farm.restore(take saved: Snapshot) -> Farm {
-  Snapshot { land, works, crops, harvested_grams, ticks } = take saved
+  Snapshot { land, works, crops, harvested_grams, ticks, flags } = take saved
   plots = fields.survey(land, works)
 
   // A save from an earlier version may have seedlings on a bank.
@@ -149,8 +156,13 @@ pub fn Farm.restore(take saved: Snapshot) -> Farm {
     none
   })
 
+  var flying = Set<Cell>()
+  for flag in flags {
+    if Cell.of(flag) is some(cell) and works.roles[cell] is :floor { flying.add(cell) }
+  }
+
   flow = flow_at_rest(land)
-  Farm { land, works, flow, plots, crops: standing, harvested_grams, ticks }
+  Farm { land, works, flow, plots, crops: standing, flags: flying, harvested_grams, ticks }
 }
 
 fn flow_at_rest(take land: Land) -> Flow {
@@ -164,6 +176,7 @@ pub proof fn is_restored(farm: Farm) {
     restored.land == farm.land
       and restored.works == farm.works
       and restored.crops == farm.crops
+      and (every cell: Cell { restored.flags.has(cell) == farm.flags.has(cell) })
       and restored.harvested_grams == farm.harvested_grams
       and restored.ticks == farm.ticks
       and fields.is_survey(farm.land, farm.works, restored.plots)
@@ -175,6 +188,8 @@ pub fn Farm.plot_at(self, cell: Cell) -> read Plot? {
 }
 
 pub fn Farm.is_in_field(self, cell: Cell) -> Bool { @plot_at(cell)?.is_field() == true }
+
+pub fn Farm.is_staked(self, plot: Plot) -> Bool { @flags.any(flag => plot.cells.has(flag)) }
 
 pub fn Farm.shortfall(self, cell: Cell) -> Int { @works.shortfall(@land, cell) }
 
@@ -368,13 +383,46 @@ pub fn Farm.reap(edit self, cell: Cell) -> ignorable Bool {
   true
 }
 
-// Whatever was growing in the cell is lost, unless it stays part of a floor.
+// Any plant or flag in the cell is lost, unless it stays part of a floor.
 pub fn Farm.make(edit self, cell: Cell, role: works.Role) {
   claim @crops[cell] == if role is :floor { (old @crops)[cell] } else { none }
   claim differ_only_at(cell, old @crops, @crops)
+  claim every other: Cell {
+    @flags.has(other) == ((old @flags).has(other) and @works.roles[other] is :floor)
+  }
 
   @works.make(edit @land, cell, role)
-  if role is not :floor { @crops[cell] = none }
+  if role is :floor { return }
+  @crops[cell] = none
+  if @works.roles[cell] is not :floor { @flags.swap_remove(cell) }
+}
+
+// Sets a flag in the cell, or pulls all the flags of its plot if that has any. Returns false if the
+// cell isn't floor.
+pub fn Farm.toggle_stake(edit self, cell: Cell) -> Bool {
+  claim result == (@works.roles[cell] is :floor)
+  claim identical(self, Farm { ..old self, flags: @flags })
+  claim result or identical(@flags, old @flags)
+  claim every plot: Set<Cell> {
+    if @works.is_stretch(plot, cell) {
+      was_staked = any flag in old @flags { plot.has(flag) }
+      every other: Cell {
+        @flags.has(other)
+          == if plot.has(other) {
+            other == cell and not was_staked
+          } else {
+            (old @flags).has(other)
+          }
+      }
+    }
+  }
+
+  if @works.roles[cell] is not :floor { return false }
+
+  // The last survey may be behind a hoe that's still at work.
+  floor = @works.floor_at(cell)
+  if @flags.has_any(floor) { @flags.remove_all(floor) } else { @flags.add(cell) }
+  true
 }
 
 // Returns false if no ditch can go there.

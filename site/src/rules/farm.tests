@@ -260,3 +260,34 @@ test "a restored farm shows water running wherever it ran, before any time has p
   run(edit from_rest, 1)
   expect restored == from_rest
 }
+
+test "rice is planted, grows and is reaped under a flag as anywhere else" {
+  var farm = Farm()
+  field = terrace(edit farm, 7)
+  var plain = copy farm
+  expect farm.toggle_stake(field)
+  raise_and_reap(edit farm, field)
+  raise_and_reap(edit plain, field)
+  expect farm.flags.keys() == [field] and Farm { ..farm, flags: Set() } == plain
+}
+
+fn raise_and_reap(edit farm: Farm, field: Cell) {
+  set_sill(edit farm, field, :drain)
+  run(edit farm, 6)
+  expect farm.plant(field)
+  farm.crops[field] = Rice { growth: 178 }
+  run(edit farm, 1)
+  expect farm.reap(field)
+}
+
+test "a saved flag comes back, unless it's off the floors" {
+  var farm = Farm()
+  field = terrace(edit farm, 7)
+  expect farm.toggle_stake(field)
+  bank = hill.cells.last_where(cell => farm.works.roles[cell] is :bank) else panic("it has a bank")
+  stray = each(Int(bank), Int(hill.spring), -1, cell_count, Int(field))
+  saved = json.encode(farm.snapshot())
+  edited = saved.replace("\"flags\":[{field}]", "\"flags\":[{stray},{field}]")
+  expect edited != saved
+  expect Farm.restore(json.decode<Snapshot>(edited)).flags.keys() == [field]
+}

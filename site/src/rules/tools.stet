@@ -8,7 +8,7 @@ import ./lattice { Cell }
 import ./notches
 import ./works { Role, Sill, is_workable }
 
-pub type Tool = hoe | notch(Sill) | plant | reap | bank | ditch | unmake
+pub type Tool = hoe | notch(Sill) | plant | reap | bank | ditch | unmake | stake
 
 // Only these can destroy rice that's still growing.
 pub spec fn Tool.can_uproot(self) -> Bool { self is :bank | :unmake }
@@ -18,6 +18,7 @@ pub type Snag =
   | cannot_dig
   | no_earth
   | no_field
+  | no_floor
   | no_water
   | not_ripe
   | no_room_for_notch
@@ -38,12 +39,23 @@ pub type Gesture {
   unfinished: Map<Cell, Role> = Map(),
   has_worked: Bool = false,
 }
+  claim @unfinished.is_empty() or @tool.can_uproot()
+
+// No earth, water or rice has changed.
+spec fn is_undisturbed(before: Farm, after: Farm) -> Bool {
+  after.land == before.land
+    and after.works == before.works
+    and after.crops == before.crops
+    and after.harvested_grams == before.harvested_grams
+}
 
 pub fn Gesture.new(edit farm: Farm, tool: Tool, at: Vec2) -> Gesture {
   claim is_only_worked(old farm, farm) and result.tool == tool
   claim spares_rice(old farm, farm)
     or tool is :unmake
     or (tool is :bank and (old farm).works.roles[lattice.nearest(at)] is :floor)
+
+  claim tool is not :stake or is_undisturbed(old farm, farm)
 
   // A bank that's begun at a notch or a breach builds up the old bank, and doesn't stray into the
   // field. But where the bank is missing altogether, a new one is drawn.
@@ -59,10 +71,10 @@ pub fn Gesture.new(edit farm: Farm, tool: Tool, at: Vec2) -> Gesture {
   }
 
   if tool is :plant { farm.survey() }
-  gesture.has_worked = if tool is :notch(sill) {
-    notch(edit farm, sill, at)
-  } else {
-    gesture.work(edit farm)
+  gesture.has_worked = match tool {
+    :notch(sill) => notch(edit farm, sill, at)
+    :stake => farm.toggle_stake(start)
+    else => gesture.work(edit farm)
   }
 
   farm.survey()
@@ -74,6 +86,7 @@ pub fn Gesture.new(edit farm: Farm, tool: Tool, at: Vec2) -> Gesture {
 pub fn Gesture.drag(edit self, edit farm: Farm, to: Vec2) {
   claim is_only_worked(old farm, farm) and @tool == old @tool
   claim spares_rice(old farm, farm) or @tool.can_uproot()
+  claim @tool is not :stake or is_undisturbed(old farm, farm)
 
   // Someone else may have changed a bank since the last move.
   if @tool is :plant { farm.survey() }
@@ -88,6 +101,7 @@ pub fn Gesture.drag(edit self, edit farm: Farm, to: Vec2) {
 
 pub fn Gesture.finish(self, edit farm: Farm) -> Snag? {
   claim is_only_worked(old farm, farm) and spares_rice(old farm, farm)
+  claim @tool.can_uproot() or is_undisturbed(old farm, farm)
 
   // Later cells may have given the earth that earlier ones lacked.
   var is_short = farm.land.heap == 0 and @tool is :hoe | :notch(_)
@@ -104,6 +118,7 @@ pub fn Gesture.finish(self, edit farm: Farm) -> Snag? {
 
   cell = lattice.nearest(@at)
   if @tool is :hoe | :bank | :ditch | :unmake { return :cannot_dig }
+  if @tool is :stake { return :no_floor }
   if @tool is :notch(_) and @began_in_field { return :nowhere_to_spill }
   if @tool is :notch(_) and farm.works.roles[cell] is :floor | :bank { return :no_room_for_notch }
   if not farm.is_in_field(cell) { return :no_field }
@@ -122,7 +137,7 @@ fn Gesture.work(edit self, edit farm: Farm) -> Bool {
 
   match @tool {
     :hoe => @stroke.carve(edit farm, @at)
-    :notch(_) => false
+    :notch(_) | :stake => false
     :plant => plant(edit farm, @at)
     :reap => lattice.within(crop_radius, @at).count(cell => farm.reap(cell)) > 0
     :bank if @is_mending => @mend(edit farm)

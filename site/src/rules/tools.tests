@@ -353,3 +353,49 @@ test "whether a notch has nowhere to spill goes by where it was pressed, if the 
   expect use(edit farm, :notch(:shallow), field, grass) == :nowhere_to_spill
   expect use(edit farm, :notch(:shallow), grass, field) == :no_room_for_notch
 }
+
+fn staking(farm: Farm) -> List<(Int, Bool)> {
+  farm.plots.map(plot => (Int(plot.cells.size), farm.is_staked(plot))).sorted()
+}
+
+fn stake(edit farm: Farm, at: Vec2) -> Snag? { use(edit farm, :stake, at, at) }
+
+test "a stake stays with its half of a split field, and covers all of a joined one" {
+  var farm = Farm()
+  _ = terrace(edit farm, 7)
+  expect stake(edit farm, vec2(46, 14)) is none
+  expect farm.flags.keys() == [lattice.nearest(vec2(46, 14))]
+  _ = use(edit farm, :bank, vec2(52, 10.5), vec2(52, 20.5))
+  expect staking(farm) == [(51, false), (53, true)]
+  _ = use(edit farm, :hoe, vec2(52, 15.5), vec2(52, 15.5))
+  expect staking(farm) == [(108, true)] and farm.plots[0].is_field()
+  expect stake(edit farm, vec2(58, 13)) is none and farm.flags.is_empty()
+
+  before = copy farm
+  expect stake(edit farm, vec2(54, 40)) == :no_floor and farm == before
+}
+
+test "a tap pulls all the flags of its own plot, sound or not, and no others" {
+  var farm = Farm()
+  (_, lower) = (terrace(edit farm, 7), terrace(edit farm, 6))
+  _ = use(edit farm, :bank, vec2(52, 10.5), vec2(52, 17))
+  for at in [vec2(46, 14), vec2(58, 13), lattice.center(lower)] { _ = stake(edit farm, at) }
+  _ = use(edit farm, :hoe, vec2(52, 15.5), vec2(52, 15.5))
+  expect farm.flags.size == 3 and staking(farm) == [(97, true), (108, true)]
+
+  farm.make(notches.downhill_sites(farm, farm.plots[0])[0], each(Role.bank, Role.wild))
+  expect stake(edit farm, vec2(52, 14)) is none and farm.flags.keys() == [lower]
+}
+
+test "a flag goes when its cell stops being floor, and not when it's hoed or dragged over" {
+  var farm = Farm()
+  field = terrace(edit farm, 7)
+  middle = lattice.center(field)
+  expect use(edit farm, :stake, middle, middle + vec2(3, 20)) is none
+  _ = use(edit farm, :hoe, middle, middle + vec2(12, 0))
+  expect farm.flags.keys() == [field] and farm.plots[0].cells.size > 108
+
+  _ = tap(edit farm, each(Tool.bank, Tool.unmake), field)
+  _ = tap(edit farm, :hoe, field)
+  expect farm.works.roles[field] is :floor and farm.flags.is_empty()
+}

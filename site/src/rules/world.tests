@@ -45,6 +45,7 @@ test "the hill stays sound while the player and the villagers work it at once in
       restored = Farm.restore(json.decode<Snapshot>(json.encode(world.farm.snapshot())))
       expect restored.land == world.farm.land and restored.works == world.farm.works
       expect restored.crops == world.farm.crops and restored.plots == world.farm.plots
+      expect restored.flags == world.farm.flags
       world = World(restored)
     }
   }
