@@ -7,6 +7,7 @@ import ./hill { mm }
 import ./lattice { Cell, center, neighbors }
 import ./needs
 import ./notches
+import ./permit { Permit, anything }
 import ./rice { Stage }
 import ./tools { Tool }
 import ./works { Sill, is_workable }
@@ -23,10 +24,12 @@ table sill_for(stage: Stage) -> Sill {
   :ripening => :drain
 }
 
-// The plot's most pressing work, passing over any whose chore is off.
-pub fn tending(farm: Farm, plot: Plot, chores: Chores = Chores {}) -> Errand? {
-  site = plot.first_cell
-  if chores.mend and plot.flaw is some(flaw) {
+// The plot's most pressing work, passing over any that isn't permitted.
+pub fn tending(farm: Farm, plot: Plot, permit: Permit = anything) -> Errand? {
+  if farm.is_staked(plot) { return none }
+
+  (site, chores) = (plot.first_cell, permit.chores)
+  if chores.mend and flaw_to_mend(farm, plot, permit) is some(flaw) {
     if farm.land.heap == 0 { return none }
     tool = if farm.works.roles[flaw] is :floor { Tool.hoe } else { Tool.bank }
     return Errand { chore: :mend, tool, path: [center(flaw)], site }
@@ -49,7 +52,7 @@ pub fn tending(farm: Farm, plot: Plot, chores: Chores = Chores {}) -> Errand? {
   // If nobody is going to plant, the water is for whatever is growing.
   will_plant = chores.plant and is_bare and not is_ripe
   stage = if will_plant { Stage.seedling } else { condition.laggard?.stage() else :seedling }
-  if chores.set_notches and notch_to_set(farm, plot, sill_for(stage)) is some(cell) {
+  if chores.set_notches and notch_to_set(farm, plot, sill_for(stage), permit) is some(cell) {
     return Errand { chore: :set_notches, tool: :notch(sill_for(stage)), path: [center(cell)], site }
   }
 
@@ -61,6 +64,16 @@ pub fn tending(farm: Farm, plot: Plot, chores: Chores = Chores {}) -> Errand? {
   Errand { chore: :reap, tool: :reap, path: path_along(plot.cells.keys(), 10), site }
 }
 
+// A flaw in a bank that's shared with a staked plot is left to the player.
+fn flaw_to_mend(farm: Farm, plot: Plot, permit: Permit) -> Cell? {
+  flaws = [try plot.flaw] + plot.all_flaws(farm.land, farm.works)
+  flaws.first_where(cell => not permit.bars(cell))
+}
+
+pub fn Errand.is_allowed(self, farm: Farm, chores: Chores) -> Bool {
+  chores.has(@chore) and not (farm.plot_at(@site) is some(plot) and farm.is_staked(plot))
+}
+
 // A few plants may ripen while someone is on the way to flood or plant their field.
 pub fn Errand.must_wait_for_reaping(self, farm: Farm) -> Bool {
   @tool is :plant | :notch(:shallow | :deep)
@@ -69,28 +82,29 @@ pub fn Errand.must_wait_for_reaping(self, farm: Farm) -> Bool {
 }
 
 // Where to tap so that the plot spills into every field below it, over sills of this height.
-fn notch_to_set(farm: Farm, plot: Plot, sill: Sill) -> Cell? {
+fn notch_to_set(farm: Farm, plot: Plot, sill: Sill, permit: Permit) -> Cell? {
   outlets = notches.outlets(farm, plot)
-  if outlets.first_where(cell => farm.works.roles[cell] != :notch(sill)) is some(wrong) {
+  settable = outlets.filter(cell => not permit.bars(cell))
+  if settable.first_where(cell => farm.works.roles[cell] != :notch(sill)) is some(wrong) {
     return neighbors(wrong).first_where(cell => plot.cells.has(cell))
   }
 
-  sites = notches.downhill_sites(farm, plot).sorted_by(hill.bearing)
+  sites = notches.downhill_sites(farm, plot).filter(cell => not permit.bars(cell)).sorted_by(hill.bearing)
   for below in farm.plots {
     if below.level >= plot.level or outlets.any(cell => touches(below, cell)) { continue }
     shared = sites.filter(cell => touches(below, cell))
     if shared.get(shared.size / 2) is some(site) { return site }
   }
 
-  if outlets.is_empty() { sites.get(sites.size / 2) } else { none }
+  if settable.is_empty() { sites.get(sites.size / 2) } else { none }
 }
 
 fn touches(plot: Plot, bank: Cell) -> Bool { neighbors(bank).any(cell => plot.cells.has(cell)) }
 
 // The next field to carve, on the highest tier that has room, since water has to come from above.
-pub fn carving(farm: Farm) -> Errand? {
+pub fn carving(farm: Farm, permit: Permit) -> Errand? {
   for tier in reverse 0..hill.tier_count {
-    stretch = first_open_stretch(farm, midlines[tier])
+    stretch = first_open_stretch(farm, midlines[tier], permit)
     start = stretch.first() else continue
 
     // Fields of different lengths overlap like bricks, so each is fed by more than one above it.
@@ -117,10 +131,10 @@ const midlines: List<List<Cell>> = List.filled_by(hill.tier_count, tier => {
 const shortest_field = 4
 
 // It's empty if no stretch is long enough for a field.
-fn first_open_stretch(farm: Farm, line: [Cell]) -> List<Cell> {
+fn first_open_stretch(farm: Farm, line: [Cell], permit: Permit) -> List<Cell> {
   var stretch = List<Cell>()
   for cell in line {
-    if farm.works.roles[cell] is :wild {
+    if farm.works.roles[cell] is :wild and permit.allows(farm.works, cell, :floor) {
       stretch.push(cell)
     } else if stretch.size < shortest_field {
       stretch.clear()

@@ -107,6 +107,14 @@ fn find_flaw(land: Land, works: Works, cells: Set<Cell>, level: Int) -> Cell? {
   none
 }
 
+// All of the plot's flaws, as the ground stands now.
+pub fn Plot.all_flaws(self, land: Land, works: Works) -> List<Cell> {
+  @cells.keys().flat_map(cell => {
+    gaps = neighbors(cell).filter(next => not @cells.has(next) and not holds(land, works, next, @level))
+    if 0 <= land.ground[cell] - @level <= deepest_silt { gaps } else { [cell] + gaps }
+  })
+}
+
 fn holds(land: Land, works: Works, rim: Cell, level: Int) -> Bool {
   if land.ground[rim] >= level + lowest_bank { return true }
   if works.roles[rim] is not :notch(_) or land.ground[rim] < level { return false }

@@ -5,6 +5,7 @@ import ./farm { Farm, is_only_worked }
 import ./fields { deepest_silt }
 import ./hill
 import ./lattice { Cell }
+import ./permit { Permit, anything }
 import ./works { Works, is_workable }
 
 const blade_radius: F32 = 4.6
@@ -28,8 +29,13 @@ pub fn Stroke.new(works: Works, start: Cell) -> Stroke {
 }
 
 // Returns whether there was any ground to level.
-pub fn Stroke.carve(edit self, edit farm: Farm, hand: Vec2) -> ignorable Bool {
-  claim is_only_worked(old farm, farm)
+pub fn Stroke.carve(
+  edit self,
+  edit farm: Farm,
+  hand: Vec2,
+  permit: Permit = anything,
+) -> ignorable Bool {
+  claim is_only_worked(old farm, farm) and permit.covers(old farm, farm)
 
   // It harms no rice, and never banks over a floor or a notch.
   claim farm.crops == old farm.crops and spares_level_floors(old farm, farm)
@@ -37,7 +43,7 @@ pub fn Stroke.carve(edit self, edit farm: Farm, hand: Vec2) -> ignorable Bool {
 
   middle = middle_of_tier(@tier, hand) else return false
   leveled = lattice.within(blade_radius, lattice.center(middle))
-    .filter(cell => @can_level(farm.works, cell))
+    .filter(cell => @can_level(farm.works, cell) and permit.allows(farm.works, cell, :floor))
   for cell in leveled { @floor.add(cell) }
 
   rim = leveled.flat_map(lattice.neighbors).filter(cell => @needs_bank(farm.works, cell))
@@ -55,7 +61,7 @@ pub fn Stroke.carve(edit self, edit farm: Farm, hand: Vec2) -> ignorable Bool {
     if farm.works.roles[cell] is :floor and -deepest_silt <= farm.shortfall(cell) <= 0 { continue }
 
     spec before = farm.works
-    farm.make(cell, if @floor.has(cell) { :floor } else { :bank })
+    permit.make(edit farm, cell, if @floor.has(cell) { :floor } else { :bank })
     prove buries_nothing(before, farm.works)
     if farm.land.heap == 0 { @unfinished.push(cell) }
   }

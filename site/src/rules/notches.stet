@@ -3,6 +3,7 @@ import shading { Vec2 }
 import ./farm { Farm }
 import ./fields { Plot, lowest_bank }
 import ./lattice { Cell, neighbors }
+import ./permit { Permit, anything }
 import ./works { Sill, floor_height }
 
 // The banks and notches that are at the plot's own level, and so are its to change.
@@ -58,8 +59,8 @@ fn is_open(farm: Farm, bank: Cell, next: Cell) -> Bool {
 
 // Sets every notch of the plot. If it has none, one is cut as near to the place as can be. Returns
 // false if there's nowhere for it.
-pub fn set_outlets(edit farm: Farm, plot: Plot, sill: Sill, near: Vec2) -> ignorable Bool {
-  claim farm.crops == old farm.crops
+pub fn set_outlets(edit farm: Farm, plot: Plot, sill: Sill, near: Vec2, permit: Permit = anything) -> ignorable Bool {
+  claim farm.crops == old farm.crops and permit.covers(old farm, farm)
 
   var chosen = outlets(farm, plot)
   if chosen.is_empty() {
@@ -67,7 +68,7 @@ pub fn set_outlets(edit farm: Farm, plot: Plot, sill: Sill, near: Vec2) -> ignor
     chosen.push(site)
   }
 
-  for cell in chosen { farm.make(cell, :notch(sill)) }
+  for cell in chosen { permit.make(edit farm, cell, :notch(sill)) }
   true
 }
 

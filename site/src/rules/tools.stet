@@ -6,12 +6,16 @@ import ./hill
 import ./hoe { Stroke }
 import ./lattice { Cell }
 import ./notches
+import ./permit { Permit, anything }
 import ./works { Role, Sill, is_workable }
 
 pub type Tool = hoe | notch(Sill) | plant | reap | bank | ditch | unmake | stake
 
 // Only these can destroy rice that's still growing.
 pub spec fn Tool.can_uproot(self) -> Bool { self is :bank | :unmake }
+
+// Villagers never use these two, so no permit limits them.
+pub spec fn Tool.needs_no_permit(self) -> Bool { self is :ditch | :stake }
 
 // Why a use of a tool didn't do what it's for.
 pub type Snag =
@@ -49,32 +53,36 @@ spec fn is_undisturbed(before: Farm, after: Farm) -> Bool {
     and after.harvested_grams == before.harvested_grams
 }
 
-pub fn Gesture.new(edit farm: Farm, tool: Tool, at: Vec2) -> Gesture {
+pub fn Gesture.new(edit farm: Farm, tool: Tool, at: Vec2, permit: Permit = anything) -> Gesture {
   claim is_only_worked(old farm, farm) and result.tool == tool
   claim spares_rice(old farm, farm)
     or tool is :unmake
     or (tool is :bank and (old farm).works.roles[lattice.nearest(at)] is :floor)
 
   claim tool is not :stake or is_undisturbed(old farm, farm)
+  claim permit.covers(old farm, farm) or tool.needs_no_permit()
 
   // A bank that's begun at a notch or a breach builds up the old bank, and doesn't stray into the
   // field. But where the bank is missing altogether, a new one is drawn.
   start = lattice.nearest(at)
   is_missing =
     farm.works.roles[start] is :wild | :ditch and fields.is_gap(farm.land, farm.works, start)
-  is_breached = lattice.within(2.5, at).any(cell => farm.is_worn(cell))
-  is_mending = not is_missing and (is_breached or notch_near(farm, at) is not none)
+  is_breached = lattice.within(2.5, at).any(cell => farm.is_worn(cell) and not permit.bars(cell))
+  is_mending = not is_missing and (is_breached or notch_near(farm, at, permit) is not none)
   began_in_field = farm.is_in_field(start)
   var gesture = Gesture { tool, at, is_mending, began_in_field, stroke: Stroke(farm.works, start) }
-  if tool is :bank and is_mending and not is_breached and notch_near(farm, at) is some(cell) {
-    farm.make(cell, :bank)
+  if tool is :bank
+      and is_mending
+      and not is_breached
+      and notch_near(farm, at, permit) is some(cell) {
+    permit.make(edit farm, cell, :bank)
   }
 
   if tool is :plant { farm.survey() }
   gesture.has_worked = match tool {
-    :notch(sill) => notch(edit farm, sill, at)
+    :notch(sill) => notch(edit farm, sill, at, permit)
     :stake => farm.toggle_stake(start)
-    else => gesture.work(edit farm)
+    else => gesture.work(edit farm, permit)
   }
 
   farm.survey()
@@ -83,10 +91,11 @@ pub fn Gesture.new(edit farm: Farm, tool: Tool, at: Vec2) -> Gesture {
 
 // The tool works all along the way, however quickly the hand moved. Cells that don't touch come
 // within 0.58 of each other, so no step is longer than 0.5.
-pub fn Gesture.drag(edit self, edit farm: Farm, to: Vec2) {
+pub fn Gesture.drag(edit self, edit farm: Farm, to: Vec2, permit: Permit = anything) {
   claim is_only_worked(old farm, farm) and @tool == old @tool
   claim spares_rice(old farm, farm) or @tool.can_uproot()
   claim @tool is not :stake or is_undisturbed(old farm, farm)
+  claim permit.covers(old farm, farm) or @tool.needs_no_permit()
 
   // Someone else may have changed a bank since the last move.
   if @tool is :plant { farm.survey() }
@@ -95,19 +104,21 @@ pub fn Gesture.drag(edit self, edit farm: Farm, to: Vec2) {
   steps = ((to - from).length() * 2).ceil().to_int_clamped(0, 400)
   for step in 1..=steps {
     @at = from.mix(to, F32(step) / F32(steps))
-    if @work(edit farm) { @has_worked = true }
+    if @work(edit farm, permit) { @has_worked = true }
   }
 }
 
-pub fn Gesture.finish(self, edit farm: Farm) -> Snag? {
+pub fn Gesture.finish(self, edit farm: Farm, permit: Permit = anything) -> Snag? {
   claim is_only_worked(old farm, farm) and spares_rice(old farm, farm)
-  claim @tool.can_uproot() or is_undisturbed(old farm, farm)
+  claim @tool.can_uproot()
+    or (is_undisturbed(old farm, farm) and identical(farm.flags, old farm.flags))
+  claim permit.covers(old farm, farm)
 
   // Later cells may have given the earth that earlier ones lacked.
   var is_short = farm.land.heap == 0 and @tool is :hoe | :notch(_)
   for cell, role in @unfinished {
     if farm.works.roles[cell] != role { continue }
-    farm.make(cell, role)
+    permit.make(edit farm, cell, role)
     if farm.shortfall(cell) > 0 { is_short = true }
   }
 
@@ -127,32 +138,33 @@ pub fn Gesture.finish(self, edit farm: Farm) -> Snag? {
 }
 
 // Returns whether there was anything here for the tool to work on.
-fn Gesture.work(edit self, edit farm: Farm) -> Bool {
+fn Gesture.work(edit self, edit farm: Farm, permit: Permit) -> Bool {
   proved require @tool is not :plant or farm.is_surveyed()
   claim @tool is not :plant or farm.is_surveyed()
   claim is_only_worked(old farm, farm)
+  claim permit.covers(old farm, farm) or @tool.needs_no_permit()
   claim spares_rice(old farm, farm)
     or @tool is :unmake
     or (@tool is :bank and (old farm).works.roles[lattice.nearest(@at)] is :floor)
 
   match @tool {
-    :hoe => @stroke.carve(edit farm, @at)
+    :hoe => @stroke.carve(edit farm, @at, permit: permit)
     :notch(_) | :stake => false
-    :plant => plant(edit farm, @at)
-    :reap => lattice.within(crop_radius, @at).count(cell => farm.reap(cell)) > 0
-    :bank if @is_mending => @mend(edit farm)
-    :bank => @make_all(edit farm, [lattice.nearest(@at)], :bank)
+    :plant => plant(edit farm, @at, permit)
+    :reap => lattice.within(crop_radius, @at).count(cell => permit.reap(edit farm, cell)) > 0
+    :bank if @is_mending => @mend(edit farm, permit)
+    :bank => @make_all(edit farm, [lattice.nearest(@at)], :bank, permit)
     :ditch => {
       @ditch_bed = min(@ditch_bed, hill.heights[lattice.nearest(@at)] - hill.meter / 2)
       lattice.within(0.9, @at).count(cell => farm.dig(cell, @ditch_bed)) > 0
     }
-    :unmake => @make_all(edit farm, lattice.within(unmake_radius, @at), :wild)
+    :unmake => @make_all(edit farm, lattice.within(unmake_radius, @at), :wild, permit)
   }
 }
 
-fn Gesture.make_all(edit self, edit farm: Farm, cells: [Cell], role: Role) -> Bool {
+fn Gesture.make_all(edit self, edit farm: Farm, cells: [Cell], role: Role, permit: Permit) -> Bool {
   for cell in cells {
-    farm.make(cell, role)
+    permit.make(edit farm, cell, role)
     if is_workable(cell) and farm.shortfall(cell) > 0 { @unfinished[cell] = role }
   }
 
@@ -160,7 +172,7 @@ fn Gesture.make_all(edit self, edit farm: Farm, cells: [Cell], role: Role) -> Bo
 }
 
 // Seedlings don't stray over a bank, or the next field would get a crop of two ages.
-fn plant(edit farm: Farm, at: Vec2) -> Bool {
+fn plant(edit farm: Farm, at: Vec2, permit: Permit) -> Bool {
   proved require farm.is_surveyed()
   claim farm.is_surveyed()
 
@@ -168,29 +180,30 @@ fn plant(edit farm: Farm, at: Vec2) -> Bool {
     lattice.within(2, at).first_where(cell => farm.works.roles[cell] is :floor) else return false
   plot = farm.plot_at(under_hand) else return false
   reached = lattice.within(crop_radius, at).filter(cell => plot.cells.has(cell))
-  reached.count(cell => farm.plant(cell)) > 0
+  reached.count(cell => permit.plant(edit farm, cell)) > 0
 }
 
-fn Gesture.mend(edit self, edit farm: Farm) -> Bool {
+fn Gesture.mend(edit self, edit farm: Farm, permit: Permit) -> Bool {
   banks = lattice.within(3.5, @at).filter(cell => farm.works.roles[cell] is :bank)
-  @make_all(edit farm, banks, :bank)
+  @make_all(edit farm, banks, :bank, permit)
 }
 
-fn notch_near(farm: Farm, at: Vec2) -> Cell? {
+fn notch_near(farm: Farm, at: Vec2, permit: Permit) -> Cell? {
   claim if result is some(cell) { farm.works.roles[cell] is :notch(_) }
 
-  lattice.within(1.5, at).first_where(cell => farm.works.roles[cell] is :notch(_))
+  lattice.within(1.5, at)
+    .first_where(cell => farm.works.roles[cell] is :notch(_) and not permit.bars(cell))
 }
 
 // On a notch, this sets that one. On a bank it cuts another, and in a field it sets them all.
-fn notch(edit farm: Farm, sill: Sill, at: Vec2) -> Bool {
+fn notch(edit farm: Farm, sill: Sill, at: Vec2, permit: Permit) -> Bool {
   claim farm.crops == old farm.crops
 
   if farm.plot_at(lattice.nearest(at)) is some(plot) {
-    return notches.set_outlets(edit farm, copy plot, sill, at)
+    return notches.set_outlets(edit farm, copy plot, sill, at, permit: permit)
   }
 
-  site = notch_near(farm, at) else notches.site_near(farm, at) else return false
-  farm.make(site, :notch(sill))
+  site = notch_near(farm, at, permit) else notches.site_near(farm, at) else return false
+  permit.make(edit farm, site, :notch(sill))
   true
 }

@@ -5,9 +5,11 @@ import ./errands { Errand }
 import ./farm { Farm, is_only_worked, spares_rice }
 import ./fields
 import ./hill
-import ./lattice
+import ./lattice { Cell, neighbors }
+import ./permit { Permit, is_untouched, keeps_to }
 import ./tools { Gesture }
 import ./weather { ticks_per_second }
+import ./works { floor_height }
 
 // Where along the ridge each house stands, and how many kilograms of rice bring its owner.
 const houses: [(F32, Int); _] = [
@@ -23,7 +25,9 @@ pub type Villager {
   pub readonly errand: Errand? = none,
   gesture: Gesture? = none,
 }
-  claim if @gesture is some(held) { not held.tool.can_uproot() }
+  claim if @gesture is some(held) {
+    not held.tool.can_uproot() and not held.tool.needs_no_permit()
+  }
 
 pub type Village { pub readonly people: List<Villager> }
 
@@ -46,16 +50,38 @@ fn Village.welcome(edit self, farm: Farm) {
 
 fn doorstep(home: Vec2) -> Vec2 { home + vec2(1.2, 1.6) }
 
+// The flags are where they were. Each staked plot has the same floor and rice, and so does the
+// ground around it at its own level, and no other floor touches it.
+spec fn spares_stakes(before: Farm, after: Farm) -> Bool {
+  (every cell: Cell { after.flags.has(cell) == before.flags.has(cell) }) and every plot: Set<Cell> {
+    if any flag in before.flags { before.works.is_stretch(plot, flag) } {
+      after.works.is_set_apart(plot) and every cell in plot {
+        is_untouched(before, after, cell) and every next in neighbors(cell) {
+          floor_height(next) != floor_height(cell) or is_untouched(before, after, next)
+        }
+      }
+    }
+  }
+}
+
 pub fn Village.tick(edit self, edit farm: Farm, is_helping: Bool, chores: Chores = Chores {}) {
   claim is_only_worked(old farm, farm) and spares_rice(old farm, farm)
+  claim spares_stakes(old farm, farm) and keeps_to(chores, old farm, farm)
 
   @welcome(farm)
-  for edit villager in @people {
-    if villager.errand is some(errand) and not (is_helping and chores.has(errand.chore)) {
+  var arrived = List<Int>()
+  for number, edit villager in @people {
+    if villager.errand is some(errand) and not (is_helping and errand.is_allowed(farm, chores)) {
       villager.stop(edit farm)
     }
 
-    villager.walk(edit farm)
+    if villager.walk() and villager.errand is not none { arrived.push(number) }
+  }
+
+  // Finding the staked cells is too slow to do at every tick.
+  if not arrived.is_empty() {
+    permit = Permit(farm, chores)
+    for number in arrived { @people[number].work(edit farm, permit) }
   }
 
   // They take turns to look for work, each about once a second.
@@ -68,42 +94,48 @@ pub fn Village.tick(edit self, edit farm: Farm, is_helping: Bool, chores: Chores
 
 // New ground is broken only when every field has been seen to, and by one person at a time.
 fn Village.find_errand(self, farm: Farm, chores: Chores, from: Vec2) -> Errand? {
+  permit = Permit(farm, chores)
   waiting = farm.plots.filter_map(plot => {
     if @people.any(other => other.errand is some(errand) and plot.cells.has(errand.site)) {
       return none
     }
 
-    errands.tending(farm, plot, chores: chores)
+    errands.tending(farm, plot, permit: permit)
   })
 
   if waiting.min_by(errand => (errand.path[0] - from).length()) is some(nearest) { return nearest }
   if not chores.carve or @people.any(other => other.errand?.tool == :hoe) { return none }
-  errands.carving(farm)
+  errands.carving(farm, permit)
 }
 
 pub fn Villager.goal(self) -> Vec2 { @errand?.path.first() else doorstep(@home) }
 
 pub fn Villager.is_working(self) -> Bool { @gesture is not none }
 
-fn Villager.walk(edit self, edit farm: Farm) {
-  claim spares_rice(old farm, farm)
-
+// Returns whether the villager has reached the goal.
+fn Villager.walk(edit self) -> Bool {
   goal = @goal()
   stride = cells_per_second / ticks_per_second
   if (goal - @place).length() > stride {
     @place += (goal - @place).normalize_or_zero() * stride
-    return
+    return false
   }
 
   @place = goal
+  true
+}
+
+fn Villager.work(edit self, edit farm: Farm, permit: Permit) {
+  claim spares_rice(old farm, farm) and permit.covers(old farm, farm)
+
   if @errand?.must_wait_for_reaping(farm) == true { @stop(edit farm) }
   edit errand = @errand else return
   if edit @gesture is some(gesture) {
-    gesture.drag(edit farm, goal)
+    gesture.drag(edit farm, @place, permit: permit)
   } else if errand.tool is :bank {
-    mend(edit farm, goal)
+    mend(edit farm, @place, permit)
   } else {
-    @gesture = Gesture(edit farm, errand.tool, goal)
+    @gesture = Gesture(edit farm, errand.tool, @place, permit: permit)
   }
 
   _ = errand.path.remove(0)
@@ -111,11 +143,11 @@ fn Villager.walk(edit self, edit farm: Farm) {
 }
 
 // The player may have seen to the gap while the villager was on the way.
-fn mend(edit farm: Farm, at: Vec2) {
-  claim spares_rice(old farm, farm)
+fn mend(edit farm: Farm, at: Vec2, permit: Permit) {
+  claim spares_rice(old farm, farm) and permit.covers(old farm, farm)
 
   if not fields.is_gap(farm.land, farm.works, lattice.nearest(at)) { return }
-  _ = Gesture(edit farm, :bank, at).finish(edit farm)
+  _ = Gesture(edit farm, :bank, at, permit: permit).finish(edit farm, permit: permit)
 }
 
 fn Villager.stop(edit self, edit farm: Farm) {

@@ -1,0 +1,121 @@
+// What a worker may change. Tools reach over banks, so it isn't enough to choose errands with care,
+// and each cell that a tool would change is checked here.
+import ./chores { Chores }
+import ./farm { Farm }
+import ./lattice { Cell, neighbors }
+import ./works { Role, Works, floor_height }
+
+// Nothing may be changed in a cell that's `barred`.
+pub data Permit { chores: Chores = Chores {}, barred: Set<Cell> = Set() }
+
+// This is the player's.
+pub const anything = Permit {}
+
+pub spec fn is_untouched(before: Farm, after: Farm, cell: Cell) -> Bool {
+  after.works.roles[cell] == before.works.roles[cell]
+    and after.land.ground[cell] == before.land.ground[cell]
+    and after.crops[cell] == before.crops[cell]
+    and after.flags.has(cell) == before.flags.has(cell)
+}
+
+// With Carve off there's no new floor, and with Mend off too there's no new bank. With each of the
+// others off, no notch is cut or set, no seedling is planted, and nothing is harvested.
+pub spec fn keeps_to(chores: Chores, before: Farm, after: Farm) -> Bool {
+  (chores.reap or after.harvested_grams == before.harvested_grams) and every cell: Cell {
+    (chores.plant or after.crops[cell] is none or after.crops[cell] == before.crops[cell])
+      and (after.works.roles[cell] == before.works.roles[cell] or match after.works.roles[cell] {
+        :floor => chores.carve
+        :notch(_) => chores.set_notches
+        :bank | :wild | :ditch => chores.carve or chores.mend
+      })
+  }
+}
+
+// No flag has been set, the barred cells are as they were, and no floor has been added to theirs.
+pub spec fn Permit.covers(self, before: Farm, after: Farm) -> Bool {
+  keeps_to(@chores, before, after) and every cell: Cell {
+    (before.flags.has(cell) or not after.flags.has(cell))
+      and (not @barred.has(cell) or is_untouched(before, after, cell))
+      and if after.works.roles[cell] is :floor and before.works.roles[cell] is not :floor {
+        every next in neighbors(cell) {
+          not @barred.has(next) or before.works.roles[next] is not :floor
+        }
+      }
+  }
+}
+
+// The villagers' permit, which bars every staked plot.
+pub fn Permit.new(farm: Farm, chores: Chores) -> Permit {
+  var permit = Permit { chores }
+  permit.bar(farm.works, staked_floor(farm))
+  permit
+}
+
+// This goes by the ground, since the last survey may be behind a hoe that's still at work.
+fn staked_floor(farm: Farm) -> Set<Cell> {
+  var found = Set<Cell>()
+  for flag in farm.flags {
+    if not found.has(flag) { found.add_all(farm.works.floor_at(flag)) }
+  }
+
+  found
+}
+
+// Bars the floor and what's around it at its own level. A notch depends on the ground beside it, to
+// flank it and to take its water, so that's barred too.
+fn Permit.bar(edit self, works: Works, floor: Set<Cell>) {
+  for cell in floor {
+    @barred.add(cell)
+    for rim in neighbors(cell) {
+      if floor_height(rim) != floor_height(cell) { continue }
+      @barred.add(rim)
+      if works.roles[rim] is :notch(_) { @barred.extend(ground_beside(works, rim)) }
+    }
+  }
+}
+
+fn ground_beside(works: Works, notch: Cell) -> List<Cell> {
+  neighbors(notch)
+    .filter(cell => works.roles[cell] is not :floor and floor_height(cell) == floor_height(notch))
+}
+
+pub fn Permit.bars(self, cell: Cell) -> Bool { @barred.has(cell) }
+
+pub fn Permit.allows(self, works: Works, cell: Cell, role: Role) -> Bool {
+  not @bars(cell) and match role {
+    :floor => works.roles[cell] is :floor
+      or (@chores.carve
+        and neighbors(cell).all(next => not @bars(next) or can_border(works, next, cell)))
+    :notch(_) => @chores.set_notches
+    :bank | :wild | :ditch => @chores.carve or @chores.mend
+  }
+}
+
+// Whether a cell will do, just as it is, for the edge of a new floor.
+fn can_border(works: Works, edge: Cell, floor: Cell) -> Bool {
+  match works.roles[edge] {
+    :bank | :notch(_) => true
+    :wild | :ditch => floor_height(edge) > floor_height(floor)
+    :floor => false
+  }
+}
+
+// These three do as the farm's own do, or else nothing.
+pub fn Permit.make(self, edit farm: Farm, cell: Cell, role: Role) {
+  claim @covers(old farm, farm)
+
+  if @allows(farm.works, cell, role) { farm.make(cell, role) }
+}
+
+pub fn Permit.plant(self, edit farm: Farm, cell: Cell) -> Bool {
+  proved require farm.is_surveyed()
+  claim @covers(old farm, farm)
+
+  @chores.plant and not @bars(cell) and farm.plant(cell)
+}
+
+pub fn Permit.reap(self, edit farm: Farm, cell: Cell) -> Bool {
+  claim @covers(old farm, farm)
+
+  @chores.reap and not @bars(cell) and farm.reap(cell)
+}
