@@ -1,12 +1,14 @@
 import ./farm { Farm }
 import ./helpers {
-  flooded_field, help, help_until_partway, plant, plants, plot_at, ripen, run, set_sill, sills,
-  terrace,
+  flooded_field, help, help_until_partway, make_with_no_earth, plant, plants, plot_at, ripen, run,
+  set_sill, sills, tap, terrace,
 }
 import ./needs
 import ./notches
 import ./world { World }
 import ./works
+import ./hill
+import ./lattice
 
 test "with Carve off, villagers tend the player's two fields and make no more" {
   set_time_limit(3m)
@@ -126,4 +128,66 @@ test "a villager stops planting at once when Plant is switched off" {
   planted = plants(world.farm, field).size
   help(edit world, Chores { carve: false, plant: false }, 5)
   expect 0 < planted < 108 and plants(world.farm, field).size == planted
+}
+
+test "with Mend off, villagers carve around a plot whose end is unmade, and don't bank or join it" {
+  set_time_limit(3m)
+  var farm = Farm()
+  field = terrace(edit farm, 8)
+  _ = terrace(edit farm, 3)
+  cells = plot_at(farm, field).cells.keys().sorted_by(hill.bearing)
+  _ = tap(edit farm, :unmake, lattice.center(each(cells[0], cells[cells.size - 1])))
+  broken = plot_at(farm, field)
+  var world = World(farm)
+  help(edit world, Chores { mend: false, set_notches: false, plant: false }, 40)
+  expect not broken.is_field() and plot_at(world.farm, field) == broken
+  expect notches.rim(farm, broken)
+    .all(cell => world.farm.works.roles[cell] == farm.works.roles[cell])
+  expect world.farm.plots.any(plot => hill.tier(plot.first_cell) == 7 and plot.is_field())
+}
+
+test "with Mend off, villagers still finish a first field that's short of earth at the start" {
+  set_time_limit(3m)
+  var world = World(Farm())
+  help(edit world, Chores { mend: false }, 15)
+  expect world.farm.plots[0].is_field()
+}
+
+test "with Carve or Set notches off, villagers level a sunken floor without hoeing any more" {
+  var farm = Farm()
+  field = terrace(edit farm, 7)
+  low = plot_at(farm, field).cells
+    .keys()
+    .filter(cell => hill.heights[cell] < works.floor_height(cell))
+  at_end = low.min_by(hill.bearing) else panic("its front is filled")
+  farm.make(at_end, :wild)
+  make_with_no_earth(edit farm, at_end, :floor)
+  farm.survey()
+  expect farm.plots[0].flaw == at_end
+
+  var unlimited = World(farm)
+  help(edit unlimited, Chores {}, 6)
+  expect plot_at(unlimited.farm, field).cells.size > 108
+
+  var world = World(farm)
+  help(edit world, each(Chores { carve: false }, Chores { set_notches: false }), 6)
+  expect world.farm.is_in_field(field)
+  expect plot_at(world.farm, field).cells == plot_at(farm, field).cells
+}
+
+test "with Set notches off, villagers rebuild a notch's flank and leave the notch open" {
+  set_time_limit(3m)
+  var notched = Farm()
+  field = terrace(edit notched, 7)
+  set_sill(edit notched, field, :deep)
+  notch = notches.outlets(notched, plot_at(notched, field))[0]
+  for flank in lattice.neighbors(notch).filter(cell => notched.works.roles[cell] is :bank) {
+    var farm = copy notched
+    farm.make(flank, :wild)
+    farm.survey()
+    expect not farm.is_in_field(field)
+    var world = World(farm)
+    help(edit world, Chores { carve: false, set_notches: false }, 8)
+    expect world.farm.is_in_field(field) and sills(world.farm, field) == [:notch(:deep)]
+  }
 }

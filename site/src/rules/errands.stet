@@ -64,9 +64,15 @@ pub fn tending(farm: Farm, plot: Plot, permit: Permit = anything) -> Errand? {
   Errand { chore: :reap, tool: :reap, path: path_along(plot.cells.keys(), 10), site }
 }
 
-// A flaw in a bank that's shared with a staked plot is left to the player.
+// A flaw in a bank that's shared with a staked plot is left to the player. Mending a notch
+// may close it, so with Set notches off that comes only after every other flaw is gone.
 fn flaw_to_mend(farm: Farm, plot: Plot, permit: Permit) -> Cell? {
-  flaws = [try plot.flaw] + plot.all_flaws(farm.land, farm.works)
+  var flaws = [try plot.flaw] + plot.all_flaws(farm.land, farm.works)
+  if not permit.chores.set_notches {
+    others = flaws.filter(cell => farm.works.roles[cell] is not :notch(_))
+    if not others.is_empty() { flaws = others }
+  }
+
   flaws.first_where(cell => not permit.bars(cell))
 }
 

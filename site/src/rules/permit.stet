@@ -1,6 +1,6 @@
 // What a worker may change. Tools reach over banks, so it isn't enough to choose errands with care,
 // and each cell that a tool would change is checked here.
-import ./chores { Chores }
+import ./chores { Chore, Chores }
 import ./farm { Farm }
 import ./lattice { Cell, neighbors }
 import ./works { Role, Works, floor_height }
@@ -49,6 +49,25 @@ pub fn Permit.new(farm: Farm, chores: Chores) -> Permit {
   var permit = Permit { chores }
   permit.bar(farm.works, staked_floor(farm))
   permit
+}
+
+// The hoe mustn't do another chore on the way. Carving banks or joins any broken plot that it runs
+// into, so with Mend off it keeps clear of all but the one at its own `site`. Mending widens a
+// field, and that may level a notch.
+pub fn Permit.for_chore(self, farm: Farm, chore: Chore, site: Cell? = none) -> Permit {
+  claim every other: Chore { @chores.has(other) or not result.chores.has(other) }
+  claim every cell in @barred { result.barred.has(cell) }
+
+  var narrower = copy self
+  if chore is :mend and not @chores.set_notches { narrower.chores.carve = false }
+  if chore is :carve and not @chores.mend {
+    for plot in farm.plots {
+      is_own = site is some(cell) and plot.cells.has(cell)
+      if not plot.is_field() and not is_own { narrower.bar(farm.works, plot.cells) }
+    }
+  }
+
+  narrower
 }
 
 // This goes by the ground, since the last survey may be behind a hoe that's still at work.

@@ -1,7 +1,7 @@
 import shading { vec2 }
 import ./helpers {
-  flooded_field, help, help_until_partway, plant, plants, plot_at, run, set_sill, sills, stroke,
-  tap, terrace,
+  flooded_field, help, help_until_partway, make_with_no_earth, plant, plants, plot_at, run,
+  set_sill, sills, stroke, tap, terrace,
 }
 import ./notches
 import ./world { World }
@@ -92,23 +92,18 @@ test "villagers mend a plot's own bank, but not one that it shares with a staked
   var farm = Farm()
   (_, right, shared) = halves(edit farm)
   own = notches.rim(farm, plot_at(farm, right)).filter(cell => not shared.has(cell))
-  for cell in shared + own { wear(edit farm, cell) }
+  for cell in shared + own {
+    farm.make(cell, :notch(:shallow))
+    make_with_no_earth(edit farm, cell, :bank)
+    expect farm.is_worn(cell)
+  }
+
   farm.survey()
   var world = World(farm)
   help(edit world, Chores { carve: false }, 40)
   expect shared.all(cell => world.farm.land.ground[cell] == farm.land.ground[cell])
   expect own.all(cell => not fields.is_gap(world.farm.land, world.farm.works, cell))
   expect world.village.people.all(one => one.errand is none)
-}
-
-// Leaves a bank only 4 cm high, by rebuilding it while all the earth is tied up far down the hill.
-fn wear(edit farm: Farm, bank: Cell) {
-  hollows =
-    hill.cells.filter(cell => hill.tier(cell) == 1 and hill.heights[cell] < floor_height(cell))
-  farm.make(bank, :notch(:shallow))
-  for cell in hollows + [bank] { farm.make(cell, :bank) }
-  for cell in hollows { farm.make(cell, :wild) }
-  expect farm.is_worn(bank)
 }
 
 test "carving next to a staked plot that has lost its banks makes sound fields, and goes on" {

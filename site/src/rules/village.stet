@@ -105,7 +105,7 @@ fn Village.find_errand(self, farm: Farm, chores: Chores, from: Vec2) -> Errand? 
 
   if waiting.min_by(errand => (errand.path[0] - from).length()) is some(nearest) { return nearest }
   if not chores.carve or @people.any(other => other.errand?.tool == :hoe) { return none }
-  errands.carving(farm, permit)
+  errands.carving(farm, permit.for_chore(farm, :carve))
 }
 
 pub fn Villager.goal(self) -> Vec2 { @errand?.path.first() else doorstep(@home) }
@@ -125,11 +125,12 @@ fn Villager.walk(edit self) -> Bool {
   true
 }
 
-fn Villager.work(edit self, edit farm: Farm, permit: Permit) {
-  claim spares_rice(old farm, farm) and permit.covers(old farm, farm)
+fn Villager.work(edit self, edit farm: Farm, general: Permit) {
+  claim spares_rice(old farm, farm) and general.covers(old farm, farm)
 
   if @errand?.must_wait_for_reaping(farm) == true { @stop(edit farm) }
   edit errand = @errand else return
+  permit = general.for_chore(farm, errand.chore, site: errand.site)
   if edit @gesture is some(gesture) {
     gesture.drag(edit farm, @place, permit: permit)
   } else if errand.tool is :bank {

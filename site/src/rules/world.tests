@@ -1,12 +1,15 @@
 import json
-import shading { vec2 }
+import shading { Vec2, vec2 }
+import ./chores { Chore }
 import ./farm { Snapshot }
-import ./helpers { run, set_sill, terrace }
+import ./helpers { run, set_sill, tap, terrace }
 import ./hill { mm }
 import ./needs
 import ./tools { Gesture, Tool }
 import ./weather
 import ./works { is_workable }
+import ./fields
+import ./notches
 
 // Two planted fields, just as the first storm gets going.
 fn stormy_farm() -> Farm {
@@ -48,6 +51,63 @@ test "the hill stays sound while the player and the villagers work it at once in
       expect restored.flags == world.farm.flags
       world = World(restored)
     }
+  }
+}
+
+// The player sets one chore, uses a tool, and taps Stake.
+type Move { chore: Chore, is_on: Bool, tool: Tool, from: Spot, to: Spot, stake: Spot }
+type Spot { x: Offset, y: Offset }
+
+fn Spot.place(self) -> Vec2 { vec2(F32(52 + @x), F32(17 + @y)) }
+
+test "whatever the player stakes, switches off and digs meanwhile, villagers keep to their share" (
+  moves: [Move; 3],
+) {
+  set_time_limit(5m)
+  var world = World(stormy_farm()), chores = Chores {}
+  for Move { chore, is_on, tool, from, to, stake } in moves {
+    chores.set(chore, is_on)
+    _ = tap(edit world.farm, :stake, stake.place())
+    var gesture = Gesture(edit world.farm, tool, from.place())
+    for step in 1..=150 {
+      world.farm.tick()
+      if step % 15 == 0 {
+        gesture.drag(edit world.farm, from.place().mix(to.place(), F32(step) / 150))
+      }
+
+      before = copy world.farm
+      world.village.tick(edit world.farm, true, chores: chores)
+      expect_fair_share(before, world.farm, chores)
+    }
+
+    _ = gesture.finish(edit world.farm)
+  }
+}
+
+fn expect_fair_share(before: Farm, after: Farm, chores: Chores) {
+  expect after.flags == before.flags
+  expect chores.reap or after.harvested_grams == before.harvested_grams
+  if (after.works, after.crops, after.land.ground)
+      == (before.works, before.crops, before.land.ground) {
+    return
+  }
+
+  plots = fields.survey(before.land, before.works)
+  for plot in plots.filter(one => before.is_staked(one)) {
+    expect after.works.floor_at(plot.first_cell) == plot.cells
+    for cell in plot.cells.keys() + notches.rim(before, plot) {
+      expect after.works.roles[cell] == before.works.roles[cell]
+      expect after.land.ground[cell] == before.land.ground[cell]
+      expect after.crops[cell] == before.crops[cell]
+    }
+  }
+
+  for cell in hill.cells {
+    (was, now) = (before.works.roles[cell], after.works.roles[cell])
+    expect chores.carve or now == was or now is not :floor
+    expect chores.set_notches or now == was or now is not :notch(_)
+    expect chores.plant or after.crops[cell] is none or before.crops[cell] is not none
+    expect chores.reap or before.crops[cell] is none or after.crops[cell] is not none
   }
 }
 
