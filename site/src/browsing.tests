@@ -1,7 +1,7 @@
 // Steps for tests that play the game in a tab that has a GPU.
 import format { Flat }
 import json
-import shading { Vec2 }
+import shading { Vec2, vec2 }
 import test_tabs { BrowserTab, TestColor, css, open_blank_tab, role, wait }
 import ./draw/picture
 import ./draw/viewpoint { Viewpoint }
@@ -97,6 +97,13 @@ pub fn is_golden(seen: TestColor) -> Bool {
 }
 
 pub fn is_red(seen: TestColor) -> Bool { seen.r - seen.g > 70 }
+
+// It looks at the cloth of the flag that would stand in this cell.
+pub fn shows_flag(tab: BrowserTab, farm: Farm, cell: Cell) -> Bool {
+  look(tab)
+  (x, y) = pixel_of(picture.foot(farm.land, lattice.center(cell)) + vec2(0.55, -2.1))
+  is_red(color(tab, x, y))
+}
 
 // Small things sway and drift, so a test looks for them along a line.
 pub fn colors_along(tab: BrowserTab, x: F64, y: F64, count: Size) -> List<TestColor> {

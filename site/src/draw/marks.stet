@@ -1,5 +1,5 @@
-// Signs that explain the farm: a gate at each notch, and a badge over each field that needs
-// something.
+// Signs that explain the farm: a gate at each notch, the player's flags, and a badge over each field
+// that needs something.
 import shading { Quad, Rgb, Rgba, Vec2, abs, rgb, sin, vec2, white }
 import ../rules/farm { Farm }
 import ../rules/fields { Plot }
@@ -43,6 +43,27 @@ pub fn Gate.color(self, light: Light, point: Vec2) -> Rgba {
   }
 
   sheet.lay(line(at, vec2(0.72, 0), vec2(0.72, 0.85), 0.11), post)
+  sheet.color
+}
+
+pub type Flag { foot: Vec2 }
+
+pub fn flags(farm: Farm) -> List<Flag> {
+  farm.flags.keys().sorted().map(cell => Flag { foot: picture.foot(farm.land, lattice.center(cell)) })
+}
+
+pub fn Flag.quad(self) -> Quad { Quad.square(@foot + vec2(0.7, -1.4), 1.7) }
+
+// Like a badge it isn't shaded, so that it shows at night. It flies clear of a badge at its foot.
+pub fn Flag.color(self, light: Light, point: Vec2) -> Rgba {
+  at = vec2(point.x - @foot.x, @foot.y - point.y)
+  flutter = sin(at.x * 3 - light.time * 4) * at.x * 0.07
+  cloth = max(-at.x, abs(at.y - 2.1 - flutter) - (1.7 - at.x) * 0.35)
+  pole = line(at, Vec2.zero(), vec2(0, 2.7), 0.07)
+  var sheet = Sheet { pixel: light.pixel }
+  sheet.lay(min(cloth - 0.1, pole - 0.05), white)
+  sheet.lay(cloth, rgb(0.85, 0.02, 0.03))
+  sheet.lay(pole, rgb(0.12, 0.05, 0.025))
   sheet.color
 }
 

@@ -53,6 +53,12 @@ pub fn Scene.draw(self, canvas: HTMLCanvasElement, world: World, camera: Camera2
       badge => badge.quad(),
       (pixel, badge) => badge.color(light, pixel.position_2d()),
     )
+    pass.draw_quads(
+      Buffer.of(marks.flags(world.farm)),
+      :premultiplied,
+      flag => flag.quad(),
+      (pixel, flag) => flag.color(light, pixel.position_2d()),
+    )
   })
 }
 

@@ -1,6 +1,13 @@
+import shading { vec2 }
 import test_tabs { css, wait }
-import ../browsing { color, is_green, look, open_game, saved_farm }
+import ../browsing {
+  color, is_green, look, open_game, open_paused, pixel_of, saved_farm, shows_flag, use,
+}
+import ../draw/picture
 import ../panels/toolbar { Choice }
+import ../rules/farm { Farm }
+import ../rules/helpers { terrace }
+import ../rules/lattice
 
 with test_tabs
 
@@ -60,4 +67,26 @@ test "a first press of Space only shows the aim, and + zooms in on it" {
   for _ in 0..3 { tab.press("+") }
   look(tab)
   expect is_green(color(tab, 20, 500))
+}
+
+test "Stake sets a flag that shows under Look and at night, pulls it, and says where to tap" {
+  set_time_limit(20m)
+  var farm = Farm(start_second: 180)
+  field = terrace(edit farm, 7)
+  tab = open_paused(farm)
+  expect not shows_flag(tab, farm, field)
+
+  (x, y) = pixel_of(picture.foot(farm.land, lattice.center(field)))
+  use(tab, "Stake", x, y)
+  expect shows_flag(tab, farm, field)
+  tab.click("Look")
+  expect shows_flag(tab, farm, field)
+  elsewhere = pixel_of(picture.foot(farm.land, vec2(58, 13)))
+  use(tab, "Stake", elsewhere.0, elsewhere.1)
+  expect not shows_flag(tab, farm, field)
+
+  use(tab, "Stake", 430, 450)
+  expect tab.has_text(css(".toast"), "Tap inside a field to stake it.")
+  tab.hide()
+  expect saved_farm(tab).snapshot() == farm.snapshot()
 }

@@ -1,8 +1,8 @@
 import json
 import test_tabs { BrowserTab, css, open_blank_tab, wait }
 import ../browsing {
-  color, drag, figures_in_books, is_green, is_watery, look, open_game, open_paused, open_saved_game,
-  reload_game, saved_farm,
+  chores_shown, color, drag, figures_in_books, is_green, is_watery, look, open_game, open_paused,
+  open_saved_game, reload_game, saved_farm, shows_flag,
 }
 import ../rules/helpers { run, terrace }
 import ./saved_game { Pace }
@@ -164,6 +164,43 @@ test "a save that has no switches opens with its fields, at Play and with the he
   wait(300ms)
   expect tab.is_visible("2 fields") and switches_shown(tab) == ("Play", false)
   expect not tab.is_visible(notice)
+}
+
+test "a chore and a flag that are set by keyboard outlast a reload, and Start over takes the flag" {
+  set_time_limit(20m)
+  first = open_game()
+  for key in ["p", "tab", "tab", "tab", "enter", "tab", "tab", "tab", "space", "escape"] {
+    first.press(key)
+  }
+
+  for key in ["shift+tab", "shift+tab", "up", "up", "space", "s", "space"] { first.press(key) }
+  wait(300ms)
+  reload_game(first)
+  farm = saved_farm(first)
+  [flag] = farm.flags.keys() else panic("there's one flag")
+  all_but_plant: List<Text> = ["Carve", "Mend", "Set notches", "Reap"]
+  expect chores_shown(first) == all_but_plant and shows_flag(first, farm, flag)
+
+  second = open_game()
+  expect chores_shown(second) == all_but_plant and shows_flag(second, farm, flag)
+
+  for button in ["How to play", "Start over", "Clear the hill"] { second.click(button) }
+  wait(300ms)
+  expect chores_shown(second) == all_but_plant and not shows_flag(second, farm, flag)
+  expect saved_farm(second).flags.is_empty()
+}
+
+test "a save from before chores and flags opens with its fields and switches, and all chores on" {
+  set_time_limit(20m)
+  hill = json.encode(worked_farm().snapshot()).replace(`,"flags":[]`, "")
+  expect not hill.contains("flags")
+  tab = open_saved_game(`{"switches":{"pace":"paused","villagers_help":true},` + hill[1..])
+  wait(300ms)
+  expect tab.is_visible("2 fields") and switches_shown(tab) == ("Pause", true)
+  expect chores_shown(tab) == ["Carve", "Mend", "Set notches", "Plant", "Reap"]
+  expect not tab.is_visible(notice)
+  tab.hide()
+  expect saved_farm(tab).snapshot() == worked_farm().snapshot()
 }
 
 const notice = "Your saved hill couldn't be read, so this is a new one."
