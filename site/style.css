@@ -32,6 +32,7 @@ canvas:not(:focus) + .aim { display: none; }
 
 .field { position: fixed; inset: auto auto 0.6rem 0.6rem; width: 16.5rem; pointer-events: none; }
 .field .need { color: var(--gold); }
+.field .left { font-weight: 600; }
 .gauge { position: relative; height: 10px; margin: 0.5rem 0; border-radius: 3px; background: #fff2; }
 .gauge .depth { height: 100%; border-radius: 3px; background: #6db8ea; transition: width 0.2s linear; }
 .gauge .wanted { position: absolute; inset-block: -3px; border: 2px solid var(--gold); border-radius: 4px; }

@@ -6,6 +6,7 @@ import test_tabs { BrowserTab, TestColor, css, open_blank_tab, role, wait }
 import ./draw/picture
 import ./draw/viewpoint { Viewpoint }
 import ./play/saved_game { SavedGame, Switches }
+import ./rules/chores { Chores }
 import ./rules/farm { Farm, Snapshot }
 import ./rules/lattice { Cell }
 
@@ -38,8 +39,8 @@ pub fn open_saved_game(saved: Str) -> BrowserTab {
   tab
 }
 
-pub fn open_paused(farm: Farm) -> BrowserTab {
-  saved = SavedGame { hill: Flat(farm.snapshot()), switches: Switches { pace: :paused } }
+pub fn open_paused(farm: Farm, chores: Chores = Chores {}) -> BrowserTab {
+  saved = SavedGame { hill: Flat(farm.snapshot()), switches: Switches { pace: :paused, chores } }
   tab = open_saved_game(json.encode(saved))
   wait(200ms)
   tab

@@ -1,6 +1,7 @@
-// Signs that explain the farm: a gate at each notch, the player's flags, and a badge over each field
-// that needs something.
+// Signs that explain the farm: a gate at each notch, the player's flags, and a badge over each
+// field that needs something.
 import shading { Quad, Rgb, Rgba, Vec2, abs, rgb, sin, vec2, white }
+import ../rules/chores { Chores }
 import ../rules/farm { Farm }
 import ../rules/fields { Plot }
 import ../rules/hill
@@ -10,7 +11,7 @@ import ../rules/works { Sill }
 import ./light { Light }
 import ./patches { Nudge }
 import ./picture
-import ./shapes { Sheet, block, disc, line, oval }
+import ./shapes { Sheet, block, line, oval }
 
 // A gate has one board for a shallow sill, two for a deep one, and none for a drain.
 pub type Gate { foot: Vec2, boards: F32 }
@@ -49,7 +50,9 @@ pub fn Gate.color(self, light: Light, point: Vec2) -> Rgba {
 pub type Flag { foot: Vec2 }
 
 pub fn flags(farm: Farm) -> List<Flag> {
-  farm.flags.keys().sorted().map(cell => Flag { foot: picture.foot(farm.land, lattice.center(cell)) })
+  farm.flags.keys()
+    .sorted()
+    .map(cell => Flag { foot: picture.foot(farm.land, lattice.center(cell)) })
 }
 
 pub fn Flag.quad(self) -> Quad { Quad.square(@foot + vec2(0.7, -1.4), 1.7) }
@@ -67,12 +70,14 @@ pub fn Flag.color(self, light: Light, point: Vec2) -> Rgba {
   sheet.color
 }
 
-pub type Badge { at: Vec2, need: Need }
+// It's square if the field is left to the player.
+pub type Badge { at: Vec2, need: Need, is_square: Bool }
 
-pub fn badges(farm: Farm) -> List<Badge> {
+pub fn badges(farm: Farm, is_helping: Bool = false, chores: Chores = Chores {}) -> List<Badge> {
   all = farm.plots.map(plot => {
     at = picture.foot(farm.land, plot.flaw.map(lattice.center) else middle(plot))
-    Badge { at, need: needs.condition(farm, plot).need }
+    condition = needs.condition(farm, plot)
+    Badge { at, need: condition.need, is_square: condition.is_left_to_player(is_helping, chores) }
   })
 
   all.filter(badge => badge.need is not :time)
@@ -94,8 +99,9 @@ pub fn Badge.color(self, light: Light, point: Vec2) -> Rgba {
   radius = badge_radius * (1 + sin(light.time * 3) * 0.05)
   at = vec2(abs(point.x - @at.x), @at.y - point.y) / radius
   var sheet = Sheet { pixel: light.pixel / radius }
-  sheet.lay(disc(at, Vec2.zero(), 1.03), white)
-  sheet.lay(disc(at, Vec2.zero(), 0.9), hue(@need))
+  from_middle = if @is_square { max(at.x, abs(at.y)) } else { at.length() }
+  sheet.lay(from_middle - 1.03, white)
+  sheet.lay(from_middle - 0.9, hue(@need))
   sheet.lay(symbol(@need, at), white)
   sheet.color
 }

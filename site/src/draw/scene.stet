@@ -3,6 +3,7 @@ import browser
 import gpu { Buffer }
 import graphics { Frame, RenderPass }
 import shading { Camera2d, black, transparent }
+import ../rules/chores { Chores }
 import ../rules/world { World }
 import ./air
 import ./backdrop
@@ -24,8 +25,8 @@ pub fn Scene.new() -> Scene { Scene { layout: patches.nudges() } }
 
 pub fn Scene.animate(edit self, seconds: F64) { @seconds += seconds }
 
-pub fn Scene.update_badges(edit self, world: World, are_shown: Bool) {
-  @badges = if are_shown { marks.badges(world.farm) } else { [] }
+pub fn Scene.update_badges(edit self, world: World, are_shown: Bool, is_helping: Bool, chores: Chores) {
+  @badges = if are_shown { marks.badges(world.farm, is_helping: is_helping, chores: chores) } else { [] }
 }
 
 pub fn Scene.draw(self, canvas: HTMLCanvasElement, world: World, camera: Camera2d, cursor: Cursor) {

@@ -1,4 +1,5 @@
 // Describes the plot under the pointer.
+import ../play/session
 import ../rules/hill { mm }
 import ../rules/needs { Condition }
 import ../rules/rice { Stage }
@@ -21,6 +22,9 @@ pub view FieldCard(condition: Condition) {
       "{cm(condition.depth).to_fixed(1)} cm deep, wants {cm(stage.shallowest).to_fixed(0)} to {cm(stage.deepest).to_fixed(0)}"
     </p>
     <p class="need">{describe(condition)}</p>
+    if condition.is_left_to_player(session.switches.villagers_help, session.switches.chores) {
+      <p class="left">"Left to you."</p>
+    }
   </aside>
 }
 

@@ -1,11 +1,16 @@
 import shading { vec2 }
-import test_tabs { css, wait }
-import ../browsing { color, is_red, look, open_paused, pixel_of, point_at_cell, saved_farm }
+import test_tabs { BrowserTab, css, wait }
+import ../browsing {
+  color, is_red, look, open_paused, pixel_of, point_at_cell, saved_farm, switch_chores,
+}
 import ../draw/marks
+import ../rules/chores { Chore, Chores }
 import ../rules/farm { Farm }
-import ../rules/helpers { flooded_field, plant, plot_at, ripen, run, set_sill, stroke, tap }
+import ../rules/helpers {
+  flooded_field, help, plant, plot_at, ripen, run, set_sill, stroke, tap, terrace,
+}
 import ../rules/lattice { Cell }
-import ../rules/needs
+import ../rules/needs { Need }
 import ../rules/notches
 import ../rules/world { World }
 
@@ -147,4 +152,71 @@ test "the card, the lesson and a tap all say that a field has nowhere to spill" 
   expect tab.has_text(css(".toast"), nowhere)
   tab.hide()
   expect saved_farm(tab).snapshot() == farm.snapshot()
+}
+
+// The corner of a square badge is white, and a round one doesn't reach that far.
+fn has_square_badge(tab: BrowserTab, farm: Farm) -> Bool {
+  look(tab)
+  (x, y) = pixel_of(marks.badges(farm)[0].quad().center)
+  expect color(tab, x + 4.0, y).b > color(tab, x + 4.0, y).r + 60
+  corner = color(tab, x + 6.0, y + 6.0)
+  corner.r > 220 and corner.g > 220
+}
+
+test "a field whose notch is the player's to set says so, and its badge is square" with test_tabs {
+  set_time_limit(20m)
+  var farm = Farm()
+  field = flooded_field(edit farm)
+  var world = World(farm)
+  chores = Chores { carve: false, set_notches: false }
+  help(edit world, chores, 60)
+  advice = "Too shallow: raise the notch, or send more water."
+
+  tab = open_paused(world.farm, chores: chores)
+  tab.click("Villagers help")
+  point_at_cell(tab, world.farm, field)
+  expect tab.texts(css(".field p"))[1..] == [advice, "Left to you."]
+  expect has_square_badge(tab, world.farm)
+
+  tab.press("v")
+  wait(300ms)
+  expect tab.texts(css(".field p"))[1..] == [advice]
+  expect not has_square_badge(tab, world.farm)
+
+  tab.press("v")
+  switch_chores(tab, ["Set notches"])
+  point_at_cell(tab, world.farm, field)
+  expect tab.texts(css(".field p"))[1..] == [advice]
+
+  tab.click("Stake")
+  point_at_cell(tab, world.farm, field)
+  tab.pointer_down()
+  tab.pointer_up()
+  wait(300ms)
+  expect tab.texts(css(".field p"))[1..] == [advice, "Left to you."]
+}
+
+test "each piece of advice is left to the player only when its own chore is off" {
+  (need, owner) = each(
+    (Need.mending, some(Chore.mend)),
+    (:planting, some(:plant)),
+    (:reaping, some(:reap)),
+    (:notching, some(:set_notches)),
+    (:more_water, some(:set_notches)),
+    (:less_water, some(:set_notches)),
+    (:widening, none),
+    (:flooding, none),
+    (:evening_out, none),
+    (:time, none),
+  )
+
+  var farm = Farm()
+  field = terrace(edit farm, 7)
+  condition = Condition { ..needs.condition(farm, plot_at(farm, field)), need }
+  for chore in Chore.all {
+    var chores = Chores {}
+    chores.set(chore, false)
+    expect condition.is_left_to_player(true, chores) == (owner == chore)
+    expect not condition.is_left_to_player(false, chores)
+  }
 }

@@ -78,7 +78,7 @@ fn play_turn(canvas: HTMLCanvasElement) {
     if now >= next_report {
       next_report = now + report_interval_ms
       @report = game.report(controls.pointer)
-      scene.update_badges(game.world, controls.tool is not none)
+      scene.update_badges(game.world, controls.tool is not none, @switches.villagers_help, @switches.chores)
     }
 
     if now >= next_save {

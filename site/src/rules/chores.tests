@@ -60,6 +60,8 @@ test "with Reap off, a few ripe plants wait, and with it on they're reaped befor
   var world = World(farm)
   help(edit world, Chores { carve: false, reap: false }, 30)
   expect plants(world.farm, field).map(rice => rice.is_ripe()) == List.filled(10, true)
+  waiting = needs.condition(world.farm, plot_at(world.farm, field))
+  expect waiting.need is :reaping and waiting.is_left_to_player(true, Chores { reap: false })
 
   for _ in 0..30 * 60 {
     if plants(world.farm, field).is_empty() { break }

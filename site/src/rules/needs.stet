@@ -1,6 +1,7 @@
 // How a plot is doing as a whole, and what it needs next. This only advises. The rice itself goes
 // by the water in its own cell.
 import shading { Vec2 }
+import ./chores { Chore, Chores }
 import ./farm { Farm }
 import ./fields { Plot }
 import ./lattice { Cell }
@@ -31,6 +32,26 @@ pub data Condition {
   has_ripe_misfit: Bool,
   laggard: Rice?,
   need: Need,
+  is_staked: Bool,
+}
+
+table chore_for(need: Need) -> Chore? {
+  :mending => Chore.mend
+  :planting => Chore.plant
+  :reaping => Chore.reap
+  :notching or :more_water or :less_water => Chore.set_notches
+  :widening or :flooding or :evening_out or :time => none
+}
+
+// The villagers are helping, but this isn't theirs to see to.
+pub fn Condition.is_left_to_player(self, is_helping: Bool, chores: Chores) -> Bool {
+  claim result == (is_helping and (@is_staked
+    or (@need is :mending and not chores.mend)
+    or (@need is :planting and not chores.plant)
+    or (@need is :reaping and not chores.reap)
+    or (@need is :notching | :more_water | :less_water and not chores.set_notches)))
+
+  is_helping and (@is_staked or (chore_for(@need) is some(chore) and not chores.has(chore)))
 }
 
 spec fn count_plants(farm: Farm, plot: Plot) -> Int {
@@ -51,6 +72,7 @@ spec fn is_all_ripe(farm: Farm, plot: Plot) -> Bool {
 
 pub fn condition(farm: Farm, plot: Plot) -> Condition {
   claim (result.need is :mending) == not plot.is_field()
+  claim result.is_staked == any flag in farm.flags { plot.cells.has(flag) }
 
   // Nothing but mending comes before a crop that's all ripe.
   claim if plot.is_field() and count_plants(farm, plot) > 0 and is_all_ripe(farm, plot) {
@@ -93,6 +115,7 @@ pub fn condition(farm: Farm, plot: Plot) -> Condition {
     has_ripe_misfit,
     laggard,
     need,
+    is_staked: farm.is_staked(plot),
   }
 }
 

@@ -7,6 +7,7 @@ import ./notches
 import ./world { World }
 import ./fields
 import ./hill
+import ./needs
 
 fn stake(edit farm: Farm, field: Cell) {
   expect tap(edit farm, :stake, lattice.center(field)) is none
@@ -49,6 +50,7 @@ test "villagers terrace the hill around a staked field, and leave it as it was" 
   expect plants(world.farm, field).is_empty() and sills(world.farm, field) == [:notch(:deep)]
   expect world.farm.plots.count(plot => plot.is_field() and not plot.cells.has(field)) >= 20
   expect world.farm.harvested_grams > 1_000_000
+  expect needs.condition(world.farm, plot_at(world.farm, field)).is_left_to_player(true, Chores {})
 }
 
 test "a villager stops planting a field, and leaves it, as soon as it's staked" {
