@@ -46,34 +46,42 @@ canvas:not(:focus) + .aim { display: none; }
 .books .source { color: var(--gold); }
 .books .balance { border-top: 1px solid #fff4; }
 
-.options { display: flex; align-items: center; gap: 2px; padding: 4px 4px 4px 0.75rem; }
-.options > label { margin-right: 0.25rem; white-space: nowrap; }
+.options { display: flex; flex-wrap: wrap; justify-content: end; align-items: center; gap: 2px; padding: 4px 4px 4px 0.75rem; }
+.options > label { flex: none; margin-right: 0.25rem; white-space: nowrap; }
 .options > button:not(.icon) { padding-inline: 0.5rem; }
 .options button[aria-pressed="true"] { color: var(--ink); background: var(--gold); }
 
-.chores { --popover-width: 11rem; color: #f6f1e2; background: var(--ink); }
+.chores { --popover-width: 11rem; }
 .chores label { padding-block: 0.35rem; }
+
+/* A finger that taps the hill to close the chores mustn't dig there. */
+@media (pointer: coarse) {
+  main:has(.chores) canvas { pointer-events: none; }
+}
 
 .help { width: 36rem; }
 .help h2 { outline: none; }
 .help p { margin-block: 0.7rem; color: inherit; }
 .help b { color: var(--gold); }
 
-@media (max-width: 1260px) {
+@media (max-width: 1320px) {
   .field { bottom: 5rem; }
 }
 
-@media (max-width: 720px) and (orientation: portrait) {
+@media (max-width: 760px) and (orientation: portrait) {
   .corners { flex-direction: column; align-items: stretch; }
   .summary { width: auto; }
   .books { max-height: calc(100dvh - 22.5rem); }
 }
 
-@media (max-width: 720px) and (orientation: landscape) {
+@media (max-width: 760px) and (orientation: landscape) {
+  .corners .stack { flex: none; }
   .books { max-height: calc(100dvh - 13rem); }
 }
 
-@media (max-width: 720px) {
+@media (max-width: 760px) {
+  .options > label, .options > button { font-size: 14px; }
+  .options > button.icon { width: 2.125rem; min-width: 0; }
   .field { bottom: 9.5rem; }
   .toasts { --toasts-inset: auto 0.6rem 9.5rem auto; }
   .tools { display: grid; grid-template-columns: repeat(6, auto); width: auto; margin: 0 0.5rem; }

@@ -35,6 +35,10 @@ pub view Help() {
         <b>"Weather storms. "</b>
         "A field that overflows in the rain cuts through its own bank, and grows nothing until it's mended. The silt that it catches makes the next crop heavier."
       </p>
+      <p>
+        <b>"Share the work. "</b>
+        "With Villagers help on, Chores chooses what they do: carve, mend, set notches, plant and reap. To keep a field for yourself, tap it with Stake, and they leave its floor, rice, banks and notches alone. Tap it again to pull its flags. A field that's staked, or that needs a chore that's off, says “Left to you.” on its card, and its badge is square."
+      </p>
       <details>
         <summary>"Keys"</summary>
         <p>

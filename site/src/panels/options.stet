@@ -8,7 +8,7 @@ import ./help { Help }
 
 pub view Options() {
   <div class="panel options">
-    <label data-tip="They carve, plant, mind the notches and mend the banks">
+    <label data-tip="They do the chores that are on, in any field that isn't staked">
       <input
         type="checkbox"
         role="switch"
