@@ -25,8 +25,18 @@ pub fn Scene.new() -> Scene { Scene { layout: patches.nudges() } }
 
 pub fn Scene.animate(edit self, seconds: F64) { @seconds += seconds }
 
-pub fn Scene.update_badges(edit self, world: World, are_shown: Bool, is_helping: Bool, chores: Chores) {
-  @badges = if are_shown { marks.badges(world.farm, is_helping: is_helping, chores: chores) } else { [] }
+pub fn Scene.update_badges(
+  edit self,
+  world: World,
+  are_shown: Bool,
+  is_helping: Bool,
+  chores: Chores,
+) {
+  @badges = if are_shown {
+    marks.badges(world.farm, is_helping: is_helping, chores: chores)
+  } else {
+    []
+  }
 }
 
 pub fn Scene.draw(self, canvas: HTMLCanvasElement, world: World, camera: Camera2d, cursor: Cursor) {

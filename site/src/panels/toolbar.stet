@@ -13,7 +13,7 @@ pub table Choice | tool: Tool?          | label: Str      | shortcut: Str | tip:
   bank           | Tool.bank            | "Bank"          | "7"           | "Mend a bank, close a notch or split a field"
   ditch          | Tool.ditch           | "Ditch"         | "8"           | "Drag from the water to where it should go"
   unmake         | Tool.unmake          | "Unmake"        | "9"           | "Put the slope back as it was"
-  stake | Tool.stake | "Stake" | "s" | "Tap a field to keep it for yourself, or to give it back"
+  stake          | Tool.stake           | "Stake"         | "s"           | "Tap a field to keep it for yourself, or to give it back"
   look           | none                 | "Look"          | "0"           | "Drag to move, and scroll or pinch to zoom"
 }
 
@@ -45,6 +45,6 @@ table icon(choice: Choice) -> icons.Drawing {
   :bank    => icons.brick_wall
   :ditch   => icons.shovel
   :unmake  => icons.eraser
-  :stake => icons.flag
+  :stake   => icons.flag
   :look    => icons.hand
 }

@@ -78,7 +78,12 @@ fn play_turn(canvas: HTMLCanvasElement) {
     if now >= next_report {
       next_report = now + report_interval_ms
       @report = game.report(controls.pointer)
-      scene.update_badges(game.world, controls.tool is not none, @switches.villagers_help, @switches.chores)
+      scene.update_badges(
+        game.world,
+        controls.tool is not none,
+        @switches.villagers_help,
+        @switches.chores,
+      )
     }
 
     if now >= next_save {
@@ -131,7 +136,7 @@ table explain(snag: Snag) -> Str {
   :cannot_dig        => "You can dig on the open slope, but not on the ridge, by the spring or in the lake."
   :no_earth          => "The heap is empty. Dig a ditch or hoe more ground to get earth."
   :no_field          => "That isn't a field. A field needs a level floor, with a sound bank all around."
-  :no_floor => "Tap inside a field to stake it."
+  :no_floor          => "Tap inside a field to stake it."
   :no_water          => "Seedlings need standing water. Lead some here first."
   :not_ripe          => "There's no ripe rice here."
   :no_room_for_notch => "There's no good place for a notch here. Try farther along the front bank."

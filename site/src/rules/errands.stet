@@ -15,8 +15,11 @@ import ./works { Sill, is_workable }
 // The tool is pressed at the start of the path, and dragged along the rest. `site` is a cell of the
 // plot, so that two people don't go to the same one.
 pub data Errand { chore: Chore, tool: Tool, path: List<Vec2>, site: Cell }
-  where (chore, tool)
-    is (:carve, :hoe) | (:mend, :hoe | :bank) | (:set_notches, :notch(_)) | (:plant, :plant) | (:reap, :reap)
+  where (chore, tool) is (:carve, :hoe)
+    | (:mend, :hoe | :bank)
+    | (:set_notches, :notch(_))
+    | (:plant, :plant)
+    | (:reap, :reap)
 
 table sill_for(stage: Stage) -> Sill {
   :seedling => :shallow
@@ -26,6 +29,8 @@ table sill_for(stage: Stage) -> Sill {
 
 // The plot's most pressing work, passing over any that isn't permitted.
 pub fn tending(farm: Farm, plot: Plot, permit: Permit = anything) -> Errand? {
+  claim if result is some(errand) { permit.chores.has(errand.chore) and not farm.is_staked(plot) }
+
   if farm.is_staked(plot) { return none }
 
   (site, chores) = (plot.first_cell, permit.chores)
@@ -44,7 +49,12 @@ pub fn tending(farm: Farm, plot: Plot, permit: Permit = anything) -> Errand? {
     // Starting at a plant, it's sure to take some, however scattered they are.
     ripe =
       plot.cells.keys().filter(cell => farm.crops[cell]?.is_ripe() == true).sorted_by(hill.bearing)
-    return Errand { chore: :reap, tool: :reap, path: [center(ripe[0])] + path_along(ripe, 10), site }
+    return Errand {
+      chore: :reap,
+      tool: :reap,
+      path: [center(ripe[0])] + path_along(ripe, 10),
+      site,
+    }
   }
 
   if not plot.is_field() { return none }
@@ -95,7 +105,8 @@ fn notch_to_set(farm: Farm, plot: Plot, sill: Sill, permit: Permit) -> Cell? {
     return neighbors(wrong).first_where(cell => plot.cells.has(cell))
   }
 
-  sites = notches.downhill_sites(farm, plot).filter(cell => not permit.bars(cell)).sorted_by(hill.bearing)
+  sites =
+    notches.downhill_sites(farm, plot).filter(cell => not permit.bars(cell)).sorted_by(hill.bearing)
   for below in farm.plots {
     if below.level >= plot.level or outlets.any(cell => touches(below, cell)) { continue }
     shared = sites.filter(cell => touches(below, cell))

@@ -156,13 +156,17 @@ pub fn Farm.restore(take saved: Snapshot) -> Farm {
     none
   })
 
-  var flying = Set<Cell>()
-  for flag in flags {
-    if Cell.of(flag) is some(cell) and works.roles[cell] is :floor { flying.add(cell) }
-  }
-
+  flying = on_floors(works, flags)
   flow = flow_at_rest(land)
   Farm { land, works, flow, plots, crops: standing, flags: flying, harvested_grams, ticks }
+}
+
+fn on_floors(works: Works, flags: [Int]) -> Set<Cell> {
+  claim every cell: Cell {
+    result.has(cell) == (flags.has(cell) and works.roles[cell] is :floor)
+  }
+
+  Set.of(flags.filter_map(flag => Cell.of(flag)).filter(cell => works.roles[cell] is :floor))
 }
 
 fn flow_at_rest(take land: Land) -> Flow {

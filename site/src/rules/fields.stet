@@ -110,7 +110,8 @@ fn find_flaw(land: Land, works: Works, cells: Set<Cell>, level: Int) -> Cell? {
 // All of the plot's flaws, as the ground stands now.
 pub fn Plot.all_flaws(self, land: Land, works: Works) -> List<Cell> {
   @cells.keys().flat_map(cell => {
-    gaps = neighbors(cell).filter(next => not @cells.has(next) and not holds(land, works, next, @level))
+    gaps =
+      neighbors(cell).filter(next => not @cells.has(next) and not holds(land, works, next, @level))
     if 0 <= land.ground[cell] - @level <= deepest_silt { gaps } else { [cell] + gaps }
   })
 }

@@ -96,7 +96,8 @@ pub fn help_until_partway(edit world: World, chores: Chores, chore: Chore) {
 
 // The heap is tied up far down the hill meanwhile, so the cell is left no higher than it was.
 pub fn make_with_no_earth(edit farm: Farm, cell: Cell, role: Role) {
-  hollows = hill.cells.filter(low => hill.tier(low) == 1 and hill.heights[low] < works.floor_height(low))
+  hollows =
+    hill.cells.filter(low => hill.tier(low) == 1 and hill.heights[low] < works.floor_height(low))
   for low in hollows { farm.make(low, :bank) }
   farm.make(cell, role)
   for low in hollows { farm.make(low, :wild) }

@@ -36,20 +36,22 @@ pub data Condition {
 }
 
 table chore_for(need: Need) -> Chore? {
-  :mending => Chore.mend
-  :planting => Chore.plant
-  :reaping => Chore.reap
-  :notching or :more_water or :less_water => Chore.set_notches
+  :mending                                        => Chore.mend
+  :planting                                       => Chore.plant
+  :reaping                                        => Chore.reap
+  :notching or :more_water or :less_water         => Chore.set_notches
   :widening or :flooding or :evening_out or :time => none
 }
 
 // The villagers are helping, but this isn't theirs to see to.
 pub fn Condition.is_left_to_player(self, is_helping: Bool, chores: Chores) -> Bool {
-  claim result == (is_helping and (@is_staked
-    or (@need is :mending and not chores.mend)
-    or (@need is :planting and not chores.plant)
-    or (@need is :reaping and not chores.reap)
-    or (@need is :notching | :more_water | :less_water and not chores.set_notches)))
+  claim result
+    == (is_helping
+      and (@is_staked
+        or (@need is :mending and not chores.mend)
+        or (@need is :planting and not chores.plant)
+        or (@need is :reaping and not chores.reap)
+        or (@need is :notching | :more_water | :less_water and not chores.set_notches)))
 
   is_helping and (@is_staked or (chore_for(@need) is some(chore) and not chores.has(chore)))
 }

@@ -59,8 +59,15 @@ fn is_open(farm: Farm, bank: Cell, next: Cell) -> Bool {
 
 // Sets every notch of the plot. If it has none, one is cut as near to the place as can be. Returns
 // false if there's nowhere for it.
-pub fn set_outlets(edit farm: Farm, plot: Plot, sill: Sill, near: Vec2, permit: Permit = anything) -> ignorable Bool {
+pub fn set_outlets(
+  edit farm: Farm,
+  plot: Plot,
+  sill: Sill,
+  near: Vec2,
+  permit: Permit = anything,
+) -> ignorable Bool {
   claim farm.crops == old farm.crops and permit.covers(old farm, farm)
+  claim result or downhill_sites(old farm, plot).is_empty()
 
   var chosen = outlets(farm, plot)
   if chosen.is_empty() {

@@ -44,8 +44,26 @@ pub spec fn Permit.covers(self, before: Farm, after: Farm) -> Bool {
   }
 }
 
+spec fn Permit.bars_plot(self, plot: Set<Cell>) -> Bool {
+  every cell in plot { @bars_around(cell) }
+}
+
+spec fn Permit.bars_around(self, cell: Cell) -> Bool {
+  @barred.has(cell) and every next in neighbors(cell) {
+    floor_height(next) != floor_height(cell) or @barred.has(next)
+  }
+}
+
+pub spec fn Permit.bars_stakes(self, works: Works, flags: Set<Cell>) -> Bool {
+  (every flag in flags { @barred.has(flag) }) and every plot: Set<Cell> {
+    if any flag in flags { works.is_stretch(plot, flag) } { @bars_plot(plot) }
+  }
+}
+
 // The villagers' permit, which bars every staked plot.
 pub fn Permit.new(farm: Farm, chores: Chores) -> Permit {
+  claim result.chores == chores and result.bars_stakes(farm.works, farm.flags)
+
   var permit = Permit { chores }
   permit.bar(farm.works, staked_floor(farm))
   permit
@@ -72,6 +90,8 @@ pub fn Permit.for_chore(self, farm: Farm, chore: Chore, site: Cell? = none) -> P
 
 // This goes by the ground, since the last survey may be behind a hoe that's still at work.
 fn staked_floor(farm: Farm) -> Set<Cell> {
+  claim farm.works.is_set_apart(result) and every flag in farm.flags { result.has(flag) }
+
   var found = Set<Cell>()
   for flag in farm.flags {
     if not found.has(flag) { found.add_all(farm.works.floor_at(flag)) }
@@ -83,13 +103,17 @@ fn staked_floor(farm: Farm) -> Set<Cell> {
 // Bars the floor and what's around it at its own level. A notch depends on the ground beside it, to
 // flank it and to take its water, so that's barred too.
 fn Permit.bar(edit self, works: Works, floor: Set<Cell>) {
+  claim @bars_plot(floor) and @chores == old @chores
+  claim every cell in old @barred { @barred.has(cell) }
+
   for cell in floor {
+    invariant every done in floor { _rest.has(done) or @bars_around(done) }
+
+    around = neighbors(cell).filter(next => floor_height(next) == floor_height(cell))
+    notches = around.filter(next => works.roles[next] is :notch(_))
     @barred.add(cell)
-    for rim in neighbors(cell) {
-      if floor_height(rim) != floor_height(cell) { continue }
-      @barred.add(rim)
-      if works.roles[rim] is :notch(_) { @barred.extend(ground_beside(works, rim)) }
-    }
+    @barred.extend(around)
+    @barred.extend(notches.flat_map(notch => ground_beside(works, notch)))
   }
 }
 

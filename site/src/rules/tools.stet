@@ -46,7 +46,7 @@ pub type Gesture {
   claim @unfinished.is_empty() or @tool.can_uproot()
 
 // No earth, water or rice has changed.
-spec fn is_undisturbed(before: Farm, after: Farm) -> Bool {
+pub spec fn is_undisturbed(before: Farm, after: Farm) -> Bool {
   after.land == before.land
     and after.works == before.works
     and after.crops == before.crops
@@ -163,6 +163,8 @@ fn Gesture.work(edit self, edit farm: Farm, permit: Permit) -> Bool {
 }
 
 fn Gesture.make_all(edit self, edit farm: Farm, cells: [Cell], role: Role, permit: Permit) -> Bool {
+  proved require @tool.can_uproot()
+
   for cell in cells {
     permit.make(edit farm, cell, role)
     if is_workable(cell) and farm.shortfall(cell) > 0 { @unfinished[cell] = role }
@@ -184,6 +186,8 @@ fn plant(edit farm: Farm, at: Vec2, permit: Permit) -> Bool {
 }
 
 fn Gesture.mend(edit self, edit farm: Farm, permit: Permit) -> Bool {
+  proved require @tool is :bank
+
   banks = lattice.within(3.5, @at).filter(cell => farm.works.roles[cell] is :bank)
   @make_all(edit farm, banks, :bank, permit)
 }

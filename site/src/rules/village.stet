@@ -7,7 +7,7 @@ import ./fields
 import ./hill
 import ./lattice { Cell, neighbors }
 import ./permit { Permit, is_untouched, keeps_to }
-import ./tools { Gesture }
+import ./tools { Gesture, is_undisturbed }
 import ./weather { ticks_per_second }
 import ./works { floor_height }
 
@@ -52,7 +52,7 @@ fn doorstep(home: Vec2) -> Vec2 { home + vec2(1.2, 1.6) }
 
 // The flags are where they were. Each staked plot has the same floor and rice, and so does the
 // ground around it at its own level, and no other floor touches it.
-spec fn spares_stakes(before: Farm, after: Farm) -> Bool {
+pub spec fn spares_stakes(before: Farm, after: Farm) -> Bool {
   (every cell: Cell { after.flags.has(cell) == before.flags.has(cell) }) and every plot: Set<Cell> {
     if any flag in before.flags { before.works.is_stretch(plot, flag) } {
       after.works.is_set_apart(plot) and every cell in plot {
@@ -64,13 +64,40 @@ spec fn spares_stakes(before: Farm, after: Farm) -> Bool {
   }
 }
 
+spec fn is_unchanged(before: Farm, after: Farm) -> Bool {
+  is_undisturbed(before, after) and identical(after.flags, before.flags)
+}
+
+// Nobody has an errand whose chore is off.
+spec fn Village.has_only(self, chores: Chores) -> Bool {
+  every villager in @people { villager.has_only(chores) }
+}
+
 pub fn Village.tick(edit self, edit farm: Farm, is_helping: Bool, chores: Chores = Chores {}) {
   claim is_only_worked(old farm, farm) and spares_rice(old farm, farm)
-  claim spares_stakes(old farm, farm) and keeps_to(chores, old farm, farm)
+  claim spares_stakes(old farm, farm)
+  claim keeps_to(chores, old farm, farm)
+  claim is_helping or is_unchanged(old farm, farm)
+  claim @has_only(chores)
 
   @welcome(farm)
+  arrived = @walk(edit farm, is_helping, chores)
+
+  // Finding the staked cells is too slow to do at every tick.
+  if not arrived.is_empty() { @work(edit farm, chores, arrived) }
+  if is_helping { @look_for_work(farm, chores) }
+}
+
+// Each drops an errand that's no longer allowed, and takes a step. Returns those who have reached
+// their work.
+fn Village.walk(edit self, edit farm: Farm, is_helping: Bool, chores: Chores) -> List<Int> {
+  claim is_only_worked(old farm, farm) and is_unchanged(old farm, farm)
+  claim @has_only(chores) and (is_helping or result.is_empty())
+
   var arrived = List<Int>()
   for number, edit villager in @people {
+    invariant every earlier in 0..number { @people[earlier].has_only(chores) }
+
     if villager.errand is some(errand) and not (is_helping and errand.is_allowed(farm, chores)) {
       villager.stop(edit farm)
     }
@@ -78,14 +105,29 @@ pub fn Village.tick(edit self, edit farm: Farm, is_helping: Bool, chores: Chores
     if villager.walk() and villager.errand is not none { arrived.push(number) }
   }
 
-  // Finding the staked cells is too slow to do at every tick.
-  if not arrived.is_empty() {
-    permit = Permit(farm, chores)
-    for number in arrived { @people[number].work(edit farm, permit) }
-  }
+  arrived
+}
 
-  // They take turns to look for work, each about once a second.
-  if not is_helping or farm.ticks % 8 != 0 { return }
+fn Village.work(edit self, edit farm: Farm, chores: Chores, arrived: [Int]) {
+  proved require @has_only(chores)
+  claim is_only_worked(old farm, farm) and spares_rice(old farm, farm)
+  claim spares_stakes(old farm, farm)
+  claim keeps_to(chores, old farm, farm) and @has_only(chores)
+
+  permit = Permit(farm, chores)
+  for number in arrived {
+    invariant permit.covers(old farm, farm) and @has_only(chores)
+
+    @people[number].work(edit farm, permit)
+  }
+}
+
+// They take turns, each about once a second.
+fn Village.look_for_work(edit self, farm: Farm, chores: Chores) {
+  proved require @has_only(chores)
+  claim @has_only(chores)
+
+  if farm.ticks % 8 != 0 { return }
   turn = farm.ticks / 8 % houses.size
   if @people.get(turn) is some(seeker) and seeker.errand is none {
     @people[turn].errand = @find_errand(farm, chores, seeker.place)
@@ -94,6 +136,8 @@ pub fn Village.tick(edit self, edit farm: Farm, is_helping: Bool, chores: Chores
 
 // New ground is broken only when every field has been seen to, and by one person at a time.
 fn Village.find_errand(self, farm: Farm, chores: Chores, from: Vec2) -> Errand? {
+  claim if result is some(errand) { chores.has(errand.chore) }
+
   permit = Permit(farm, chores)
   waiting = farm.plots.filter_map(plot => {
     if @people.any(other => other.errand is some(errand) and plot.cells.has(errand.site)) {
@@ -109,6 +153,10 @@ fn Village.find_errand(self, farm: Farm, chores: Chores, from: Vec2) -> Errand? 
 }
 
 pub fn Villager.goal(self) -> Vec2 { @errand?.path.first() else doorstep(@home) }
+
+spec fn Villager.has_only(self, chores: Chores) -> Bool {
+  if @errand is some(errand) { chores.has(errand.chore) }
+}
 
 pub fn Villager.is_working(self) -> Bool { @gesture is not none }
 
@@ -127,6 +175,7 @@ fn Villager.walk(edit self) -> Bool {
 
 fn Villager.work(edit self, edit farm: Farm, general: Permit) {
   claim spares_rice(old farm, farm) and general.covers(old farm, farm)
+  claim @errand is none or @errand?.chore == (old @errand)?.chore
 
   if @errand?.must_wait_for_reaping(farm) == true { @stop(edit farm) }
   edit errand = @errand else return

@@ -4,7 +4,8 @@ import ./egrets { Egret }
 import ./farm { Farm, is_one_tick_on, is_only_worked }
 import ./land { keeps_books }
 import ./lattice { Cell }
-import ./village { Village }
+import ./permit { keeps_to }
+import ./village { Village, spares_stakes }
 
 pub data World { farm: Farm, village: Village, birds: List<Egret> }
 
@@ -28,7 +29,10 @@ spec fn growth_at(farm: Farm, cell: Cell) -> Int { farm.crops[cell]?.growth else
 
 pub fn World.tick(edit self, villagers_help: Bool, chores: Chores = Chores {}) {
   claim any ticked: Farm {
-    is_one_tick_on(old @farm, ticked) and is_only_worked(ticked, @farm)
+    is_one_tick_on(old @farm, ticked)
+      and is_only_worked(ticked, @farm)
+      and spares_stakes(ticked, @farm)
+      and keeps_to(chores, ticked, @farm)
   }
 
   claim carries_on(old @farm, @farm)
