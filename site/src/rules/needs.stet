@@ -97,7 +97,7 @@ pub fn condition(farm: Farm, plot: Plot) -> Condition {
     none => cells.sum(cell => Int(farm.land.water[cell])) / cells.size
   }
 
-  misfits = cells.filter(cell => is_misfit(farm, cell))
+  misfits = misfit_cells(farm, plot)
   has_ripe_misfit = misfits.any(cell => farm.crops[cell]?.is_ripe() == true)
   need = if not plot.is_field() {
     Need.mending
@@ -128,6 +128,12 @@ fn youngest_first(farm: Farm, plot: Plot) -> List<Rice> {
   }
 
   plot.cells.keys().filter_map(cell => farm.crops[cell]).sorted_by(rice => rice.growth)
+}
+
+fn misfit_cells(farm: Farm, plot: Plot) -> List<Cell> {
+  claim result.size == count_unsuited(farm, plot)
+
+  plot.cells.keys().filter(cell => is_misfit(farm, cell))
 }
 
 fn is_misfit(farm: Farm, cell: Cell) -> Bool {

@@ -70,7 +70,9 @@ spec fn is_unchanged(before: Farm, after: Farm) -> Bool {
 
 // Nobody has an errand whose chore is off.
 spec fn Village.has_only(self, chores: Chores) -> Bool {
-  every villager in @people { villager.has_only(chores) }
+  every villager in @people {
+    if villager.errand is some(errand) { chores.has(errand.chore) }
+  }
 }
 
 pub fn Village.tick(edit self, edit farm: Farm, is_helping: Bool, chores: Chores = Chores {}) {
@@ -96,8 +98,6 @@ fn Village.walk(edit self, edit farm: Farm, is_helping: Bool, chores: Chores) ->
 
   var arrived = List<Int>()
   for number, edit villager in @people {
-    invariant every earlier in 0..number { @people[earlier].has_only(chores) }
-
     if villager.errand is some(errand) and not (is_helping and errand.is_allowed(farm, chores)) {
       villager.stop(edit farm)
     }
@@ -153,10 +153,6 @@ fn Village.find_errand(self, farm: Farm, chores: Chores, from: Vec2) -> Errand? 
 }
 
 pub fn Villager.goal(self) -> Vec2 { @errand?.path.first() else doorstep(@home) }
-
-spec fn Villager.has_only(self, chores: Chores) -> Bool {
-  if @errand is some(errand) { chores.has(errand.chore) }
-}
 
 pub fn Villager.is_working(self) -> Bool { @gesture is not none }
 
