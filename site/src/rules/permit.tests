@@ -17,13 +17,13 @@ test "reaping the field below takes nothing from a staked one, which the player 
   set_time_limit(5m)
   var farm = Farm()
   (upper, lower) = (terrace(edit farm, 7), terrace(edit farm, 6))
-  for (sill, seconds) in [(works.Sill.shallow, 20), (:shallow, 26), (:deep, 60), (:drain, 45)] {
+  for field in [upper, lower] { set_sill(edit farm, field, :shallow) }
+  run(edit farm, 20)
+  plant(edit farm, upper, 108)
+  plant(edit farm, lower, 97)
+  for (sill, seconds) in [(works.Sill.shallow, 26), (:deep, 60), (:drain, 45)] {
     for field in [upper, lower] { set_sill(edit farm, field, sill) }
     run(edit farm, seconds)
-    if seconds == 20 {
-      plant(edit farm, upper, 108)
-      plant(edit farm, lower, 97)
-    }
   }
 
   expect farm.crops.count(crop => crop?.is_ripe() == true) == 108 + 97
