@@ -116,6 +116,7 @@ fn Village.work(edit self, edit farm: Farm, chores: Chores, arrived: [Int]) {
 
   permit = Permit(farm, chores)
   for number in arrived {
+    invariant is_only_worked(old farm, farm) and spares_rice(old farm, farm)
     invariant permit.covers(old farm, farm) and @has_only(chores)
 
     @people[number].work(edit farm, permit)
