@@ -62,6 +62,14 @@ pub fn ripen(edit farm: Farm, field: Cell) {
   run(edit farm, 40)
 }
 
+// All 108 of its plants are ripe, and it's drained.
+pub fn ripe_field(edit farm: Farm) -> Cell {
+  field = flooded_field(edit farm)
+  plant(edit farm, field, 108)
+  ripen(edit farm, field)
+  field
+}
+
 pub fn tap(edit farm: Farm, tool: Tool, at: Vec2) -> Snag? {
   Gesture(edit farm, tool, at).finish(edit farm)
 }

@@ -5,11 +5,16 @@ import ./farm { Farm }
 import ./lattice { Cell, neighbors }
 import ./works { Role, Works, floor_height }
 
-// Nothing may be changed in a cell that's `barred`.
-pub data Permit { chores: Chores = Chores {}, barred: Set<Cell> = Set() }
+// Nothing may be changed in a cell that's `barred`. Without `can_clear_fields`, Reap takes only
+// what's in its circle.
+pub data Permit {
+  chores: Chores = Chores {},
+  barred: Set<Cell> = Set(),
+  can_clear_fields: Bool = false,
+}
 
 // This is the player's.
-pub const anything = Permit {}
+pub const anything = Permit { can_clear_fields: true }
 
 pub spec fn is_untouched(before: Farm, after: Farm, cell: Cell) -> Bool {
   after.works.roles[cell] == before.works.roles[cell]

@@ -5,6 +5,7 @@ import ./fields
 import ./hill
 import ./hoe { Stroke }
 import ./lattice { Cell }
+import ./needs
 import ./notches
 import ./permit { Permit, anything }
 import ./works { Role, Sill, is_workable }
@@ -82,6 +83,7 @@ pub fn Gesture.new(edit farm: Farm, tool: Tool, at: Vec2, permit: Permit = anyth
   gesture.has_worked = match tool {
     :notch(sill) => notch(edit farm, sill, at, permit)
     :stake => farm.toggle_stake(start)
+    :reap => press_reap(edit farm, at, permit)
     else => gesture.work(edit farm, permit)
   }
 
@@ -151,7 +153,7 @@ fn Gesture.work(edit self, edit farm: Farm, permit: Permit) -> Bool {
     :hoe => @stroke.carve(edit farm, @at, permit: permit)
     :notch(_) | :stake => false
     :plant => plant(edit farm, @at, permit)
-    :reap => lattice.within(crop_radius, @at).count(cell => permit.reap(edit farm, cell)) > 0
+    :reap => reap(edit farm, lattice.within(crop_radius, @at), permit)
     :bank if @is_mending => @mend(edit farm, permit)
     :bank => @make_all(edit farm, [lattice.nearest(@at)], :bank, permit)
     :ditch => {
@@ -183,6 +185,23 @@ fn plant(edit farm: Farm, at: Vec2, permit: Permit) -> Bool {
   plot = farm.plot_at(under_hand) else return false
   reached = lattice.within(crop_radius, at).filter(cell => plot.cells.has(cell))
   reached.count(cell => permit.plant(edit farm, cell)) > 0
+}
+
+// The card is read before anything is taken, since reaping the circle could change what it says.
+fn press_reap(edit farm: Farm, at: Vec2, permit: Permit) -> Bool {
+  field = if permit.can_clear_fields { ready_floor(farm, lattice.nearest(at)) } else { [] }
+  reap(edit farm, lattice.within(crop_radius, at) + field, permit)
+}
+
+// The floor of this cell's field if its card says that it's ready to reap, and otherwise nothing.
+// Like the card, it goes by the last survey.
+fn ready_floor(farm: Farm, cell: Cell) -> List<Cell> {
+  plot = farm.plot_at(cell) else return []
+  if needs.condition(farm, plot).need is :reaping { plot.cells.keys() } else { [] }
+}
+
+fn reap(edit farm: Farm, cells: [Cell], permit: Permit) -> Bool {
+  cells.count(cell => permit.reap(edit farm, cell)) > 0
 }
 
 fn Gesture.mend(edit self, edit farm: Farm, permit: Permit) -> Bool {
