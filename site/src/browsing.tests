@@ -32,16 +32,17 @@ pub fn open_game_at(second: Size) -> BrowserTab {
   open_saved_game(json.encode(Farm(start_second: second).snapshot()))
 }
 
-pub fn open_saved_game(saved: Str) -> BrowserTab {
+pub fn open_saved_game(saved: Str, has_touch_screen: Bool = false) -> BrowserTab {
   tab = open_blank_tab()
+  if has_touch_screen { tab.add_touch_screen() }
   tab.store(:local, "terraces", saved)
   visit_game(tab)
   tab
 }
 
-pub fn open_paused(farm: Farm, chores: Chores = Chores {}) -> BrowserTab {
+pub fn open_paused(farm: Farm, chores: Chores = Chores {}, has_touch_screen: Bool = false) -> BrowserTab {
   saved = SavedGame { hill: Flat(farm.snapshot()), switches: Switches { pace: :paused, chores } }
-  tab = open_saved_game(json.encode(saved))
+  tab = open_saved_game(json.encode(saved), has_touch_screen: has_touch_screen)
   wait(200ms)
   tab
 }

@@ -32,6 +32,10 @@ pub view Help() {
         "Seedlings want a shallow notch, growing rice a deep one, and ripening rice a drain. At the wrong depth rice stops and weakens, and after three minutes of that it dies. A badge shows what each field needs, and Look hides the badges."
       </p>
       <p>
+        <b>"Reap. "</b>
+        "When a field's card says “It's ready to reap.”, one tap of Reap inside it brings in all of its ripe rice. Anywhere else, drag over golden rice to take what's in the circle."
+      </p>
+      <p>
         <b>"Weather storms. "</b>
         "A field that overflows in the rain cuts through its own bank, and grows nothing until it's mended. The silt that it catches makes the next crop heavier."
       </p>

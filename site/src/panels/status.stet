@@ -39,6 +39,6 @@ table teach(lesson: Lesson) -> Str {
   :wait   => "Seedlings like it shallow. While they root, level another field below the notch."
   :deepen => "Growing rice wants more water. Its field needs a Deep notch."
   :drain  => "Rice ripens on drained ground. Its field needs a Drain notch."
-  :reap   => "It's golden. Choose Reap, and drag over it."
+  :reap   => "It's golden. Choose Reap, and tap it."
   :spread => "Now spread across the hill. Tap a bank with a notch to feed the field below it."
 }

@@ -9,7 +9,7 @@ pub table Choice | tool: Tool?          | label: Str      | shortcut: Str | tip:
   deep           | Tool.notch(:deep)    | "Deep notch"    | "3"           | "Holds 13 cm, for growing rice"
   drain          | Tool.notch(:drain)   | "Drain notch"   | "4"           | "Lets it all out, for ripening rice"
   plant          | Tool.plant           | "Plant"         | "5"           | "Drag over a flooded field"
-  reap           | Tool.reap            | "Reap"          | "6"           | "Drag over golden rice"
+  reap           | Tool.reap            | "Reap"          | "6"           | "Tap a ripe field, or drag over golden rice"
   bank           | Tool.bank            | "Bank"          | "7"           | "Mend a bank, close a notch or split a field"
   ditch          | Tool.ditch           | "Ditch"         | "8"           | "Drag from the water to where it should go"
   unmake         | Tool.unmake          | "Unmake"        | "9"           | "Put the slope back as it was"

@@ -1,12 +1,13 @@
 import shading { vec2 }
-import test_tabs { css, wait }
+import test_tabs { BrowserTab, css, wait }
 import ../browsing {
-  color, is_green, look, open_game, open_paused, pixel_of, saved_farm, shows_flag, use,
+  color, is_green, look, open_game, open_paused, pixel_of, point_at_cell, reload_game, saved_farm,
+  shows_flag, use,
 }
 import ../draw/picture
 import ../panels/toolbar { Choice }
 import ../rules/farm { Farm }
-import ../rules/helpers { terrace }
+import ../rules/helpers { ripe_field, terrace }
 import ../rules/lattice
 
 with test_tabs
@@ -89,4 +90,66 @@ test "Stake sets a flag that shows under Look and at night, pulls it, and says w
   expect tab.has_text(css(".toast"), "Tap inside a field to stake it.")
   tab.hide()
   expect saved_farm(tab).snapshot() == farm.snapshot()
+}
+
+fn harvest(tab: BrowserTab) -> Text { tab.texts(css(".tally li"))[2] }
+
+fn expect_all_reaped(tab: BrowserTab) {
+  wait(300ms)
+  expect harvest(tab) == "69 kg of rice" and tab.is_visible("It's ready to plant.")
+  expect not tab.is_visible(css(".toast"))
+  reload_game(tab)
+  expect harvest(tab) == "69 kg of rice"
+}
+
+test "one press of Space reaps a ripe field while the game is paused" {
+  set_time_limit(20m)
+  var farm = Farm()
+  _ = ripe_field(edit farm)
+  tab = open_paused(farm)
+  for key in ["tab", "6"] { tab.press(key) }
+  for _ in 0..40 {
+    if tab.is_visible("It's ready to reap.") { break }
+    tab.press("up")
+    wait(300ms)
+  }
+
+  expect tab.is_visible("It's ready to reap.") and harvest(tab) == "0 kg of rice"
+  tab.press("space")
+  expect_all_reaped(tab)
+}
+
+test "one tap of a finger reaps a ripe field on a phone" {
+  set_time_limit(20m)
+  var farm = Farm()
+  _ = ripe_field(edit farm)
+  tab = open_paused(farm, has_touch_screen: true)
+  tab.resize(390, 780)
+  tab.tap("Reap")
+  camera = Viewpoint().camera(390.0 / 780.0)
+  pixel = (picture.foot(farm.land, vec2(52, 15.6)) - camera.top_left) * (780 / camera.size.y)
+  tab.finger_down(css("body"), F64(pixel.x), F64(pixel.y))
+  tab.finger_up()
+  expect_all_reaped(tab)
+}
+
+test "the page says to tap a ripe field, a click reaps it at any pace, and a second says why not" {
+  set_time_limit(20m)
+  var farm = Farm()
+  field = ripe_field(edit farm)
+  tab = open_paused(farm)
+  tab.click(each("Pause", "Play", "Fast"))
+  point_at_cell(tab, farm, field)
+  expect tab.is_visible("It's golden. Choose Reap, and tap it.")
+  expect tab.attribute("Reap", "data-tip") == "Tap a ripe field, or drag over golden rice"
+
+  (x, y) = pixel_of(picture.foot(farm.land, vec2(46, 14)))
+  use(tab, "Reap", x, y)
+  expect harvest(tab) == "69 kg of rice" and not tab.is_visible(css(".toast"))
+  use(tab, "Reap", x, y)
+  expect harvest(tab) == "69 kg of rice"
+  expect tab.has_text(css(".toast"), "There's no ripe rice here.")
+
+  tab.click("How to play")
+  expect tab.has_text(css(".help"), "one tap of Reap")
 }
