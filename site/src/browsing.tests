@@ -40,7 +40,11 @@ pub fn open_saved_game(saved: Str, has_touch_screen: Bool = false) -> BrowserTab
   tab
 }
 
-pub fn open_paused(farm: Farm, chores: Chores = Chores {}, has_touch_screen: Bool = false) -> BrowserTab {
+pub fn open_paused(
+  farm: Farm,
+  chores: Chores = Chores {},
+  has_touch_screen: Bool = false,
+) -> BrowserTab {
   saved = SavedGame { hill: Flat(farm.snapshot()), switches: Switches { pace: :paused, chores } }
   tab = open_saved_game(json.encode(saved), has_touch_screen: has_touch_screen)
   wait(200ms)

@@ -68,6 +68,7 @@ pub spec fn Permit.bars_stakes(self, works: Works, flags: Set<Cell>) -> Bool {
 // The villagers' permit, which bars every staked plot.
 pub fn Permit.new(farm: Farm, chores: Chores) -> Permit {
   claim result.chores == chores and result.bars_stakes(farm.works, farm.flags)
+  claim not result.can_clear_fields
 
   var permit = Permit { chores }
   permit.bar(farm.works, staked_floor(farm))
@@ -80,6 +81,7 @@ pub fn Permit.new(farm: Farm, chores: Chores) -> Permit {
 pub fn Permit.for_chore(self, farm: Farm, chore: Chore, site: Cell? = none) -> Permit {
   claim every other: Chore { @chores.has(other) or not result.chores.has(other) }
   claim every cell in @barred { result.barred.has(cell) }
+  claim result.can_clear_fields == @can_clear_fields
 
   var narrower = copy self
   if chore is :mend and not @chores.set_notches { narrower.chores.carve = false }
@@ -109,6 +111,7 @@ fn staked_floor(farm: Farm) -> Set<Cell> {
 // flank it and to take its water, so that's barred too.
 fn Permit.bar(edit self, works: Works, floor: Set<Cell>) {
   claim @bars_plot(floor) and @chores == old @chores
+  claim @can_clear_fields == old @can_clear_fields
   claim every cell in old @barred { @barred.has(cell) }
 
   for cell in floor {

@@ -82,6 +82,9 @@ pub fn Village.tick(edit self, edit farm: Farm, is_helping: Bool, chores: Chores
   claim is_helping or is_unchanged(old farm, farm)
   claim @has_only(chores)
 
+  // They reap by the circle alone.
+  claim before Gesture.new(_, _, _, given) { not given.can_clear_fields }
+
   @welcome(farm)
   arrived = @walk(edit farm, is_helping, chores)
 
@@ -171,6 +174,7 @@ fn Villager.walk(edit self) -> Bool {
 }
 
 fn Villager.work(edit self, edit farm: Farm, general: Permit) {
+  claim is_only_worked(old farm, farm)
   claim spares_rice(old farm, farm) and general.covers(old farm, farm)
   claim @errand is none or @errand?.chore == (old @errand)?.chore
 
@@ -191,6 +195,7 @@ fn Villager.work(edit self, edit farm: Farm, general: Permit) {
 
 // The player may have seen to the gap while the villager was on the way.
 fn mend(edit farm: Farm, at: Vec2, permit: Permit) {
+  claim is_only_worked(old farm, farm)
   claim spares_rice(old farm, farm) and permit.covers(old farm, farm)
 
   if not fields.is_gap(farm.land, farm.works, lattice.nearest(at)) { return }
@@ -198,6 +203,8 @@ fn mend(edit farm: Farm, at: Vec2, permit: Permit) {
 }
 
 fn Villager.stop(edit self, edit farm: Farm) {
+  claim is_only_worked(old farm, farm) and is_unchanged(old farm, farm) and @errand is none
+
   @errand = none
   if @gesture.take() is some(gesture) { _ = gesture.finish(edit farm) }
 }
