@@ -3,8 +3,10 @@ import shading { Vec2, vec2 }
 import ./chores { Chores }
 import ./farm { Farm }
 import ./helpers {
-  flooded_field, plant, plants, plot_at, ripe_field, ripen, run, set_sill, stroke, tap, terrace,
+  flooded_field, help, help_until_partway, plant, plants, plot_at, ripe_field, ripen, run, set_sill,
+  stroke, tap, terrace,
 }
+import ./hill
 import ./lattice { Cell }
 import ./needs { Need }
 import ./notches
@@ -12,6 +14,7 @@ import ./permit { Permit }
 import ./rice { Rice }
 import ./tools { Gesture }
 import ./works { Sill }
+import ./world { World }
 
 const middle: Vec2 = vec2(52, 15.6)
 const left_end: Vec2 = vec2(46, 14)
@@ -157,4 +160,22 @@ test "a villager's press in a ready field takes only the circle, even with nothi
   _ = ripe_field(edit farm)
   _ = Gesture(edit farm, :reap, middle, permit: Permit(farm, Chores {}))
   expect standing(farm) == 108 - 33
+}
+
+test "a tap in a field that a villager is reaping brings in the rest, and nothing counts twice" {
+  set_time_limit(120s)
+  var farm = Farm()
+  _ = ripe_field(edit farm)
+  var world = World(farm)
+  only_reaping = Chores { carve: false, mend: false, set_notches: false, plant: false }
+  help_until_partway(edit world, only_reaping, :reap)
+  expect 0 < standing(world.farm) < 108
+
+  // The rice may have weakened or gained silt while the villager walked.
+  var one_by_one = copy world.farm
+  for cell in hill.cells { one_by_one.reap(cell) }
+  expect tap(edit world.farm, :reap, middle) is none and standing(world.farm) == 0
+  help(edit world, only_reaping, 10)
+  expect world.farm.harvested_grams == one_by_one.harvested_grams
+  expect world.village.people.all(one => one.errand is none)
 }
