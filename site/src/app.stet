@@ -13,8 +13,8 @@ import ./play/controls
 import ./play/saving
 import ./play/session
 
-// The hill is cleared only when the player has said yes.
-claim before session.start_over() { dialog.confirm returned true }
+// The hill is cleared only by the code that has just heard the player say yes.
+claim before session.clear_hill(_) { dialog.confirm returned true }
 
 view Page() {
   <main class="dark" on.keydown={commands.hear(event)}>

@@ -113,12 +113,13 @@ fn next_frame_or_leaving() -> F64? {
   )
 }
 
-fn advance(edit game: Game, seconds: F64) {
-  if replace(edit @is_starting_over, false) {
-    game = Game(Farm())
-    saving.save(game.world.farm, @switches)
-  }
+pub fn clear_hill(edit game: Game) {
+  game = Game(Farm())
+  saving.save(game.world.farm, @switches)
+}
 
+fn advance(edit game: Game, seconds: F64) {
+  if replace(edit @is_starting_over, false) { clear_hill(edit game) }
   for input in controls.take_inputs() {
     if game.obey(input) is some(snag) { toasts.show(explain(snag)) }
   }
