@@ -14,7 +14,7 @@ import ./play/saving
 import ./play/session
 
 // The hill is cleared only by the code that has just heard the player say yes.
-claim before session.clear_hill(_) { dialog.confirm returned true }
+claim before session.clear_hill() { dialog.confirm returned true }
 
 view Page() {
   <main class="dark" on.keydown={commands.hear(event)}>

@@ -54,7 +54,7 @@ pub view Help() {
         <button
           on.click={
             @is_open = false
-            start_over()
+            session.ask_to_start_over()
           }
         >
           "Start over"
@@ -63,16 +63,4 @@ pub view Help() {
       </footer>
     </dialog.Dialog>
   }
-}
-
-action start_over() {
-  skip if running
-
-  is_sure = await dialog.confirm(
-    "Start over with a bare hill?",
-    detail: "Your terraces and your harvest will be lost.",
-    accept: "Clear the hill",
-    is_destructive: true,
-  )
-  if is_sure { session.start_over() }
 }

@@ -2,6 +2,7 @@
 import browser
 import gpu
 import graphics
+import widgets/dialog
 import widgets/toasts
 import ../draw/scene { Scene }
 import ../rules/chores { Chore }
@@ -19,10 +20,10 @@ const save_interval_ms = 10_000.0
 pub var has_gpu: Bool? = none
 pub var report: Report? = none
 pub var switches = Switches {}
-var is_starting_over = false
+var wants_to_start_over = false
 var wants_hill_back = false
 
-pub fn start_over() { @is_starting_over = true }
+pub fn ask_to_start_over() { @wants_to_start_over = true }
 pub fn play_here() { @wants_hill_back = true }
 pub fn set_pace(chosen: Pace) { @switches.pace = chosen }
 pub fn set_villagers_help(is_on: Bool) { @switches.villagers_help = is_on }
@@ -52,15 +53,52 @@ pub fn play(canvas: HTMLCanvasElement) {
   }
 }
 
-// Plays until another tab takes the hill. The game keeps nothing on the GPU, so it only waits while
-// that's gone.
+// Plays until another tab takes the hill. Start over's question is part of the turn, and so closes
+// when that ends.
 fn play_turn(canvas: HTMLCanvasElement) {
   // A tab that's opened in the background takes nothing until it's shown.
-  var last_frame = await Window.next_frame()
-  (farm, as_left) = saving.take_hill()
-  var game = Game(farm), scene = Scene()
+  first_frame = await Window.next_frame()
+  (saved, as_left) = saving.take_hill()
   @switches = as_left
   @wants_hill_back = false
+  @wants_to_start_over = false
+  var farm = saved
+  loop {
+    cleared: Farm? = await race(
+      () => {
+        await play_frames(canvas, farm, first_frame)
+        none
+      },
+      () => some(await start_over_when_confirmed()),
+    )
+    farm = cleared else return
+  }
+}
+
+fn start_over_when_confirmed() -> Farm {
+  loop {
+    await until @wants_to_start_over
+    @wants_to_start_over = false
+    is_sure = await dialog.confirm(
+      "Start over with a bare hill?",
+      detail: "Your terraces and your harvest will be lost.",
+      accept: "Clear the hill",
+      is_destructive: true,
+    )
+    if is_sure { return clear_hill() }
+  }
+}
+
+pub fn clear_hill() -> Farm {
+  bare = Farm()
+  saving.save(bare, @switches)
+  bare
+}
+
+// The game keeps nothing on the GPU, so it only waits while that's gone.
+fn play_frames(canvas: HTMLCanvasElement, farm: Farm, first_frame: F64) {
+  var game = Game(farm), scene = Scene(), last_frame = first_frame
+  @report = game.report(controls.pointer)
   var next_report = 0.0
   var next_save = last_frame + save_interval_ms
   while not saving.is_elsewhere {
@@ -113,13 +151,7 @@ fn next_frame_or_leaving() -> F64? {
   )
 }
 
-pub fn clear_hill(edit game: Game) {
-  game = Game(Farm())
-  saving.save(game.world.farm, @switches)
-}
-
 fn advance(edit game: Game, seconds: F64) {
-  if replace(edit @is_starting_over, false) { clear_hill(edit game) }
   for input in controls.take_inputs() {
     if game.obey(input) is some(snag) { toasts.show(explain(snag)) }
   }

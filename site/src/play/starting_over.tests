@@ -31,6 +31,9 @@ test "the question closes when another tab takes the hill, and Play here has tha
   expect first.is_visible("3 fields") and saved_farm(first).plots.size == 3
 
   ask(first)
+  first.click("Cancel")
+  expect first.is_visible("3 fields")
+  ask(first)
   first.click("Clear the hill")
   expect first.is_visible("0 fields") and saved_farm(first).plots.is_empty()
 }
