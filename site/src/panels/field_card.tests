@@ -7,7 +7,8 @@ import ../draw/marks
 import ../rules/chores { Chore, Chores }
 import ../rules/farm { Farm }
 import ../rules/helpers {
-  flooded_field, help, plant, plot_at, ripen, run, set_sill, stroke, tap, terrace,
+  cut_shared_notch, flooded_field, help, plant, plot_at, ripen, run, set_sill, split_terrace,
+  stroke, tap, terrace,
 }
 import ../rules/lattice { Cell }
 import ../rules/needs { Need }
@@ -152,6 +153,21 @@ test "the card, the lesson and a tap all say that a field has nowhere to spill" 
   expect tab.has_text(css(".toast"), nowhere)
   tab.hide()
   expect saved_farm(tab).snapshot() == farm.snapshot()
+}
+
+test "two halves with only a notch between them need a notch, and a tap in one drains both" {
+  var farm = Farm()
+  (left, right) = split_terrace(edit farm)
+  shared = cut_shared_notch(edit farm)
+  run(edit farm, 20)
+  expect [left, right].map(half => plot_at(farm, half).cells.size) == [53, 51]
+  for half in [left, right] { expect card(farm, half) == "It needs a notch." }
+
+  expect tap(edit farm, :notch(:shallow), vec2(58, 13)) is none
+  expect notches.outlets(farm, plot_at(farm, right)).size == 2
+  expect notches.outlets(farm, plot_at(farm, left)) == [shared]
+  run(edit farm, 20)
+  for half in [left, right] { expect card(farm, half) == "It's ready to plant." }
 }
 
 // The corner of a square badge is white, and a round one doesn't reach that far.

@@ -80,6 +80,21 @@ pub fn stroke(edit farm: Farm, tool: Tool, from: Vec2, to: Vec2) {
   _ = gesture.finish(edit farm)
 }
 
+// Splits the field on tier 7 into 53 m² and 51 m², and returns a cell of each.
+pub fn split_terrace(edit farm: Farm) -> (Cell, Cell) {
+  _ = terrace(edit farm, 7)
+  stroke(edit farm, :bank, vec2(50, 11), vec2(54, 18))
+  (lattice.nearest(vec2(46, 14)), lattice.nearest(vec2(58, 13)))
+}
+
+// Cuts a shallow notch between those two halves.
+pub fn cut_shared_notch(edit farm: Farm) -> Cell {
+  before = copy farm.works
+  expect tap(edit farm, :notch(:shallow), vec2(51.6, 13.8)) is none
+  hill.cells.first_where(cell => farm.works.roles[cell] != before.roles[cell])
+    else panic("no notch was cut")
+}
+
 pub fn plants(farm: Farm, field: Cell) -> List<Rice> {
   plot_at(farm, field).cells.filter_map(cell => farm.crops[cell])
 }
