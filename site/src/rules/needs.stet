@@ -81,6 +81,9 @@ pub fn condition(farm: Farm, plot: Plot) -> Condition {
     result.need is :reaping
   }
 
+  // Nobody is told to raise or lower a notch where the water has no way downhill.
+  claim if result.need is :more_water | :less_water { not notches.is_landlocked(farm, plot) }
+
   // A crop is never left to itself while over a tenth of it is at a wrong depth.
   claim if result.need is :time { count_unsuited(farm, plot) * 10 <= count_plants(farm, plot) }
   claim if result.need is :evening_out {

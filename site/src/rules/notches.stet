@@ -2,6 +2,7 @@
 import shading { Vec2 }
 import ./farm { Farm }
 import ./fields { Plot, lowest_bank }
+import ./hill
 import ./lattice { Cell, neighbors }
 import ./permit { Permit, anything }
 import ./works { Sill, floor_height }
@@ -24,6 +25,28 @@ pub fn rim(farm: Farm, plot: Plot) -> List<Cell> {
 
 pub fn outlets(farm: Farm, plot: Plot) -> List<Cell> {
   rim(farm, plot).filter(cell => farm.works.roles[cell] is :notch(_))
+}
+
+// Water that's at this level could get into the cell, with every sill lowered.
+spec fn admits_water(farm: Farm, cell: Cell, level: Int) -> Bool {
+  farm.land.ground[cell] < level
+    or (floor_height(cell) == level and farm.works.roles[cell] is :floor | :notch(_))
+}
+
+// Such water can't get out of these cells, and none is on a lower tier or off the hill.
+spec fn is_basin(farm: Farm, cells: Set<Cell>, level: Int) -> Bool {
+  every cell in cells {
+    hill.has(cell)
+      and floor_height(cell) >= level
+      and every next in neighbors(cell) { cells.has(next) or not admits_water(farm, next, level) }
+  }
+}
+
+// The plot's water has no way downhill, however the notches are set.
+pub spec fn is_landlocked(farm: Farm, plot: Plot) -> Bool {
+  any basin: Set<Cell> {
+    is_basin(farm, basin, plot.level) and every cell in plot.cells { basin.has(cell) }
+  }
 }
 
 // A notch passes the whole spring only if it has two ways in and two ways out. Its other two sides
