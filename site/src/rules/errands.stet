@@ -1,16 +1,16 @@
-// The work that's waiting on the hill. Each errand is a use of one of the player's own tools.
+// The work that's waiting on the hill. Each errand is done with one of the player's own tools.
 import shading { Vec2, random }
 import ./chores { Chore, Chores }
 import ./farm { Farm, planting_depth }
 import ./fields { Plot }
 import ./hill { mm }
 import ./lattice { Cell, center, neighbors }
-import ./needs
+import ./needs { Condition }
 import ./notches
 import ./permit { Permit, anything }
 import ./rice { Stage }
 import ./tools { Tool }
-import ./works { Sill, is_workable }
+import ./works { Sill, floor_height, is_workable }
 
 // The tool is pressed at the start of the path, and dragged along the rest. `site` is a cell of the
 // plot, so that two people don't go to the same one.
@@ -25,6 +25,30 @@ table sill_for(stage: Stage) -> Sill {
   :seedling => :shallow
   :growing  => :deep
   :ripening => :drain
+}
+
+fn is_bare(condition: Condition) -> Bool { condition.planted * 4 < condition.area }
+
+fn will_plant(condition: Condition, chores: Chores) -> Bool {
+  chores.plant and is_bare(condition) and condition.laggard?.is_ripe() != true
+}
+
+// If nobody is going to plant, the water is for whatever is growing.
+fn stage_to_water(condition: Condition, chores: Chores) -> Stage {
+  if will_plant(condition, chores) { :seedling } else { condition.laggard?.stage() else :seedling }
+}
+
+// The plots on either side of a bank or a notch, at its own level.
+fn plots_beside(farm: Farm, cell: Cell) -> List<Plot> {
+  farm.plots.filter(plot => plot.level == floor_height(cell) and touches(plot, cell))
+}
+
+// The highest sill that's wanted on either side. It doesn't depend on whose errand this is, so
+// nobody undoes another's work. It's none if no plot is left there.
+pub fn sill_at(farm: Farm, cell: Cell, chores: Chores) -> Sill? {
+  plots_beside(farm, cell)
+    .map(plot => sill_for(stage_to_water(needs.condition(farm, plot), chores)))
+    .max_by(sill => sill.height)
 }
 
 // The plot's most pressing work, passing over any that isn't permitted.
@@ -42,10 +66,9 @@ pub fn tending(farm: Farm, plot: Plot, permit: Permit = anything) -> Errand? {
 
   condition = needs.condition(farm, plot)
   is_ripe = condition.laggard?.is_ripe() == true
-  is_bare = condition.planted * 4 < condition.area
   if chores.reap
       and is_ripe
-      and (is_bare or not plot.is_field() or notches.outlets(farm, plot).is_empty()) {
+      and (is_bare(condition) or not plot.is_field() or not notches.has_way_downhill(farm, plot)) {
     // Starting at a plant, it's sure to take some, however scattered they are.
     ripe =
       plot.cells.keys().filter(cell => farm.crops[cell]?.is_ripe() == true).sorted_by(hill.bearing)
@@ -59,14 +82,12 @@ pub fn tending(farm: Farm, plot: Plot, permit: Permit = anything) -> Errand? {
 
   if not plot.is_field() { return none }
 
-  // If nobody is going to plant, the water is for whatever is growing.
-  will_plant = chores.plant and is_bare and not is_ripe
-  stage = if will_plant { Stage.seedling } else { condition.laggard?.stage() else :seedling }
-  if chores.set_notches and notch_to_set(farm, plot, sill_for(stage), permit) is some(cell) {
+  stage = stage_to_water(condition, chores)
+  if chores.set_notches and notch_to_set(farm, plot, permit) is some(cell) {
     return Errand { chore: :set_notches, tool: :notch(sill_for(stage)), path: [center(cell)], site }
   }
 
-  if will_plant and 3 * planting_depth <= condition.depth <= stage.deepest {
+  if will_plant(condition, chores) and 3 * planting_depth <= condition.depth <= stage.deepest {
     return Errand { chore: :plant, tool: :plant, path: path_along(plot.cells.keys(), 10), site }
   }
 
@@ -97,11 +118,12 @@ pub fn Errand.must_wait_for_reaping(self, farm: Farm) -> Bool {
     and needs.condition(farm, plot).need is :reaping
 }
 
-// Where to tap so that the plot spills into every field below it, over sills of this height.
-fn notch_to_set(farm: Farm, plot: Plot, sill: Sill, permit: Permit) -> Cell? {
+// Where to go so that the plot's sills are right, it spills into every field below it, and it has a
+// notch downhill that's all its own.
+fn notch_to_set(farm: Farm, plot: Plot, permit: Permit) -> Cell? {
   outlets = notches.outlets(farm, plot)
   settable = outlets.filter(cell => not permit.bars(cell))
-  if settable.first_where(cell => farm.works.roles[cell] != :notch(sill)) is some(wrong) {
+  if settable.first_where(cell => needs_setting(farm, cell, permit.chores)) is some(wrong) {
     return neighbors(wrong).first_where(cell => plot.cells.has(cell))
   }
 
@@ -113,8 +135,20 @@ fn notch_to_set(farm: Farm, plot: Plot, sill: Sill, permit: Permit) -> Cell? {
     if shared.get(shared.size / 2) is some(site) { return site }
   }
 
-  if settable.is_empty() { sites.get(sites.size / 2) } else { none }
+  downhill = settable.filter(cell => notches.spills_downhill(farm, cell))
+  if downhill.any(cell => not is_shared(farm, cell)) { return none }
+
+  // A shared one is better than none.
+  own_sites = sites.filter(cell => not is_shared(farm, cell))
+  choices = if own_sites.is_empty() and downhill.is_empty() { sites } else { own_sites }
+  choices.get(choices.size / 2)
 }
+
+fn needs_setting(farm: Farm, notch: Cell, chores: Chores) -> Bool {
+  sill_at(farm, notch, chores) is some(sill) and farm.works.roles[notch] != :notch(sill)
+}
+
+fn is_shared(farm: Farm, cell: Cell) -> Bool { plots_beside(farm, cell).size > 1 }
 
 fn touches(plot: Plot, bank: Cell) -> Bool { neighbors(bank).any(cell => plot.cells.has(cell)) }
 

@@ -106,7 +106,7 @@ pub fn condition(farm: Farm, plot: Plot) -> Condition {
     Need.mending
   } else if laggard?.is_ripe() == true {
     Need.reaping
-  } else if notches.outlets(farm, plot).is_empty() {
+  } else if not notches.has_way_downhill(farm, plot) {
     if notches.downhill_sites(farm, plot).is_empty() { Need.widening } else { Need.notching }
   } else {
     need_of_crop(laggard, depth, misfits.size * 10 > crop.size)

@@ -10,6 +10,9 @@ import ./works { Sill, floor_height }
 // The banks and notches that are at the plot's own level, and so are its to change.
 pub fn rim(farm: Farm, plot: Plot) -> List<Cell> {
   claim every cell in result { farm.works.roles[cell] is not :floor }
+  claim every cell in result {
+    floor_height(cell) == plot.level and any inside in plot.cells { neighbors(inside).has(cell) }
+  }
 
   var found = Set<Cell>()
   for cell in plot.cells {
@@ -28,7 +31,7 @@ pub fn outlets(farm: Farm, plot: Plot) -> List<Cell> {
 }
 
 // Water that's at this level could get into the cell, with every sill lowered.
-spec fn admits_water(farm: Farm, cell: Cell, level: Int) -> Bool {
+fn admits_water(farm: Farm, cell: Cell, level: Int) -> Bool {
   farm.land.ground[cell] < level
     or (floor_height(cell) == level and farm.works.roles[cell] is :floor | :notch(_))
 }
@@ -47,6 +50,44 @@ pub spec fn is_landlocked(farm: Farm, plot: Plot) -> Bool {
   any basin: Set<Cell> {
     is_basin(farm, basin, plot.level) and every cell in plot.cells { basin.has(cell) }
   }
+}
+
+// By the plot's own notches, or through its neighbors on that tier.
+pub fn has_way_downhill(farm: Farm, plot: Plot) -> Bool {
+  claim not (result and is_landlocked(farm, plot))
+
+  leads_downhill(farm, outlets(farm, plot), plot.level, true)
+}
+
+// A notch here sends water downhill without passing it through another field.
+pub fn spills_downhill(farm: Farm, notch: Cell) -> Bool {
+  leads_downhill(farm, [notch], floor_height(notch), false)
+}
+
+// Follows the water from these notches until it leaves the tier.
+fn leads_downhill(farm: Farm, starts: [Cell], level: Int, may_cross_floors: Bool) -> Bool {
+  claim every basin: Set<Cell> {
+    if is_basin(farm, basin, level) and (every cell in starts { basin.has(cell) }) { not result }
+  }
+
+  var wet: List<Cell> = starts, seen = Set.of(starts), done = 0
+  while wet.get(done) is some(cell) {
+    invariant every basin: Set<Cell> {
+      if is_basin(farm, basin, level) and (every start in starts { basin.has(start) }) {
+        every one in wet { basin.has(one) }
+      }
+    }
+
+    if not hill.has(cell) or floor_height(cell) < level { return true }
+    done += 1
+    if farm.works.roles[cell] is :floor and not may_cross_floors { continue }
+
+    reached = neighbors(cell).filter(next => not seen.has(next) and admits_water(farm, next, level))
+    seen.extend(reached)
+    wet.extend(reached)
+  }
+
+  false
 }
 
 // A notch passes the whole spring only if it has two ways in and two ways out. Its other two sides
@@ -80,8 +121,8 @@ fn is_open(farm: Farm, bank: Cell, next: Cell) -> Bool {
   is_floor_behind(farm, bank, next) or farm.land.ground[next] < floor_height(bank)
 }
 
-// Sets every notch of the plot. If it has none, one is cut as near to the place as can be. Returns
-// false if there's nowhere for it.
+// Sets every notch of the plot. If its water has no way downhill, one is also cut, as near to the
+// place as can be. Returns false if there's nowhere for it.
 pub fn set_outlets(
   edit farm: Farm,
   plot: Plot,
@@ -92,14 +133,15 @@ pub fn set_outlets(
   claim farm.crops == old farm.crops and permit.covers(old farm, farm)
   claim result or downhill_sites(old farm, plot).is_empty()
 
-  var chosen = outlets(farm, plot)
-  if chosen.is_empty() {
-    site = downhill_sites(farm, plot).min_by(cell => lattice.distance(cell, near)) else return false
+  var chosen = outlets(farm, plot), can_spill = has_way_downhill(farm, plot)
+  if not can_spill
+      and downhill_sites(farm, plot).min_by(cell => lattice.distance(cell, near)) is some(site) {
     chosen.push(site)
+    can_spill = true
   }
 
   for cell in chosen { permit.make(edit farm, cell, :notch(sill)) }
-  true
+  can_spill
 }
 
 // Where a notch would spill to the tier below. A bank that zigzags may have no room for a wide one,
@@ -115,10 +157,10 @@ pub fn downhill_sites(farm: Farm, plot: Plot) -> List<Cell> {
   if wide.is_empty() { banks.filter(cell => can_cut_narrowly(farm, cell)) } else { wide }
 }
 
-// It has a way out, and takes no flank from another notch.
+// It has a way downhill, and takes no flank from another notch.
 fn can_cut_narrowly(farm: Farm, bank: Cell) -> Bool {
   around = neighbors(bank)
-  around.any(next => farm.land.ground[next] < floor_height(bank))
-    and around.count(next => farm.land.ground[next] >= floor_height(bank) + lowest_bank) >= 2
+  around.count(next => farm.land.ground[next] >= floor_height(bank) + lowest_bank) >= 2
     and not around.any(next => farm.works.roles[next] is :notch(_))
+    and spills_downhill(farm, bank)
 }

@@ -1,6 +1,8 @@
 import shading { vec2 }
 import ./chores { Chores }
-import ./helpers { cut_shared_notch, help, plot_at, run, split_terrace, stroke, tap }
+import ./helpers {
+  cut_shared_notch, help, plant, plot_at, run, set_sill, sills, split_terrace, stroke, tap, terrace,
+}
 import ./needs
 import ./rice { Stage }
 import ./weather { ticks_per_second }
@@ -8,9 +10,16 @@ import ./world { World }
 
 const no_carving = Chores { carve: false }
 
-fn has_notch_to_lower_tier(farm: Farm, field: Cell) -> Bool {
-  outlets(farm, plot_at(farm, field))
-    .any(notch => neighbors(notch).any(next => floor_height(next) < floor_height(field)))
+fn fields_beside(farm: Farm, cell: Cell) -> List<Plot> {
+  farm.plots.filter(plot => rim(farm, plot).has(cell))
+}
+
+// It has a notch that no other field shares, with ground beside it that's lower than the floor.
+fn has_own_notch(farm: Farm, field: Cell) -> Bool {
+  outlets(farm, plot_at(farm, field)).any(notch => {
+    fields_beside(farm, notch).size == 1
+      and neighbors(notch).any(next => farm.land.ground[next] < floor_height(field))
+  })
 }
 
 test "villagers give each half its own notch, where the two have only one between them" {
@@ -20,7 +29,7 @@ test "villagers give each half its own notch, where the two have only one betwee
   _ = cut_shared_notch(edit farm)
   var world = World(farm)
   help(edit world, no_carving, 240)
-  expect has_notch_to_lower_tier(world.farm, left) and has_notch_to_lower_tier(world.farm, right)
+  expect has_own_notch(world.farm, left) and has_own_notch(world.farm, right)
   expect world.farm.harvested_grams >= 100_000
 }
 
@@ -43,16 +52,70 @@ test "villagers don't fight over the notch between two crops of different ages" 
   expect resets <= 12 and world.farm.harvested_grams >= 100_000
 }
 
+test "a shared notch is kept at the higher height, whichever half wants it" {
+  set_time_limit(2m)
+  var farm = Farm()
+  (left, right) = split_terrace(edit farm)
+  shared = cut_shared_notch(edit farm)
+  set_sill(edit farm, right, :shallow)
+  run(edit farm, 10)
+  (older, empty) = each((left, right), (right, left))
+  plant(edit farm, older, 50)
+  run(edit farm, 26)
+
+  var world = World(farm)
+  help(edit world, Chores { carve: false, plant: false }, 15)
+  expect world.farm.works.roles[shared] == :notch(:deep)
+  expect sills(world.farm, older) == [:notch(:deep), :notch(:deep)]
+  expect sills(world.farm, empty).filter(role => role != :notch(:deep)) == [:notch(:shallow)]
+}
+
+test "a field with no room to spill has its shared notch set by a tap, and drains next door" {
+  var farm = Farm()
+  middle = lattice.center(terrace(edit farm, 5))
+  stroke(edit farm, :bank, middle - vec2(14, 0), middle + vec2(14, 0))
+  back = farm.plots.first_where(plot => downhill_sites(farm, plot).is_empty())
+    else panic("the back has no lower ground")
+  shared = rim(farm, back).first_where(cell => can_cut(farm, cell)) else panic("there's room")
+  farm.make(shared, :notch(:deep))
+  expect needs.condition(farm, back).need is :widening
+  expect tap(edit farm, :notch(:shallow), lattice.center(back.first_cell)) == :nowhere_to_spill
+  expect sills(farm, back.first_cell) == [:notch(:shallow)]
+
+  for plot in fields_beside(farm, shared) { set_sill(edit farm, plot.first_cell, :shallow) }
+  expect needs.condition(farm, back).need is :flooding
+}
+
+test "a notch into a closed hollow is no way downhill, and a tap sets it and cuts another" {
+  var farm = Farm()
+  field = terrace(edit farm, 7)
+  hollow = plot_at(farm, field).cells
+      .keys()
+      .filter(cell => neighbors(cell).all(next => farm.works.roles[next] is :floor))
+      .min_by(cell => hill.heights[cell])
+    else panic("it has a middle")
+  notch = neighbors(hollow)[4]
+  farm.make(hollow, :wild)
+  expect farm.dig(hollow, 0)
+  for cell in neighbors(hollow) {
+    farm.make(cell, if cell == notch { :notch(:deep) } else { :bank })
+  }
+
+  farm.survey()
+  plot = farm.plots[0]
+  expect farm.land.ground[hollow] < plot.level
+  expect needs.condition(farm, plot).need is :notching
+
+  expect tap(edit farm, :notch(:drain), lattice.center(plot.first_cell)) is none
+  expect sills(farm, plot.first_cell) == [:notch(:drain), :notch(:drain)]
+}
+
 // The halves are split again at `x`. Each number in `cuts` picks a bank to notch, mostly between
 // two fields, and each in `sown` picks a field to plant.
 type Across = Int where 44 <= it <= 60
 type Layout { x: Across, cuts: [(u8, Sill); 3], sown: [u8; 2] }
 
-fn fields_beside(farm: Farm, cell: Cell) -> List<Plot> {
-  farm.plots.filter(plot => rim(farm, plot).has(cell))
-}
-
-fn Layout.farm(self) -> Farm {
+fn Layout.notched(self) -> Farm {
   var farm = Farm()
   _ = split_terrace(edit farm)
   stroke(edit farm, :bank, vec2(F32(@x) - 2, 10.5), vec2(F32(@x) + 2, 17.5))
@@ -64,6 +127,27 @@ fn Layout.farm(self) -> Farm {
     _ = tap(edit farm, :notch(sill), lattice.center(banks[Int(number) % banks.size]))
   }
 
+  farm
+}
+
+test "however fields share notches, a tap sets them all, and cuts one just where the card asks" (
+  layout: Layout,
+  sill: Sill,
+) {
+  farm = layout.notched()
+  for plot in farm.plots {
+    var tapped = copy farm
+    snag = tap(edit tapped, :notch(sill), lattice.center(plot.first_cell))
+    need = needs.condition(farm, plot).need
+    count = outlets(farm, plot).size + if need is :notching { 1 } else { 0 }
+    expect sills(tapped, plot.first_cell) == List.filled(count, :notch(sill))
+    expect (snag == :nowhere_to_spill) == (need is :widening)
+    expect needs.condition(tapped, plot).need is not :notching
+  }
+}
+
+fn Layout.planted(self) -> Farm {
+  var farm = @notched()
   run(edit farm, 6)
   for number in @sown {
     for cell in copy farm.plots[Int(number) % farm.plots.size].cells { farm.plant(cell) }
@@ -85,7 +169,7 @@ test "however fields share notches, villagers set each just once for the same cr
   layout: Layout,
 ) {
   set_time_limit(5m)
-  var world = World(layout.farm())
+  var world = World(layout.planted())
   var set_for = Map<Cell, List<(Stage?, Bool)>>()
   banks = Set.of(world.farm.plots.flat_map(plot => rim(world.farm, plot))).keys()
   for _ in 0..50 * ticks_per_second {
@@ -101,6 +185,6 @@ test "however fields share notches, villagers set each just once for the same cr
 
   for plot in world.farm.plots {
     has_room = downhill_sites(world.farm, plot).any(site => can_cut(world.farm, site))
-    expect not has_room or has_notch_to_lower_tier(world.farm, plot.first_cell)
+    expect not has_room or has_own_notch(world.farm, plot.first_cell)
   }
 }

@@ -6,6 +6,7 @@ import ./farm { Farm, is_only_worked, spares_rice }
 import ./fields
 import ./hill
 import ./lattice { Cell, neighbors }
+import ./notches
 import ./permit { Permit, is_untouched, keeps_to }
 import ./tools { Gesture, is_undisturbed }
 import ./weather { ticks_per_second }
@@ -185,6 +186,8 @@ fn Villager.work(edit self, edit farm: Farm, general: Permit) {
     gesture.drag(edit farm, @place, permit: permit)
   } else if errand.tool is :bank {
     mend(edit farm, @place, permit)
+  } else if errand.tool is :notch(_) {
+    set_notches(edit farm, errand.site, lattice.nearest(@place), permit)
   } else {
     @gesture = Gesture(edit farm, errand.tool, @place, permit: permit)
   }
@@ -200,6 +203,30 @@ fn mend(edit farm: Farm, at: Vec2, permit: Permit) {
 
   if not fields.is_gap(farm.land, farm.works, lattice.nearest(at)) { return }
   _ = Gesture(edit farm, :bank, at, permit: permit).finish(edit farm, permit: permit)
+}
+
+// In the plot this sets all of its notches, and on its bank it cuts one. Each height is chosen only
+// now, since the crops may have changed while the villager was on the way.
+fn set_notches(edit farm: Farm, site: Cell, here: Cell, permit: Permit) {
+  claim is_only_worked(old farm, farm)
+  claim spares_rice(old farm, farm) and permit.covers(old farm, farm)
+
+  plot = farm.plot_at(site) else return
+  cells = if plot.cells.has(here) {
+    notches.outlets(farm, plot)
+  } else {
+    notches.downhill_sites(farm, plot).filter(cell => cell == here)
+  }
+
+  for cell in cells {
+    invariant is_only_worked(old farm, farm) and farm.crops == old farm.crops
+    invariant permit.covers(old farm, farm)
+
+    sill = errands.sill_at(farm, cell, permit.chores) else continue
+    permit.make(edit farm, cell, :notch(sill))
+  }
+
+  farm.survey()
 }
 
 fn Villager.stop(edit self, edit farm: Farm) {

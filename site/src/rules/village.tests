@@ -46,12 +46,12 @@ test "left to themselves, they terrace the hill and reap enough to bring a neigh
   expect farm.harvested_grams > 100_000 and village.people.size > 2
 }
 
-test "on a bare hill with all chores on, they reap 900,311 g in five minutes" {
+test "on a bare hill with all chores on, they reap 900,313 g in five minutes" {
   set_time_limit(6m)
   var farm = Farm()
   var village = Village(farm)
   work(edit farm, edit village, 300)
-  expect farm.harvested_grams == 900_311
+  expect farm.harvested_grams == 900_313
 }
 
 test "they keep every plot a field while the player wrecks the one that they're carving" {
