@@ -1,4 +1,5 @@
 // Presses that weren't meant for the tool, and so must never change the hill.
+import json
 import shading { vec2 }
 import test_tabs { BrowserTab, css, wait }
 import ../browsing { drag, open_game, open_paused, pixel_of, saved_farm }
@@ -49,4 +50,116 @@ test "a double click on Clear the hill leaves it bare, and the next click hoes" 
   tab.pointer_up()
   wait(300ms)
   expect tab.is_visible("1 field")
+}
+
+type Device = mouse | finger | keys
+
+// The keys press in the middle of the window.
+fn Device.press(self, tab: BrowserTab, x: F64) {
+  match self {
+    :mouse => {
+      tab.point_at(css("canvas"), x, 400)
+      tab.pointer_down()
+    }
+    :finger => tab.finger_down(css("canvas"), x, 400)
+    :keys => tab.key_down("space")
+  }
+}
+
+fn Device.slide_and_lift(self, tab: BrowserTab, x: F64) {
+  match self {
+    :mouse => {
+      tab.point_at(css("canvas"), x, 400)
+      tab.pointer_up()
+    }
+    :finger => {
+      tab.finger_move(css("canvas"), x, 400)
+      tab.finger_up()
+    }
+    :keys => {
+      tab.press("right")
+      tab.key_up("space")
+    }
+  }
+}
+
+// Changing a switch saves the hill, even while the game is stopped.
+fn hoed_cells(tab: BrowserTab) -> Int {
+  wait(300ms)
+  for _ in 0..2 { tab.press("v") }
+  saved_farm(tab).works.roles.count(role => role is :floor)
+}
+
+test "whatever is pressed or held while the GPU is lost, the hill stays as it was" {
+  set_time_limit(20m)
+  tab = open_paused(Farm())
+  for key in ["tab", "space"] { tab.press(key) }
+  for turn, device in Device.all {
+    x = 200.0 + 200.0 * F64(turn)
+    at_first = hoed_cells(tab)
+    device.press(tab, x)
+    wait(200ms)
+    before = if device is :finger { at_first } else { hoed_cells(tab) }
+
+    // One press outlasts the GPU, one comes before its notice, and one is held until it's back.
+    tab.lose_gpu(missing_for: 3s)
+    wait(200ms)
+    device.slide_and_lift(tab, x + 40.0)
+    device.press(tab, x + 60.0)
+    device.slide_and_lift(tab, x + 80.0)
+    wait(2s)
+    device.press(tab, x + 100.0)
+    wait(3s)
+    expect tab.is_visible("Hoe")
+    device.slide_and_lift(tab, x + 120.0)
+    expect hoed_cells(tab) == before
+
+    device.press(tab, x)
+    device.slide_and_lift(tab, x + 40.0)
+    expect hoed_cells(tab) > before
+  }
+}
+
+// Each of these goes away at the first click, and leaves the hill under the second.
+type Button = clear_the_hill | cancel | back_to_the_hill | play_here
+
+fn Button.show(self, tab: BrowserTab) -> Text {
+  if self is :play_here {
+    tab.store(:local, "terraces_turn", json.encode("{Random.below(1_000_000)}"))
+    wait(200ms)
+    return "Play here"
+  }
+
+  tab.click("How to play")
+  if self is :back_to_the_hill { return "Back to the hill" }
+  tab.click("Start over")
+  if self is :cancel { "Cancel" } else { "Clear the hill" }
+}
+
+test "no double click or double tap on a button uses the tool on the hill behind it" {
+  set_time_limit(20m)
+  tab = open_paused(Farm())
+  for button in Button.all {
+    tab.double_click(button.show(tab))
+    expect hoed_cells(tab) == 0 and not tab.is_visible(css(".toast"))
+
+    label = button.show(tab)
+    box = tab.bounding_box(label)
+    tab.tap(label)
+    wait(200ms)
+    tab.finger_down(css("canvas"), box.x + box.width / 2.0, box.y + box.height / 2.0)
+    tab.finger_up()
+    expect hoed_cells(tab) == 0 and not tab.is_visible(css(".toast"))
+  }
+}
+
+test "a drag that closes Chores hoes nothing, by mouse or by finger" {
+  set_time_limit(20m)
+  tab = open_paused(Farm())
+  for device in [Device.mouse, Device.finger] {
+    tab.click("Chores")
+    device.press(tab, 250)
+    device.slide_and_lift(tab, 300)
+    expect hoed_cells(tab) == 0 and not tab.is_visible(css(".chores"))
+  }
 }
