@@ -54,11 +54,6 @@ canvas:not(:focus) + .aim { display: none; }
 .chores { --popover-width: 11rem; }
 .chores label { padding-block: 0.35rem; }
 
-/* A finger that taps the hill to close the chores mustn't dig there. */
-@media (pointer: coarse) {
-  main:has(.chores) canvas { pointer-events: none; }
-}
-
 .help { width: 36rem; }
 .help h2 { outline: none; }
 .help p { margin-block: 0.7rem; color: inherit; }

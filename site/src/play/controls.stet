@@ -1,4 +1,5 @@
 // Turns the pointer and the keys into uses of a tool, or into panning and zooming.
+import page
 import shading { Vec2, vec2 }
 import extra/gestures
 import ../draw/viewpoint { Viewpoint }
@@ -22,9 +23,25 @@ const stride: F32 = 8
 var pointers = gestures.Pointers.new()
 var inputs: List<Input> = []
 
-// A finger is poised until it moves or lifts, since a second one may be coming down to pinch.
+// A finger is poised until it moves or lifts, since a second one may be coming down to pinch. A
+// mouse is poised until the browser has counted its click.
 type Hand = idle | poised(Tool, Vec2) | working
 var hand = Hand.idle
+
+// A panel may go away at the first half of a double click or tap, and leave the hill under the
+// second. That half isn't meant for the tool.
+var was_panel_clicked = false
+var taps = gestures.Taps.new()
+
+// Nor is the press that closes Chores. They've gone by the time that the hill hears of it.
+var is_closing_chores = false
+
+task watch_presses {
+  loop {
+    await Window.wait_for_press_outside(".chores")
+    @is_closing_chores = page.exists(".chores")
+  }
+}
 
 pub fn choose(chosen: Tool?) { @tool = chosen }
 
@@ -36,10 +53,24 @@ pub fn press(event: PointerEvent) {
   @aim = none
   @pointers.press(event)
   stop_work()
+  if @is_closing_chores { return }
+  if event.touch and replace(edit @was_panel_clicked, false) and @taps.is_double(event) { return }
   if @tool is some(held) and event.button == 0 and @pointers.count() == 1 {
     @hand = :poised(held, point_under(event))
-    if not event.touch { start_work() }
   }
+}
+
+// These two hear `mousedown`, which counts the clicks, and is sent for a finger's tap too.
+pub fn click_hill(event: PointerEvent) {
+  event.stop_propagation()
+  if event.click_count < 2 { @was_panel_clicked = @is_closing_chores }
+  if @was_panel_clicked { stop_work() } else { start_work() }
+}
+
+pub fn click_panel(event: PointerEvent) {
+  @was_panel_clicked = true
+  @taps = gestures.Taps.new()
+  _ = @taps.is_double(event)
 }
 
 pub fn move(event: PointerEvent) {
@@ -118,6 +149,12 @@ fn start_work() {
 pub fn stop_work() {
   if @hand is :working { @inputs.push(:release) }
   @hand = :idle
+}
+
+// Whatever is being held has to be pressed again before it does any more.
+pub fn let_go() {
+  stop_work()
+  @pointers = gestures.Pointers.new()
 }
 
 fn window_size(event: PointerEvent) -> Vec2 {

@@ -23,6 +23,9 @@ pub var switches = Switches {}
 var wants_to_start_over = false
 var wants_hill_back = false
 
+// The hill takes no presses while this is false.
+pub live is_running = @has_gpu == true and @report is not none and not saving.is_elsewhere
+
 pub fn ask_to_start_over() { @wants_to_start_over = true }
 pub fn play_here() { @wants_hill_back = true }
 pub fn set_pace(chosen: Pace) { @switches.pace = chosen }
@@ -110,9 +113,11 @@ fn play_frames(canvas: HTMLCanvasElement, farm: Farm, first_frame: F64) {
     // A hidden tab gets no frames, so the gap is limited.
     seconds = min(now - last_frame, 100.0) / 1000.0
     last_frame = now
-    if @has_gpu != true { continue }
+    if not @is_running { controls.let_go() }
+    obey_player(edit game)
+    if not @is_running { continue }
 
-    advance(edit game, seconds)
+    game.advance(seconds * @switches.pace.speed, @switches.villagers_help, chores: @switches.chores)
     if now >= next_report {
       next_report = now + report_interval_ms
       @report = game.report(controls.pointer)
@@ -151,12 +156,10 @@ fn next_frame_or_leaving() -> F64? {
   )
 }
 
-fn advance(edit game: Game, seconds: F64) {
+fn obey_player(edit game: Game) {
   for input in controls.take_inputs() {
     if game.obey(input) is some(snag) { toasts.show(explain(snag)) }
   }
-
-  game.advance(seconds * @switches.pace.speed, @switches.villagers_help, chores: @switches.chores)
 }
 
 fn draw(canvas: HTMLCanvasElement, scene: Scene, game: Game) {

@@ -147,13 +147,13 @@ test "no double click or double tap on a button uses the tool on the hill behind
     box = tab.bounding_box(label)
     tab.tap(label)
     wait(200ms)
-    tab.finger_down(css("canvas"), box.x + box.width / 2.0, box.y + box.height / 2.0)
+    tab.finger_down(css("body"), box.x + box.width / 2.0, box.y + box.height / 2.0)
     tab.finger_up()
     expect hoed_cells(tab) == 0 and not tab.is_visible(css(".toast"))
   }
 }
 
-test "a drag that closes Chores hoes nothing, by mouse or by finger" {
+test "a drag or a double click that closes Chores hoes nothing, and Escape costs no press" {
   set_time_limit(20m)
   tab = open_paused(Farm())
   for device in [Device.mouse, Device.finger] {
@@ -162,4 +162,14 @@ test "a drag that closes Chores hoes nothing, by mouse or by finger" {
     device.slide_and_lift(tab, 300)
     expect hoed_cells(tab) == 0 and not tab.is_visible(css(".chores"))
   }
+
+  tab.click("Chores")
+  tab.point_at(css("canvas"), 250, 400)
+  tab.double_click(css("canvas"))
+  expect hoed_cells(tab) == 0
+
+  tab.click("Chores")
+  tab.press("escape")
+  click_hill(tab, (250, 400))
+  expect hoed_cells(tab) > 0
 }
