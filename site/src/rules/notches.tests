@@ -1,7 +1,8 @@
 import shading { vec2 }
 import ./chores { Chores }
 import ./helpers {
-  cut_shared_notch, help, plant, plot_at, run, set_sill, sills, split_terrace, stroke, tap, terrace,
+  cut_shared_notch, flooded_field, help, plant, plot_at, run, set_sill, sills, split_terrace,
+  stroke, tap, terrace,
 }
 import ./needs
 import ./rice { Stage }
@@ -108,6 +109,23 @@ test "a notch into a closed hollow is no way downhill, and a tap sets it and cut
 
   expect tap(edit farm, :notch(:drain), lattice.center(plot.first_cell)) is none
   expect sills(farm, plot.first_cell) == [:notch(:drain), :notch(:drain)]
+}
+
+test "villagers finish a notch that they raised with an empty heap, once there's earth" {
+  set_time_limit(5m)
+  var farm = Farm()
+  field = flooded_field(edit farm)
+  plant(edit farm, field, 108)
+  stroke(edit farm, :bank, vec2(30, 35), vec2(80, 35))
+  expect farm.land.heap == 0
+  var world = World(farm)
+  help(edit world, no_carving, 40)
+
+  stroke(edit world.farm, :ditch, vec2(20, 28), vec2(30, 40))
+  help(edit world, no_carving, 20)
+  expect needs.condition(world.farm, plot_at(world.farm, field)).depth >= 110 * hill.mm
+  help(edit world, no_carving, 100)
+  expect world.farm.harvested_grams >= 55_000
 }
 
 // The halves are split again at `x`. Each number in `cuts` picks a bank to notch, mostly between
