@@ -1,7 +1,8 @@
+import shading { vec2 }
 import ./farm { Farm }
 import ./helpers {
   flooded_field, help, help_until_partway, make_with_no_earth, plant, plants, plot_at, ripen, run,
-  set_sill, sills, tap, terrace,
+  set_sill, sills, stroke, tap, terrace,
 }
 import ./needs
 import ./notches
@@ -192,4 +193,55 @@ test "with Set notches off, villagers rebuild a notch's flank and leave the notc
     help(edit world, Chores { carve: false, set_notches: false }, 8)
     expect world.farm.is_in_field(field) and sills(world.farm, field) == [:notch(:deep)]
   }
+}
+
+// Whoever left it short, and whatever it is.
+type Unfinished = shallow_notch | deep_notch | bank | floor
+
+test "work that lacked earth holds up no other field, and is finished once there's earth" {
+  set_time_limit(3m)
+  var farm = Farm()
+  (upper, lower) = (flooded_field(edit farm), terrace(edit farm, 6))
+  unfinished = each(Unfinished.all)
+  if unfinished is :deep_notch {
+    plant(edit farm, upper, 108)
+    run(edit farm, 26)
+  }
+
+  plot = plot_at(farm, upper)
+  notch = notches.outlets(farm, plot)[0]
+  sunken = plot.cells.keys().min_by(cell => hill.heights[cell]) else panic("it has a floor")
+  (cell, dug, role) = match unfinished {
+    :shallow_notch => (notch, works.Role.notch(:drain), works.Role.notch(:shallow))
+    :deep_notch => (notch, works.Role.notch(:shallow), works.Role.notch(:deep))
+    :bank => (notches.downhill_sites(farm, plot)[0], works.Role.notch(:drain), works.Role.bank)
+    :floor => (sunken, works.Role.wild, works.Role.floor)
+  }
+
+  farm.make(cell, dug)
+  stroke(edit farm, :bank, vec2(20, 35), vec2(90, 35))
+  farm.make(cell, role)
+  farm.survey()
+  expect farm.land.heap == 0 and farm.shortfall(cell) > 0
+
+  // Cutting the lower field's notch gives a little earth, and the ditch gives plenty.
+  var world = World(farm)
+  help(edit world, Chores { carve: false }, 8)
+  expect not sills(world.farm, lower).is_empty()
+  stroke(edit world.farm, :ditch, vec2(20, 28), vec2(30, 40))
+  help(edit world, Chores { carve: false }, 8)
+  for one in plot.cells.keys() + notches.rim(farm, plot) { expect world.farm.shortfall(one) <= 0 }
+}
+
+test "a notch that waits for earth doesn't keep villagers from planting its own field" {
+  var farm = Farm()
+  field = flooded_field(edit farm)
+  notch = notches.outlets(farm, plot_at(farm, field))[0]
+  farm.make(notch, :notch(:drain))
+  stroke(edit farm, :bank, vec2(20, 35), vec2(90, 35))
+  var world = World(farm)
+  help(edit world, Chores { carve: false }, 20)
+  expect world.farm.land.heap == 0 and world.farm.shortfall(notch) > 0
+  expect plants(world.farm, field).size == 108
+  expect world.village.people.all(one => one.errand is none)
 }
