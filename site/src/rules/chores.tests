@@ -230,7 +230,10 @@ test "work that lacked earth holds up no other field, and is finished once there
   expect not sills(world.farm, lower).is_empty()
   stroke(edit world.farm, :ditch, vec2(20, 28), vec2(30, 40))
   help(edit world, Chores { carve: false }, 8)
-  for one in plot.cells.keys() + notches.rim(farm, plot) { expect world.farm.shortfall(one) <= 0 }
+  expect world.farm.is_in_field(upper)
+  for one in plot.cells.keys() + notches.outlets(world.farm, plot) {
+    expect world.farm.shortfall(one) <= 0
+  }
 }
 
 test "a notch that waits for earth doesn't keep villagers from planting its own field" {

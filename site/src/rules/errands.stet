@@ -144,8 +144,10 @@ fn notch_to_set(farm: Farm, plot: Plot, permit: Permit) -> Cell? {
   choices.get(choices.size / 2)
 }
 
+// A sill that was raised with too little earth waits until there's more.
 fn needs_setting(farm: Farm, notch: Cell, chores: Chores) -> Bool {
-  sill_at(farm, notch, chores) is some(sill) and farm.works.roles[notch] != :notch(sill)
+  sill = sill_at(farm, notch, chores) else return false
+  farm.works.roles[notch] != :notch(sill) or (farm.shortfall(notch) > 0 and farm.land.heap > 0)
 }
 
 fn is_shared(farm: Farm, cell: Cell) -> Bool { plots_beside(farm, cell).size > 1 }
