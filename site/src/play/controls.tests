@@ -4,10 +4,11 @@ import ../browsing {
   color, is_green, look, open_game, open_paused, pixel_of, point_at_cell, reload_game, saved_farm,
   shows_flag, use,
 }
+import ../draw/marks
 import ../draw/picture
 import ../panels/toolbar { Choice }
 import ../rules/farm { Farm }
-import ../rules/helpers { ripe_field, terrace }
+import ../rules/helpers { flooded_field, plant, ripe_field, run, tap, terrace }
 import ../rules/lattice
 
 with test_tabs
@@ -152,4 +153,26 @@ test "the page says to tap a ripe field, a click reaps it at any pace, and a sec
 
   tab.click("How to play")
   expect tab.has_text(css(".help"), "one tap of Reap")
+}
+
+test "each click of Bank on the middle of the red mark moves it, until the field is whole" {
+  set_time_limit(20m)
+  var farm = Farm()
+  field = flooded_field(edit farm)
+  plant(edit farm, field, 108)
+  _ = tap(edit farm, :unmake, vec2(43, 15))
+  run(edit farm, 2)
+  tab = open_paused(farm)
+  for _ in 0..12 {
+    if tab.is_visible("1 field") { break }
+    flaw = farm.plots[0].flaw
+    (x, y) = pixel_of(marks.badges(farm)[0].quad().center)
+    use(tab, "Bank", x, y)
+    tab.hide()
+    tab.show()
+    farm = saved_farm(tab)
+    expect farm.plots[0].flaw != flaw
+  }
+
+  expect tab.is_visible("1 field")
 }
