@@ -5,7 +5,7 @@ import ../rules/chores { Chores }
 import ../rules/farm { Farm }
 import ../rules/fields { Plot }
 import ../rules/hill
-import ../rules/lattice
+import ../rules/lattice { Cell }
 import ../rules/needs { Need }
 import ../rules/works { Sill }
 import ./light { Light }
@@ -91,6 +91,17 @@ fn middle(plot: Plot) -> Vec2 {
 }
 
 const badge_radius: F32 = 0.85
+
+// The cell whose red mark is over this point of the picture. A mark may be square, and at its
+// largest reaches a tenth beyond its radius.
+pub fn flaw_under(farm: Farm, point: Vec2) -> Cell? {
+  farm.plots
+    .filter_map(plot => plot.flaw)
+    .map(cell => (cell, picture.foot(farm.land, lattice.center(cell)) - point))
+    .filter(((_, off)) => max(abs(off.x), abs(off.y)) <= badge_radius * 1.1)
+    .min_by(((_, off)) => off.length())
+    .map(((cell, _)) => cell)
+}
 
 // A badge lies right on its place, so that a tap on the badge is a tap there.
 pub fn Badge.quad(self) -> Quad { Quad.square(@at, badge_radius * 1.4) }

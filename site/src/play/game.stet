@@ -1,6 +1,7 @@
 // A game in progress: the world, and what the player is doing to it.
 import shading { Vec2 }
 import ../draw/cursor { Cursor }
+import ../draw/marks
 import ../draw/picture { place_under }
 import ../rules/chores { Chores }
 import ../rules/farm { Farm, is_only_worked }
@@ -20,10 +21,16 @@ pub type Game { pub readonly world: World, gesture: Gesture? = none, ticks_due: 
 
 pub fn Game.new(take farm: Farm) -> Game { Game { world: World(farm) } }
 
+// A red mark is drawn over everything, though the cell that it marks may be hidden behind a bank.
+fn aimed_place(farm: Farm, tool: Tool, at: Vec2) -> Vec2 {
+  if tool.can_mend() and marks.flaw_under(farm, at) is some(cell) { return lattice.center(cell) }
+  place_under(farm.land, at)
+}
+
 pub fn Game.obey(edit self, input: Input) -> Snag? {
   match input {
     :press(tool, at) => {
-      place = place_under(@world.farm.land, at)
+      place = aimed_place(@world.farm, tool, at)
       @gesture = Gesture(edit @world.farm, tool, place)
     }
     :drag(at) => {
@@ -46,7 +53,12 @@ pub fn Game.advance(edit self, seconds: F64, villagers_help: Bool, chores: Chore
 
 pub fn Game.cursor(self, tool: Tool?, pointer: Vec2?) -> Cursor {
   (some(held), some(at)) = (tool, pointer) else return cursor.hidden
-  place = place_under(@world.farm.land, at)
+  place = if @gesture is none {
+    aimed_place(@world.farm, held, at)
+  } else {
+    place_under(@world.farm.land, at)
+  }
+
   Cursor(held, place, @gesture?.stroke.tier else hill.tier(lattice.nearest(place)))
 }
 

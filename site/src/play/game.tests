@@ -80,6 +80,7 @@ test "a click of Bank or the hoe anywhere on any red mark mends that cell, or sa
     is_mended = after.plots.all(plot => not plot.all_flaws(after.land, after.works).has(marked))
     expect is_mended or snag is not none
     expect snag != :cannot_dig and (snag != :no_earth or after.land.heap == 0)
+    expect snag != :needs_bank or (is_hoe and after.works.roles[marked] is :notch(_))
     expect after.crops == before.crops
   }
 }

@@ -170,6 +170,7 @@ fn draw(canvas: HTMLCanvasElement, scene: Scene, game: Game) {
 
 table explain(snag: Snag) -> Str {
   :cannot_dig        => "You can dig on the open slope, but not on the ridge, by the spring or in the lake."
+  :needs_bank        => "The hoe can't mend a notch. Use Bank here."
   :no_earth          => "The heap is empty. Dig a ditch or hoe more ground to get earth."
   :no_field          => "That isn't a field. A field needs a level floor, with a sound bank all around."
   :no_floor          => "Tap inside a field to stake it."

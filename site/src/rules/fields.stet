@@ -129,6 +129,12 @@ pub fn is_gap(land: Land, works: Works, cell: Cell) -> Bool {
       .any(next => works.roles[next] is :floor and not holds(land, works, cell, floor_height(next)))
 }
 
+// The cell is a gap, or is floor that isn't level.
+pub fn is_flaw(land: Land, works: Works, cell: Cell) -> Bool {
+  if works.roles[cell] is not :floor { return is_gap(land, works, cell) }
+  not (0 <= land.ground[cell] - floor_height(cell) <= deepest_silt)
+}
+
 fn spilled(take land: Land, from: Cell, to: Cell, most: Size) -> Size {
   require from != to
   proved require neighbors(from).has(to)

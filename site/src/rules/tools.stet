@@ -15,12 +15,16 @@ pub type Tool = hoe | notch(Sill) | plant | reap | bank | ditch | unmake | stake
 // Only these can destroy rice that's still growing.
 pub spec fn Tool.can_uproot(self) -> Bool { self is :bank | :unmake }
 
+// These two mend the cell under a red mark.
+pub fn Tool.can_mend(self) -> Bool { self is :bank | :hoe }
+
 // Villagers never use these two, so no permit limits them.
 pub spec fn Tool.needs_no_permit(self) -> Bool { self is :ditch | :stake }
 
 // Why a use of a tool didn't do what it's for.
 pub type Snag =
   | cannot_dig
+  | needs_bank
   | no_earth
   | no_field
   | no_floor
@@ -34,12 +38,14 @@ pub const unmake_radius: F32 = 2.5
 
 // One use of a tool, from the press until it's let go. A ditch's bed never rises as it's drawn, so
 // that water will follow it. `unfinished` has the cells for which Bank or Unmake lacked the earth.
+// `flaw` is the marked cell on which Bank or the hoe was pressed.
 pub type Gesture {
   pub readonly tool: Tool,
   at: Vec2,
   pub readonly stroke: Stroke,
   is_mending: Bool,
   began_in_field: Bool,
+  flaw: Cell?,
   ditch_bed: Int = Int.max_value(),
   unfinished: Map<Cell, Role> = Map(),
   has_worked: Bool = false,
@@ -107,9 +113,14 @@ pub fn Gesture.new(edit farm: Farm, tool: Tool, at: Vec2, permit: Permit = anyth
   is_breached = lattice.within(2.5, at).any(cell => farm.is_worn(cell) and not permit.bars(cell))
   is_mending = not is_missing and (is_breached or notch_near(farm, at, permit) is not none)
   began_in_field = farm.is_in_field(start)
-  var gesture = Gesture { tool, at, is_mending, began_in_field, stroke: Stroke(farm.works, start) }
+  is_marked = tool.can_mend() and farm.plots.any(plot => plot.flaw == start)
+  is_sunken = is_marked and farm.works.roles[start] is :floor
+  flaw: Cell? = if is_marked { start } else { none }
+  stroke = Stroke(farm.works, start)
+  var gesture = Gesture { tool, at, is_mending, began_in_field, flaw, stroke }
   if tool is :bank
       and is_mending
+      and not is_sunken
       and not is_breached
       and notch_near(farm, at, permit) is some(cell) {
     permit.make(edit farm, cell, :bank)
@@ -120,9 +131,11 @@ pub fn Gesture.new(edit farm: Farm, tool: Tool, at: Vec2, permit: Permit = anyth
     :notch(sill) => notch(edit farm, sill, at, permit)
     :stake => farm.toggle_stake(start)
     :reap => press_reap(edit farm, at, permit)
-    else => gesture.work(edit farm, permit)
+    :bank if is_sunken => true
+    else => gesture.work(edit farm, permit) or is_marked
   }
 
+  if is_marked { mend_flaw(edit farm, tool, start, permit) }
   farm.survey()
   gesture
 }
@@ -153,7 +166,7 @@ pub fn Gesture.finish(self, edit farm: Farm, permit: Permit = anything) -> Snag?
   claim permit.covers(old farm, farm)
 
   // Later cells may have given the earth that earlier ones lacked.
-  var is_short = farm.land.heap == 0 and @tool is :hoe | :notch(_)
+  var is_short = farm.land.heap == 0 and (@tool is :hoe | :notch(_) or @flaw is not none)
   for cell, role in @unfinished {
     if farm.works.roles[cell] != role { continue }
     permit.make(edit farm, cell, role)
@@ -161,6 +174,13 @@ pub fn Gesture.finish(self, edit farm: Farm, permit: Permit = anything) -> Snag?
   }
 
   farm.survey()
+  if @tool is :hoe
+      and @flaw is some(flaw)
+      and farm.works.roles[flaw] is :notch(_)
+      and fields.is_flaw(farm.land, farm.works, flaw) {
+    return :needs_bank
+  }
+
   if @has_worked {
     return if is_short { :no_earth } else { none }
   }
@@ -258,6 +278,20 @@ fn Gesture.mend(edit self, edit farm: Farm, permit: Permit) -> Bool {
 
   banks = lattice.within(3.5, @at).filter(cell => farm.works.roles[cell] is :bank)
   @make_all(edit farm, banks, :bank, permit)
+}
+
+// A tool's usual work may miss the marked cell. A floor is leveled and a gap is banked, but the hoe
+// never banks over a notch.
+fn mend_flaw(edit farm: Farm, tool: Tool, cell: Cell, permit: Permit) {
+  claim is_only_worked(old farm, farm) and permit.covers(old farm, farm)
+  claim farm.crops == old farm.crops
+
+  if farm.land.heap == 0 or not fields.is_flaw(farm.land, farm.works, cell) { return }
+  match farm.works.roles[cell] {
+    :floor => permit.make(edit farm, cell, :floor)
+    :notch(_) if tool is :hoe => {}
+    :notch(_) | :bank | :wild | :ditch => permit.make(edit farm, cell, :bank)
+  }
 }
 
 fn notch_near(farm: Farm, at: Vec2, permit: Permit) -> Cell? {

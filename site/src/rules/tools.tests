@@ -1,5 +1,5 @@
 import shading { vec2 }
-import ./helpers { depths, plot_at, run, terrace }
+import ./helpers { depths, make_with_no_earth, plot_at, run, terrace }
 import ./needs
 
 fn use(edit farm: Farm, tool: Tool, from: Vec2, to: Vec2) -> Snag? {
@@ -308,6 +308,34 @@ test "a tap of Bank on any gap in a notched bank makes the field whole, and clos
       expect farm.works == notched.works and farm.plots[0].is_field()
     }
   }
+}
+
+test "the hoe says that a marked notch needs Bank, which then closes it" {
+  var farm = Farm()
+  field = terrace(edit farm, 5)
+  notch = notches.downhill_sites(farm, plot_at(farm, field))[0]
+  farm.make(notch, :wild)
+  make_with_no_earth(edit farm, notch, :notch(:shallow))
+  farm.survey()
+  expect farm.plots[0].flaw == notch
+  expect tap(edit farm, :hoe, notch) == :needs_bank and sills(farm) == [:notch(:shallow)]
+  expect tap(edit farm, :bank, notch) is none and farm.is_in_field(field)
+}
+
+test "Bank levels a marked floor, and leaves the notch beside it open" {
+  var farm = Farm()
+  field = terrace(edit farm, 5)
+  notch = notches.downhill_sites(farm, plot_at(farm, field))[0]
+  farm.make(notch, :notch(:shallow))
+  whole = copy farm
+  sunken = lattice.neighbors(notch).first_where(cell => farm.works.roles[cell] is :floor)
+    else panic("a floor is behind it")
+  farm.make(sunken, :wild)
+  make_with_no_earth(edit farm, sunken, :floor)
+  farm.survey()
+  expect farm.plots[0].flaw == sunken
+  expect tap(edit farm, :bank, sunken) is none
+  expect farm.works == whole.works and farm.land.ground == whole.land.ground
 }
 
 type Cut { from: (Nudge, Nudge), to: (Nudge, Nudge) }
