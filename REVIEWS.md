@@ -1,5 +1,7 @@
 # Reviews
 
+Each describes the game as it was at its own commit. What still holds is in README.md, under Known limits.
+
 ## 2027-01-08, at 19f1f38
 
 Places are in the hill's own units, and times are the game's. `terrace` and `ripe_field` are the tests' helpers.

@@ -154,6 +154,7 @@ test "keys choose tools, a tool that can't work says why, and there's help" {
 
   tab.click("How to play")
   expect tab.is_visible("How to farm the hill")
+  expect tab.has_text(css(".help"), "Rain alone wears banks down")
   tab.click("Back to the hill")
   expect not tab.is_visible("How to farm the hill")
 }

@@ -37,7 +37,7 @@ pub view Help() {
       </p>
       <p>
         <b>"Weather storms. "</b>
-        "A field that overflows in the rain cuts through its own bank, and grows nothing until it's mended. The silt that it catches makes the next crop heavier."
+        "A field that overflows in the rain cuts through its own bank, and grows nothing until it's mended. Rain alone wears banks down too, slowly, so even a field that never overflows needs Bank in the end. The silt that a field catches makes the next crop heavier."
       </p>
       <p>
         <b>"Share the work. "</b>

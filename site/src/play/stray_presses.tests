@@ -83,7 +83,7 @@ fn Device.slide_and_lift(self, tab: BrowserTab, x: F64) {
   }
 }
 
-// Changing a switch saves the hill, even while the game is stopped.
+// Changing a switch saves the hill, without taking the focus from it.
 fn hoed_cells(tab: BrowserTab) -> Int {
   wait(300ms)
   for _ in 0..2 { tab.press("v") }
