@@ -70,7 +70,7 @@ pub fn Stroke.carve(
 }
 
 // A floor that was level is just as it was, with all the silt that feeds its crop.
-spec fn spares_level_floors(before: Farm, after: Farm) -> Bool {
+pub spec fn spares_level_floors(before: Farm, after: Farm) -> Bool {
   every cell: Cell {
     silt = before.land.ground[cell] - works.floor_height(cell)
     if before.works.roles[cell] is :floor and 0 <= silt <= 12 * hill.mm {
@@ -79,7 +79,7 @@ spec fn spares_level_floors(before: Farm, after: Farm) -> Bool {
   }
 }
 
-spec fn buries_nothing(before: Works, after: Works) -> Bool {
+pub spec fn buries_nothing(before: Works, after: Works) -> Bool {
   every cell: Cell {
     if before.roles[cell] is :floor | :notch(_) { after.roles[cell] is :floor | :notch(_) }
   }

@@ -284,7 +284,8 @@ fn Gesture.mend(edit self, edit farm: Farm, permit: Permit) -> Bool {
 // never banks over a notch.
 fn mend_flaw(edit farm: Farm, tool: Tool, cell: Cell, permit: Permit) {
   claim is_only_worked(old farm, farm) and permit.covers(old farm, farm)
-  claim farm.crops == old farm.crops
+  claim farm.crops == old farm.crops and hoe.spares_level_floors(old farm, farm)
+  claim tool is not :hoe or hoe.buries_nothing(old farm.works, farm.works)
 
   if farm.land.heap == 0 or not fields.is_flaw(farm.land, farm.works, cell) { return }
   match farm.works.roles[cell] {
