@@ -7,8 +7,8 @@ import ../draw/marks
 import ../rules/chores { Chore, Chores }
 import ../rules/farm { Farm }
 import ../rules/helpers {
-  cut_shared_notch, flooded_field, help, plant, plot_at, ripen, run, set_sill, split_terrace,
-  stroke, tap, terrace,
+  cut_shared_notch, flooded_field, help, plant, plot_at, ripe_field, run, set_sill, split_terrace,
+  stroke, tap, tap_cell, terrace,
 }
 import ../rules/lattice { Cell }
 import ../rules/needs { Need }
@@ -42,9 +42,7 @@ test "the card counts the older plants that outgrow the water of the younger" {
 test "the card says to reap the ripe rice that stands in the seedlings' water" {
   set_time_limit(120s)
   var farm = Farm()
-  field = flooded_field(edit farm)
-  plant(edit farm, field, 81)
-  ripen(edit farm, field)
+  field = ripe_field(edit farm, count: 81)
   set_sill(edit farm, field, :shallow)
   run(edit farm, 5)
   plant(edit farm, field, 27)
@@ -75,11 +73,9 @@ test "the page shows the count of plants at a wrong depth, and a badge" with tes
 }
 
 fn ripe_field_with_no_notch(edit farm: Farm) -> Cell {
-  field = flooded_field(edit farm)
-  plant(edit farm, field, 108)
-  ripen(edit farm, field)
+  field = ripe_field(edit farm)
   [notch] = notches.outlets(farm, plot_at(farm, field)) else panic("it has one notch")
-  expect tap(edit farm, :bank, lattice.center(notch)) is none
+  expect tap_cell(edit farm, :bank, notch) is none
   run(edit farm, 1)
   field
 }
@@ -129,7 +125,7 @@ test "the back half of a split field has nowhere to spill" {
   expect card(farm, field) == nowhere
 
   before = copy farm
-  expect tap(edit farm, :notch(:shallow), lattice.center(field)) == :nowhere_to_spill
+  expect tap_cell(edit farm, :notch(:shallow), field) == :nowhere_to_spill
   expect farm == before
 }
 

@@ -1,7 +1,7 @@
 import shading { vec2 }
 import ../draw/marks
 import ../draw/picture
-import ../rules/helpers { flooded_field, make_with_no_earth, plant, run, stroke, tap }
+import ../rules/helpers { flooded_field, make_with_no_earth, plant, run, stroke, tap_cell }
 import ../rules/lattice { Cell }
 import ../rules/notches
 import ../rules/works { Role }
@@ -21,8 +21,8 @@ fn harm(edit farm: Farm, kind: Harm, number: Int) {
   (floor, rim) = (plot.cells.keys(), notches.rim(farm, plot))
   edge = rim[number % rim.size]
   match kind {
-    :unmake => _ = tap(edit farm, :unmake, lattice.center(edge))
-    :hoe => _ = tap(edit farm, :hoe, lattice.center(edge))
+    :unmake => _ = tap_cell(edit farm, :unmake, edge)
+    :hoe => _ = tap_cell(edit farm, :hoe, edge)
     :sink_floor => sink(edit farm, floor[number % floor.size], :floor)
     :sink_bank => sink(edit farm, edge, :bank)
     :sink_notch => sink(edit farm, edge, :notch(:shallow))

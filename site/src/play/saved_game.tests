@@ -1,10 +1,10 @@
 import ../draw/marks
 import ../rules/farm { Farm }
-import ../rules/helpers { run, set_sill, terrace }
+import ../rules/helpers { run, set_sill, tap_cell, terrace }
 import ../rules/hill
 import ../rules/lattice { Cell }
 import ../rules/rice { Rice }
-import ../rules/tools { Gesture, Tool }
+import ../rules/tools { Tool }
 import ../rules/weather
 import ../rules/works { Works }
 import ../rules/world { World }
@@ -91,7 +91,7 @@ test "however large a figure is made, the save is refused or can be played" {
       for _ in 0..10 { world.tick(true) }
       expect Report(world, field).accounts.all(account => account.missing() == 0)
       _ = marks.badges(world.farm)
-      _ = Gesture(edit world.farm, tool, lattice.center(field)).finish(edit world.farm)
+      _ = tap_cell(edit world.farm, tool, field)
     }
 
     played += 1

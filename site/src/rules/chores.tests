@@ -1,8 +1,8 @@
 import shading { vec2 }
 import ./farm { Farm }
 import ./helpers {
-  flooded_field, help, help_until_partway, make_with_no_earth, plant, plants, plot_at, ripen, run,
-  set_sill, sills, stroke, tap, terrace,
+  flooded_field, help, help_until_partway, make_with_no_earth, plant, plants, plot_at, ripe_field,
+  run, set_sill, sills, stroke, tap_cell, terrace,
 }
 import ./needs
 import ./notches
@@ -55,9 +55,7 @@ test "with Set notches off, villagers plant and reap while the player minds the 
 test "with Reap off, a few ripe plants wait, and with it on they're reaped before anything else" {
   set_time_limit(3m)
   var farm = Farm()
-  field = flooded_field(edit farm)
-  plant(edit farm, field, 10)
-  ripen(edit farm, field)
+  field = ripe_field(edit farm, count: 10)
   var world = World(farm)
   help(edit world, Chores { carve: false, reap: false }, 30)
   expect plants(world.farm, field).map(rice => rice.is_ripe()) == List.filled(10, true)
@@ -77,9 +75,7 @@ test "with Reap off, a few ripe plants wait, and with it on they're reaped befor
 test "with Reap off, a ripe field is still drained" {
   set_time_limit(3m)
   var farm = Farm()
-  field = flooded_field(edit farm)
-  plant(edit farm, field, each(10, 108))
-  ripen(edit farm, field)
+  field = ripe_field(edit farm, count: each(10, 108))
   notch = notches.outlets(farm, plot_at(farm, field))[0]
   farm.make(notch, each(works.Role.bank, :notch(:deep)))
   var world = World(farm)
@@ -100,9 +96,7 @@ test "with Plant off, the player's few plants get the water that they need, and 
 test "with Mend off, a broken plot stays broken, but its ripe rice is reaped" {
   set_time_limit(3m)
   var farm = Farm()
-  field = flooded_field(edit farm)
-  plant(edit farm, field, 108)
-  ripen(edit farm, field)
+  field = ripe_field(edit farm)
   farm.make(notches.downhill_sites(farm, plot_at(farm, field))[0], :wild)
   farm.survey()
   var world = World(farm)
@@ -139,7 +133,7 @@ test "with Mend off, villagers carve around a plot whose end is unmade, and don'
   field = terrace(edit farm, 8)
   _ = terrace(edit farm, 3)
   cells = plot_at(farm, field).cells.keys().sorted_by(hill.bearing)
-  _ = tap(edit farm, :unmake, lattice.center(each(cells[0], cells[cells.size - 1])))
+  _ = tap_cell(edit farm, :unmake, each(cells[0], cells[cells.size - 1]))
   broken = plot_at(farm, field)
   var world = World(farm)
   help(edit world, Chores { mend: false, set_notches: false, plant: false }, 40)

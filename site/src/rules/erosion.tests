@@ -1,8 +1,6 @@
 import ./farm { Farm }
-import ./helpers { plot_at, run, set_sill, terrace }
-import ./lattice
+import ./helpers { plot_at, run, set_sill, tap_cell, terrace }
 import ./notches
-import ./tools { Gesture }
 import ./weather
 
 test "a storm breaks a bank that has one high notch, and the bank tool mends it" {
@@ -16,7 +14,7 @@ test "a storm breaks a bank that has one high notch, and the bank tool mends it"
   expect not farm.is_in_field(field) and farm.land.washed_away > 0
   for _ in 0..8 {
     breach = plot_at(farm, field).flaw else break
-    expect Gesture(edit farm, :bank, lattice.center(breach)).finish(edit farm) is none
+    expect tap_cell(edit farm, :bank, breach) is none
   }
 
   expect farm.is_in_field(field)

@@ -1,6 +1,6 @@
 import shading { vec2 }
 import ./errands
-import ./helpers { depths, plot_at, run, set_sill, terrace }
+import ./helpers { depths, plot_at, run, set_sill, stroke, terrace }
 import ./needs
 import ./rice { Stage }
 import ./tools { Gesture }
@@ -216,9 +216,7 @@ test "villagers reap all the ripe rice of any field that has no notch, however s
 ) {
   var farm = Farm()
   start = vec2(F32(x) + 4, F32(y) / 2 + 6)
-  var hoe = Gesture(edit farm, :hoe, start)
-  hoe.drag(edit farm, start + vec2(F32(across), 0))
-  _ = hoe.finish(edit farm)
+  stroke(edit farm, :hoe, start, start + vec2(F32(across), 0))
   for plot in copy farm.plots {
     if not plot.is_field() { continue }
 

@@ -62,22 +62,41 @@ pub fn ripen(edit farm: Farm, field: Cell) {
   run(edit farm, 40)
 }
 
-// All 108 of its plants are ripe, and it's drained.
-pub fn ripe_field(edit farm: Farm) -> Cell {
+// It's drained, and all of its plants are ripe. 108 of them fill it.
+pub fn ripe_field(edit farm: Farm, count: Size = 108) -> Cell {
   field = flooded_field(edit farm)
-  plant(edit farm, field, 108)
+  plant(edit farm, field, count)
   ripen(edit farm, field)
   field
+}
+
+// The upper has 108 plants, and the lower has 97.
+pub fn two_ripe_fields(edit farm: Farm) -> (Cell, Cell) {
+  (upper, lower) = (terrace(edit farm, 7), terrace(edit farm, 6))
+  for field in [upper, lower] { set_sill(edit farm, field, :shallow) }
+  run(edit farm, 20)
+  plant(edit farm, upper, 108)
+  plant(edit farm, lower, 97)
+  for (sill, seconds) in [(Sill.shallow, 26), (Sill.deep, 60), (Sill.drain, 45)] {
+    for field in [upper, lower] { set_sill(edit farm, field, sill) }
+    run(edit farm, seconds)
+  }
+
+  (upper, lower)
 }
 
 pub fn tap(edit farm: Farm, tool: Tool, at: Vec2) -> Snag? {
   Gesture(edit farm, tool, at).finish(edit farm)
 }
 
-pub fn stroke(edit farm: Farm, tool: Tool, from: Vec2, to: Vec2) {
+pub fn tap_cell(edit farm: Farm, tool: Tool, cell: Cell) -> Snag? {
+  tap(edit farm, tool, lattice.center(cell))
+}
+
+pub fn stroke(edit farm: Farm, tool: Tool, from: Vec2, to: Vec2) -> ignorable Snag? {
   var gesture = Gesture(edit farm, tool, from)
   gesture.drag(edit farm, to)
-  _ = gesture.finish(edit farm)
+  gesture.finish(edit farm)
 }
 
 // Splits the field on tier 7 into 53 m² and 51 m², and returns a cell of each.
@@ -103,8 +122,13 @@ pub fn sills(farm: Farm, field: Cell) -> List<Role> {
   notches.outlets(farm, plot_at(farm, field)).map(cell => farm.works.roles[cell])
 }
 
-pub fn help(edit world: World, chores: Chores, seconds: Int) {
-  for _ in 0..seconds * ticks_per_second { world.tick(true, chores: chores) }
+pub fn sills_on_hill(farm: Farm) -> List<Role> {
+  farm.works.roles.filter(role => role is :notch(_))
+}
+
+// Runs the world, with Villagers help on unless `is_on` says otherwise.
+pub fn help(edit world: World, chores: Chores, seconds: Int, is_on: Bool = true) {
+  for _ in 0..seconds * ticks_per_second { world.tick(is_on, chores: chores) }
 }
 
 // Runs the world until someone has begun this chore, and has more of it to do.
@@ -117,11 +141,14 @@ pub fn help_until_partway(edit world: World, chores: Chores, chore: Chore) {
   panic("nobody began it")
 }
 
+// Banking these cells, far down the hill, uses up the heap.
+pub fn hollows() -> List<Cell> {
+  hill.cells.filter(cell => hill.tier(cell) == 1 and hill.heights[cell] < works.floor_height(cell))
+}
+
 // The heap is tied up far down the hill meanwhile, so the cell is left no higher than it was.
 pub fn make_with_no_earth(edit farm: Farm, cell: Cell, role: Role) {
-  hollows =
-    hill.cells.filter(low => hill.tier(low) == 1 and hill.heights[low] < works.floor_height(low))
-  for low in hollows { farm.make(low, :bank) }
+  for low in hollows() { farm.make(low, :bank) }
   farm.make(cell, role)
-  for low in hollows { farm.make(low, :wild) }
+  for low in hollows() { farm.make(low, :wild) }
 }

@@ -1,7 +1,6 @@
 import shading { vec2 }
-import ./helpers { plot_at, run, set_sill, terrace }
+import ./helpers { plot_at, run, set_sill, stroke, terrace }
 import ./hill
-import ./tools { Gesture }
 
 test "a farmer who does as each need says goes from bare earth to a harvest" {
   var farm = Farm(), told = List<Need>()
@@ -42,9 +41,7 @@ test "in a crop of two ages, the advice is for the younger" {
 
 test "a long field that's drained at one end is too deep, though its average is right" {
   var farm = Farm()
-  var hoe = Gesture(edit farm, :hoe, vec2(41, 22))
-  hoe.drag(edit farm, vec2(64, 26))
-  expect hoe.finish(edit farm) is none and farm.plots.size == 1
+  expect stroke(edit farm, :hoe, vec2(41, 22), vec2(64, 26)) is none and farm.plots.size == 1
   cells = farm.plots[0].cells.keys().sorted_by(hill.bearing)
   set_sill(edit farm, cells[0], :shallow)
   run(edit farm, 20)

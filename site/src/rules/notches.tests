@@ -2,7 +2,7 @@ import shading { vec2 }
 import ./chores { Chores }
 import ./helpers {
   cut_shared_notch, flooded_field, help, plant, plot_at, run, set_sill, sills, split_terrace,
-  stroke, tap, terrace,
+  stroke, tap, tap_cell, terrace,
 }
 import ./needs
 import ./rice { Stage }
@@ -80,7 +80,7 @@ test "a field with no room to spill has its shared notch set by a tap, and drain
   shared = rim(farm, back).first_where(cell => can_cut(farm, cell)) else panic("there's room")
   farm.make(shared, :notch(:deep))
   expect needs.condition(farm, back).need is :widening
-  expect tap(edit farm, :notch(:shallow), lattice.center(back.first_cell)) == :nowhere_to_spill
+  expect tap_cell(edit farm, :notch(:shallow), back.first_cell) == :nowhere_to_spill
   expect sills(farm, back.first_cell) == [:notch(:shallow)]
 
   for plot in fields_beside(farm, shared) { set_sill(edit farm, plot.first_cell, :shallow) }
@@ -107,7 +107,7 @@ test "a notch into a closed hollow is no way downhill, and a tap sets it and cut
   expect farm.land.ground[hollow] < plot.level
   expect needs.condition(farm, plot).need is :notching
 
-  expect tap(edit farm, :notch(:drain), lattice.center(plot.first_cell)) is none
+  expect tap_cell(edit farm, :notch(:drain), plot.first_cell) is none
   expect sills(farm, plot.first_cell) == [:notch(:drain), :notch(:drain)]
 }
 
@@ -142,7 +142,7 @@ fn Layout.notched(self) -> Farm {
       cell => can_cut(farm, cell) and (turn == 2 or fields_beside(farm, cell).size > 1)
     )
     if banks.is_empty() { continue }
-    _ = tap(edit farm, :notch(sill), lattice.center(banks[Int(number) % banks.size]))
+    _ = tap_cell(edit farm, :notch(sill), banks[Int(number) % banks.size])
   }
 
   farm
@@ -155,7 +155,7 @@ test "however fields share notches, a tap sets them all, and cuts one just where
   farm = layout.notched()
   for plot in farm.plots {
     var tapped = copy farm
-    snag = tap(edit tapped, :notch(sill), lattice.center(plot.first_cell))
+    snag = tap_cell(edit tapped, :notch(sill), plot.first_cell)
     need = needs.condition(farm, plot).need
     count = outlets(farm, plot).size + if need is :notching { 1 } else { 0 }
     expect sills(tapped, plot.first_cell) == List.filled(count, :notch(sill))

@@ -1,7 +1,6 @@
-import shading { vec2 }
 import ./helpers {
   flooded_field, help, help_until_partway, make_with_no_earth, plant, plants, plot_at, run,
-  set_sill, sills, stroke, tap, terrace,
+  set_sill, sills, split_terrace, tap_cell, terrace, two_ripe_fields,
 }
 import ./notches
 import ./world { World }
@@ -9,23 +8,12 @@ import ./fields
 import ./hill
 import ./needs
 
-fn stake(edit farm: Farm, field: Cell) {
-  expect tap(edit farm, :stake, lattice.center(field)) is none
-}
+fn stake(edit farm: Farm, field: Cell) { expect tap_cell(edit farm, :stake, field) is none }
 
 test "reaping the field below takes nothing from a staked one, which the player can reap" {
   set_time_limit(5m)
   var farm = Farm()
-  (upper, lower) = (terrace(edit farm, 7), terrace(edit farm, 6))
-  for field in [upper, lower] { set_sill(edit farm, field, :shallow) }
-  run(edit farm, 20)
-  plant(edit farm, upper, 108)
-  plant(edit farm, lower, 97)
-  for (sill, seconds) in [(works.Sill.shallow, 26), (:deep, 60), (:drain, 45)] {
-    for field in [upper, lower] { set_sill(edit farm, field, sill) }
-    run(edit farm, seconds)
-  }
-
+  (upper, lower) = two_ripe_fields(edit farm)
   expect farm.crops.count(crop => crop?.is_ripe() == true) == 108 + 97
   stake(edit farm, upper)
   var world = World(farm)
@@ -34,7 +22,7 @@ test "reaping the field below takes nothing from a staked one, which the player 
   expect plants(world.farm, upper).count(rice => rice.is_ripe()) == 108
   expect sills(world.farm, upper) == [:notch(:drain)]
 
-  for cell in plot_at(farm, upper).cells { _ = tap(edit world.farm, :reap, lattice.center(cell)) }
+  for cell in plot_at(farm, upper).cells { _ = tap_cell(edit world.farm, :reap, cell) }
   expect plants(world.farm, upper).is_empty() and world.farm.flags.has(upper)
 }
 
@@ -67,12 +55,9 @@ test "a villager stops planting a field, and leaves it, as soon as it's staked" 
   expect 0 < planted < 108 and plants(world.farm, field).size == planted
 }
 
-// Two fields side by side, of which the left is staked. Returns a cell of each, and the bank
-// between.
-fn halves(edit farm: Farm) -> (Cell, Cell, List<Cell>) {
-  _ = terrace(edit farm, 7)
-  stroke(edit farm, :bank, vec2(50, 10.4), vec2(55, 19.05))
-  (left, right) = (lattice.nearest(vec2(46, 14)), lattice.nearest(vec2(58, 13)))
+// Stakes the left half of a split terrace. Returns a cell of each half, and the bank between.
+fn stake_left_half(edit farm: Farm) -> (Cell, Cell, List<Cell>) {
+  (left, right) = split_terrace(edit farm)
   stake(edit farm, left)
   right_rim = notches.rim(farm, plot_at(farm, right))
   (left, right, notches.rim(farm, plot_at(farm, left)).filter(cell => right_rim.has(cell)))
@@ -80,7 +65,7 @@ fn halves(edit farm: Farm) -> (Cell, Cell, List<Cell>) {
 
 test "a notch that's shared with a staked field isn't set, and its neighbor gets one of its own" {
   var farm = Farm()
-  (left, right, shared) = halves(edit farm)
+  (left, right, shared) = stake_left_half(edit farm)
   notch = shared.first_where(cell => notches.can_cut(farm, cell)) else panic("there's room")
   farm.make(notch, :notch(:deep))
   var world = World(farm)
@@ -92,7 +77,7 @@ test "a notch that's shared with a staked field isn't set, and its neighbor gets
 
 test "villagers mend a plot's own bank, but not one that it shares with a staked plot" {
   var farm = Farm()
-  (_, right, shared) = halves(edit farm)
+  (_, right, shared) = stake_left_half(edit farm)
   own = notches.rim(farm, plot_at(farm, right)).filter(cell => not shared.has(cell))
   for cell in shared + own {
     farm.make(cell, :notch(:shallow))

@@ -4,7 +4,7 @@ import ./chores { Chores }
 import ./farm { Farm }
 import ./helpers {
   flooded_field, help, help_until_partway, plant, plants, plot_at, ripe_field, ripen, run, set_sill,
-  stroke, tap, terrace,
+  stroke, tap, tap_cell, two_ripe_fields,
 }
 import ./hill
 import ./lattice { Cell }
@@ -13,7 +13,6 @@ import ./notches
 import ./permit { Permit }
 import ./rice { Rice }
 import ./tools { Gesture }
-import ./works { Sill }
 import ./world { World }
 
 const middle: Vec2 = vec2(52, 15.6)
@@ -48,20 +47,6 @@ test "a tap spares seedlings, and once they're ripe it reaps them from the field
   expect lattice.within(tools.crop_radius, right_end).all(cell => farm.crops[cell] is none)
   expect tap(edit farm, :reap, right_end) is none
   expect standing(farm) == 0 and farm.harvested_grams == 29_250
-}
-
-fn two_ripe_fields(edit farm: Farm) -> (Cell, Cell) {
-  (upper, lower) = (terrace(edit farm, 7), terrace(edit farm, 6))
-  for field in [upper, lower] { set_sill(edit farm, field, :shallow) }
-  run(edit farm, 20)
-  plant(edit farm, upper, 108)
-  plant(edit farm, lower, 97)
-  for (sill, seconds) in [(Sill.shallow, 26), (Sill.deep, 60), (Sill.drain, 45)] {
-    for field in [upper, lower] { set_sill(edit farm, field, sill) }
-    run(edit farm, seconds)
-  }
-
-  (upper, lower)
 }
 
 test "the next field loses only what's in the circle, even if the drag enters it" {
@@ -105,7 +90,7 @@ test "one tap reaps a staked field that has no notch, and leaves its flag" {
   var farm = Farm()
   field = ripe_field(edit farm)
   [notch] = notches.outlets(farm, plot_at(farm, field)) else panic("it has one notch")
-  expect tap(edit farm, :bank, lattice.center(notch)) is none
+  expect tap_cell(edit farm, :bank, notch) is none
   expect tap(edit farm, :stake, middle) is none
   expect tap(edit farm, :reap, middle) is none and farm.harvested_grams == 69_912
   expect farm.flags.keys() == [lattice.nearest(middle)] and need(farm, field) is :notching
@@ -113,9 +98,7 @@ test "one tap reaps a staked field that has no notch, and leaves its flag" {
 
 // The field's last cells are planted once the others are ripe.
 fn field_with_seedlings(edit farm: Farm, seedlings: Size) -> Cell {
-  field = flooded_field(edit farm)
-  plant(edit farm, field, 108 - seedlings)
-  ripen(edit farm, field)
+  field = ripe_field(edit farm, count: 108 - seedlings)
   set_sill(edit farm, field, :shallow)
   run(edit farm, 5)
   plant(edit farm, field, seedlings)

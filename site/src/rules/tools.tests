@@ -1,53 +1,38 @@
 import shading { vec2 }
-import ./helpers { depths, make_with_no_earth, plot_at, run, terrace }
+import ./helpers {
+  depths, hollows, make_with_no_earth, plot_at, run, sills_on_hill, stroke, tap, tap_cell, terrace,
+}
 import ./needs
-
-fn use(edit farm: Farm, tool: Tool, from: Vec2, to: Vec2) -> Snag? {
-  var gesture = Gesture(edit farm, tool, from)
-  gesture.drag(edit farm, to)
-  gesture.finish(edit farm)
-}
-
-fn tap(edit farm: Farm, tool: Tool, cell: Cell) -> Snag? {
-  use(edit farm, tool, lattice.center(cell), lattice.center(cell))
-}
-
-fn sills(farm: Farm) -> List<Role> { farm.works.roles.filter(role => role is :notch(_)) }
-
-// Banking these cells, far down the hill, uses up the heap.
-fn hollows() -> List<Cell> {
-  hill.cells.filter(cell => hill.tier(cell) == 1 and hill.heights[cell] < works.floor_height(cell))
-}
 
 test "a tap on a bank cuts a notch, a tap in the field sets them all, and a bank closes one" {
   var farm = Farm()
   field = terrace(edit farm, 5)
   sites = notches.downhill_sites(farm, plot_at(farm, field)).sorted()
-  expect tap(edit farm, :notch(:shallow), sites[0]) is none
-  expect tap(edit farm, :notch(:drain), sites[sites.size - 1]) is none
-  expect sills(farm) == [:notch(:shallow), :notch(:drain)]
-  expect tap(edit farm, :notch(:deep), field) is none
-  expect sills(farm) == [:notch(:deep), :notch(:deep)]
-  expect tap(edit farm, :bank, sites[0]) is none
-  expect sills(farm) == [:notch(:deep)]
+  expect tap_cell(edit farm, :notch(:shallow), sites[0]) is none
+  expect tap_cell(edit farm, :notch(:drain), sites[sites.size - 1]) is none
+  expect sills_on_hill(farm) == [:notch(:shallow), :notch(:drain)]
+  expect tap_cell(edit farm, :notch(:deep), field) is none
+  expect sills_on_hill(farm) == [:notch(:deep), :notch(:deep)]
+  expect tap_cell(edit farm, :bank, sites[0]) is none
+  expect sills_on_hill(farm) == [:notch(:deep)]
 }
 
 test "a bank across a field makes two, and unmaking its front leaves none" {
   var farm = Farm()
   middle = lattice.center(terrace(edit farm, 5))
-  expect use(edit farm, :bank, middle - vec2(0, 3), middle + vec2(0, 3)) is none
+  expect stroke(edit farm, :bank, middle - vec2(0, 3), middle + vec2(0, 3)) is none
   expect farm.plots.map(plot => plot.is_field()) == [true, true]
-  _ = use(edit farm, :unmake, middle + vec2(-5, 4), middle + vec2(5, 4))
+  stroke(edit farm, :unmake, middle + vec2(-5, 4), middle + vec2(5, 4))
   expect farm.plots.map(plot => plot.is_field()) == [false, false]
 }
 
 test "a ditch leads the stream to a field that's off to one side" {
   var farm = Farm()
   field = lattice.nearest(vec2(38, 30))
-  _ = tap(edit farm, :hoe, field)
+  _ = tap_cell(edit farm, :hoe, field)
   run(edit farm, 8)
   expect depths(farm, field).1 == 0
-  expect use(edit farm, :ditch, vec2(58, 14), vec2(38, 29)) is none
+  expect stroke(edit farm, :ditch, vec2(58, 14), vec2(38, 29)) is none
   run(edit farm, 15)
   expect depths(farm, field).0 > 100
 }
@@ -55,9 +40,9 @@ test "a ditch leads the stream to a field that's off to one side" {
 test "planting stays in the field that's under the hand" {
   var farm = Farm()
   (upper, lower) = (terrace(edit farm, 7), terrace(edit farm, 6))
-  _ = tap(edit farm, :notch(:shallow), upper)
+  _ = tap_cell(edit farm, :notch(:shallow), upper)
   run(edit farm, 12)
-  expect depths(farm, lower).0 > 10 and tap(edit farm, :plant, upper) is none
+  expect depths(farm, lower).0 > 10 and tap_cell(edit farm, :plant, upper) is none
   expect farm.crops[upper] is not none
   for cell in plot_at(farm, lower).cells { expect farm.crops[cell] is none }
 }
@@ -66,11 +51,11 @@ test "each tool says why it did nothing" {
   var farm = Farm()
   field = terrace(edit farm, 5)
   grass = lattice.nearest(vec2(25, 25))
-  expect tap(edit farm, :hoe, lattice.nearest(vec2(110, 58))) == :cannot_dig
-  expect tap(edit farm, :notch(:deep), grass) == :no_field
-  expect tap(edit farm, :plant, grass) == :no_field
-  expect tap(edit farm, :plant, field) == :no_water
-  expect tap(edit farm, :reap, field) == :not_ripe
+  expect tap_cell(edit farm, :hoe, lattice.nearest(vec2(110, 58))) == :cannot_dig
+  expect tap_cell(edit farm, :notch(:deep), grass) == :no_field
+  expect tap_cell(edit farm, :plant, grass) == :no_field
+  expect tap_cell(edit farm, :plant, field) == :no_water
+  expect tap_cell(edit farm, :reap, field) == :not_ripe
 }
 
 test "a bank can't be raised with no earth" {
@@ -78,7 +63,7 @@ test "a bank can't be raised with no earth" {
   low = hill.cells.first_where(
     cell => is_workable(cell) and hill.heights[cell] < works.floor_height(cell)
   ) else panic("every tier has a low side")
-  expect tap(edit farm, :bank, low) == :no_earth
+  expect tap_cell(edit farm, :bank, low) == :no_earth
   expect farm.land.ground == hill.heights
 }
 
@@ -91,7 +76,7 @@ test "whatever is scribbled, each floor is in one plot, and the books balance" (
   _ = terrace(edit farm, 5)
   for Scribble { tool, x, y, across, down } in scribbles {
     from = vec2(F32((Int(x) + 50) % 120), F32((Int(y) + 25) % 64))
-    _ = use(edit farm, tool, from, from + vec2(F32(across), F32(down)) / 12)
+    stroke(edit farm, tool, from, from + vec2(F32(across), F32(down)) / 12)
     farm.tick()
   }
 
@@ -106,7 +91,7 @@ test "a cell that's banked over during a drag can't be planted before the next s
   run(edit farm, 6)
   var banking = Gesture(edit farm, :bank, lattice.center(field - 2))
   banking.drag(edit farm, lattice.center(field))
-  expect tap(edit farm, :plant, field + 1) is none
+  expect tap_cell(edit farm, :plant, field + 1) is none
   expect farm.works.roles[field] is :bank and farm.crops[field] is none
   expect farm.crops[field + 1] is not none
 }
@@ -127,7 +112,7 @@ test "a hoe that ran out of earth finishes its bank later, but spares a notch cu
 test "no tool digs by the spring, on the ridge or in the lake" {
   var farm = Farm()
   place = each(lattice.center(hill.spring), vec2(30, hill.ridge(30) + 1), vec2(110, 58))
-  _ = use(edit farm, each(Tool.hoe, :bank, :ditch, :unmake), place, place)
+  _ = tap(edit farm, each(Tool.hoe, :bank, :ditch, :unmake), place)
   for cell in lattice.within(1.5, place) {
     expect farm.works.roles[cell] is :wild and farm.land.ground[cell] == hill.heights[cell]
   }
@@ -139,7 +124,7 @@ test "unmaking a field puts the hill back as it was, with nothing left on the he
   worked = hill.cells.filter(cell => farm.works.roles[cell] is not :wild)
 
   // The first round may run out of earth before it has taken down all the fill.
-  for cell in worked + worked { _ = tap(edit farm, :unmake, cell) }
+  for cell in worked + worked { _ = tap_cell(edit farm, :unmake, cell) }
   expect farm == Farm()
 }
 
@@ -147,7 +132,7 @@ test "a ditch that's drawn uphill keeps the bed that it began with" {
   var farm = Farm()
   start = hoe.middle_of_tier(4, vec2(40, 31)) else panic("tier 4 is near")
   end = lattice.nearest(lattice.center(start) - vec2(0, 1.7))
-  expect use(edit farm, :ditch, lattice.center(start), lattice.center(end)) is none
+  expect stroke(edit farm, :ditch, lattice.center(start), lattice.center(end)) is none
   expect hill.heights[end] > hill.heights[start]
   expect farm.land.ground[end] == hill.heights[start] - 500_000
 }
@@ -166,8 +151,8 @@ test "mending a breach beside a notch leaves the notch open" {
   for cell in hollows() { farm.make(cell, :wild) }
   expect farm.is_worn(beside)
 
-  expect tap(edit farm, :bank, beside) is none
-  expect farm.shortfall(beside) == 0 and sills(farm) == [:notch(:deep)]
+  expect tap_cell(edit farm, :bank, beside) is none
+  expect farm.shortfall(beside) == 0 and sills_on_hill(farm) == [:notch(:deep)]
 }
 
 test "a bank that's drawn across a field at a steady hand's pace splits it" {
@@ -207,7 +192,7 @@ test "however the hand moves, a bank or a ditch is drawn in one piece" (
 test "unmaking a cut with too little earth says that the heap is empty" {
   var farm = Farm()
   middle = lattice.center(terrace(edit farm, 5))
-  snag = use(edit farm, :unmake, middle + vec2(-12, -3), middle + vec2(12, -3))
+  snag = stroke(edit farm, :unmake, middle + vec2(-12, -3), middle + vec2(12, -3))
   expect hill.cells.any(cell => farm.shortfall(cell) > 0)
   expect snag == :no_earth
 }
@@ -227,7 +212,7 @@ test "a tool leaves its work short of earth only when the heap is empty, and the
 
   for Swipe { tool, from, to } in swipes {
     before = copy farm.works
-    snag = use(edit farm, tool, near_terrace(from), near_terrace(to))
+    snag = stroke(edit farm, tool, near_terrace(from), near_terrace(to))
     made = hill.cells.filter(cell => farm.works.roles[cell] != before.roles[cell])
     if made.any(cell => farm.works.roles[cell] is not :ditch and farm.shortfall(cell) > 0) {
       expect snag == :no_earth
@@ -244,16 +229,16 @@ test "a field can't be planted once someone else has cut its bank, even before t
   edge = lattice.center(field) + vec2(5, 2)
   var unmaking = Gesture(edit farm, :unmake, edge + vec2(0, 8))
   unmaking.drag(edit farm, edge)
-  expect tap(edit farm, :plant, field - 3) == :no_field
+  expect tap_cell(edit farm, :plant, field - 3) == :no_field
   expect farm.crops.all(crop => crop is none)
 }
 
 test "a field whose front bank is all zigzags can still be notched" {
   var farm = Farm()
-  expect tap(edit farm, :hoe, lattice.nearest(vec2(25, 38))) is none
+  expect tap_cell(edit farm, :hoe, lattice.nearest(vec2(25, 38))) is none
   expect farm.plots[0].is_field() and farm.plots[0].cells.size > 35
-  expect tap(edit farm, :notch(:shallow), farm.plots[0].first_cell) is none
-  expect sills(farm) == [:notch(:shallow)] and farm.plots[0].is_field()
+  expect tap_cell(edit farm, :notch(:shallow), farm.plots[0].first_cell) is none
+  expect sills_on_hill(farm) == [:notch(:shallow)] and farm.plots[0].is_field()
 }
 
 test "every field that a tap of the hoe makes can be notched, from inside or at its front bank" {
@@ -262,13 +247,13 @@ test "every field that a tap of the hoe makes can be notched, from inside or at 
   middles = hill.cells.filter_map(cell => hoe.middle_of_tier(hill.tier(cell), lattice.center(cell)))
   for middle in Set.of(middles) {
     var farm = copy bare
-    if tap(edit farm, :hoe, middle) is not none { continue }
+    if tap_cell(edit farm, :hoe, middle) is not none { continue }
 
     plot = copy farm.plots[0]
     front = notches.rim(farm, plot).filter(cell => has_ground_below(farm, cell, plot.level))
     var from_bank = copy farm
-    expect front.any(cell => tap(edit from_bank, :notch(:drain), cell) is none)
-    expect tap(edit farm, :notch(:drain), plot.first_cell) is none
+    expect front.any(cell => tap_cell(edit from_bank, :notch(:drain), cell) is none)
+    expect tap_cell(edit farm, :notch(:drain), plot.first_cell) is none
     expect notches.outlets(farm, plot).any(cell => has_ground_below(farm, cell, plot.level))
     expect farm.plots[0].is_field() and from_bank.plots[0].is_field()
   }
@@ -286,8 +271,8 @@ test "Bank on an unmade gap beside a notch fills the gap, and leaves the notch o
     else panic("a bank flanks it")
   farm.make(site, :notch(:deep))
   farm.make(gap, :wild)
-  expect tap(edit farm, :bank, gap) is none
-  expect farm.is_in_field(field) and sills(farm) == [:notch(:deep)]
+  expect tap_cell(edit farm, :bank, gap) is none
+  expect farm.is_in_field(field) and sills_on_hill(farm) == [:notch(:deep)]
 }
 
 test "a tap of Bank on any gap in a notched bank makes the field whole, and closes no notch" {
@@ -304,7 +289,7 @@ test "a tap of Bank on any gap in a notched bank makes the field whole, and clos
       farm.make(gap, role)
       if farm.land.ground[gap] >= plot.level + 210_000 { continue }
 
-      expect tap(edit farm, :bank, gap) is none
+      expect tap_cell(edit farm, :bank, gap) is none
       expect farm.works == notched.works and farm.plots[0].is_field()
     }
   }
@@ -318,8 +303,9 @@ test "the hoe says that a marked notch needs Bank, which then closes it" {
   make_with_no_earth(edit farm, notch, :notch(:shallow))
   farm.survey()
   expect farm.plots[0].flaw == notch
-  expect tap(edit farm, :hoe, notch) == :needs_bank and sills(farm) == [:notch(:shallow)]
-  expect tap(edit farm, :bank, notch) is none and farm.is_in_field(field)
+  expect tap_cell(edit farm, :hoe, notch) == :needs_bank
+    and sills_on_hill(farm) == [:notch(:shallow)]
+  expect tap_cell(edit farm, :bank, notch) is none and farm.is_in_field(field)
 }
 
 test "Bank levels a marked floor, and leaves the notch beside it open" {
@@ -334,7 +320,7 @@ test "Bank levels a marked floor, and leaves the notch beside it open" {
   make_with_no_earth(edit farm, sunken, :floor)
   farm.survey()
   expect farm.plots[0].flaw == sunken
-  expect tap(edit farm, :bank, sunken) is none
+  expect tap_cell(edit farm, :bank, sunken) is none
   expect farm.works == whole.works and farm.land.ground == whole.land.ground
 }
 
@@ -346,9 +332,9 @@ test "however fields are hoed and split, a notch is asked for exactly where a ta
 ) {
   var farm = Farm()
   middle = lattice.center(terrace(edit farm, 5))
-  _ = use(edit farm, :bank, middle - vec2(12, 1), middle + vec2(12, -1))
+  stroke(edit farm, :bank, middle - vec2(12, 1), middle + vec2(12, -1))
   for index, Cut { from, to } in cuts {
-    _ = use(
+    stroke(
       edit farm,
       if index % 2 == 0 { :hoe } else { :bank },
       near_terrace(from),
@@ -362,8 +348,8 @@ test "however fields are hoed and split, a notch is asked for exactly where a ta
     need = needs.condition(farm, plot).need
     for cell in [plot.first_cell, plot.cells.keys()[plot.cells.size - 1]] {
       var tapped = copy farm
-      snag = tap(edit tapped, :notch(sill), cell)
-      expect (need is :notching) == (sills(tapped) == [:notch(sill)])
+      snag = tap_cell(edit tapped, :notch(sill), cell)
+      expect (need is :notching) == (sills_on_hill(tapped) == [:notch(sill)])
       expect if need is :widening {
         snag == :nowhere_to_spill and tapped == farm
       } else {
@@ -375,55 +361,53 @@ test "however fields are hoed and split, a notch is asked for exactly where a ta
 
 test "whether a notch has nowhere to spill goes by where it was pressed, if the hand then slips" {
   var farm = Farm()
-  _ = use(edit farm, :hoe, vec2(4, 6), vec2(4, 6))
+  _ = tap(edit farm, :hoe, vec2(4, 6))
   field = lattice.center(farm.plots[0].first_cell)
   grass = vec2(25, 25)
-  expect use(edit farm, :notch(:shallow), field, grass) == :nowhere_to_spill
-  expect use(edit farm, :notch(:shallow), grass, field) == :no_room_for_notch
+  expect stroke(edit farm, :notch(:shallow), field, grass) == :nowhere_to_spill
+  expect stroke(edit farm, :notch(:shallow), grass, field) == :no_room_for_notch
 }
 
 fn staking(farm: Farm) -> List<(Int, Bool)> {
   farm.plots.map(plot => (Int(plot.cells.size), farm.is_staked(plot))).sorted()
 }
 
-fn stake(edit farm: Farm, at: Vec2) -> Snag? { use(edit farm, :stake, at, at) }
-
 test "a stake stays with its half of a split field, and covers all of a joined one" {
   var farm = Farm()
   _ = terrace(edit farm, 7)
-  expect stake(edit farm, vec2(46, 14)) is none
+  expect tap(edit farm, :stake, vec2(46, 14)) is none
   expect farm.flags.keys() == [lattice.nearest(vec2(46, 14))]
-  _ = use(edit farm, :bank, vec2(52, 10.5), vec2(52, 20.5))
+  stroke(edit farm, :bank, vec2(52, 10.5), vec2(52, 20.5))
   expect staking(farm) == [(51, false), (53, true)]
-  _ = use(edit farm, :hoe, vec2(52, 15.5), vec2(52, 15.5))
+  _ = tap(edit farm, :hoe, vec2(52, 15.5))
   expect staking(farm) == [(108, true)] and farm.plots[0].is_field()
-  expect stake(edit farm, vec2(58, 13)) is none and farm.flags.is_empty()
+  expect tap(edit farm, :stake, vec2(58, 13)) is none and farm.flags.is_empty()
 
   before = copy farm
-  expect stake(edit farm, vec2(54, 40)) == :no_floor and farm == before
+  expect tap(edit farm, :stake, vec2(54, 40)) == :no_floor and farm == before
 }
 
 test "a tap pulls all the flags of its own plot, sound or not, and no others" {
   var farm = Farm()
   (_, lower) = (terrace(edit farm, 7), terrace(edit farm, 6))
-  _ = use(edit farm, :bank, vec2(52, 10.5), vec2(52, 17))
-  for at in [vec2(46, 14), vec2(58, 13), lattice.center(lower)] { _ = stake(edit farm, at) }
-  _ = use(edit farm, :hoe, vec2(52, 15.5), vec2(52, 15.5))
+  stroke(edit farm, :bank, vec2(52, 10.5), vec2(52, 17))
+  for at in [vec2(46, 14), vec2(58, 13), lattice.center(lower)] { _ = tap(edit farm, :stake, at) }
+  _ = tap(edit farm, :hoe, vec2(52, 15.5))
   expect farm.flags.size == 3 and staking(farm) == [(97, true), (108, true)]
 
   farm.make(notches.downhill_sites(farm, farm.plots[0])[0], each(Role.bank, Role.wild))
-  expect stake(edit farm, vec2(52, 14)) is none and farm.flags.keys() == [lower]
+  expect tap(edit farm, :stake, vec2(52, 14)) is none and farm.flags.keys() == [lower]
 }
 
 test "a flag goes when its cell stops being floor, and not when it's hoed or dragged over" {
   var farm = Farm()
   field = terrace(edit farm, 7)
   middle = lattice.center(field)
-  expect use(edit farm, :stake, middle, middle + vec2(3, 20)) is none
-  _ = use(edit farm, :hoe, middle, middle + vec2(12, 0))
+  expect stroke(edit farm, :stake, middle, middle + vec2(3, 20)) is none
+  stroke(edit farm, :hoe, middle, middle + vec2(12, 0))
   expect farm.flags.keys() == [field] and farm.plots[0].cells.size > 108
 
-  _ = tap(edit farm, each(Tool.bank, Tool.unmake), field)
-  _ = tap(edit farm, :hoe, field)
+  _ = tap_cell(edit farm, each(Tool.bank, Tool.unmake), field)
+  _ = tap_cell(edit farm, :hoe, field)
   expect farm.works.roles[field] is :floor and farm.flags.is_empty()
 }
