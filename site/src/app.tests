@@ -2,7 +2,7 @@ import json
 import test_tabs { css, open_tab, wait }
 import ./browsing {
   color, colors_along, drag, figures_in_books, use, is_brown, is_golden, is_green, is_red,
-  is_watery, look, open_game, open_game_at, open_saved_game,
+  is_watery, look, open_game, open_game_at, open_saved_game, reload_game, start_over,
 }
 import ./rules/farm { Farm }
 
@@ -185,13 +185,10 @@ test "the hill outlasts a lost GPU and a reload, until the player starts over" {
   look(tab)
   expect is_brown(color(tab, 224, 348))
 
-  tab.reload()
-  tab.set_gpu_drawing(false)
-  wait(300ms)
+  reload_game(tab)
   expect tab.is_visible("1 field")
 
-  for button in ["How to play", "Start over", "Clear the hill"] { tab.click(button) }
-  wait(300ms)
+  start_over(tab)
   expect tab.is_visible("0 fields")
 }
 
@@ -206,10 +203,9 @@ test "the rice and the harvest outlast a reload" {
   use(tab, "Plant", 415, 303)
   wait(4s)
 
-  tab.reload()
-  tab.set_gpu_drawing(false)
+  reload_game(tab)
   tab.point_at(css("canvas"), 415, 303)
-  wait(500ms)
+  wait(200ms)
   expect tab.texts(css(".tally li")) == ["Day 1", "1 field", "21 kg of rice"]
 
   // It has had about four and a half of its ninety seconds before the reload, and half of one

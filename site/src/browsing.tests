@@ -79,8 +79,11 @@ pub fn pixel_of(point: Vec2) -> (F64, F64) {
   (F64(pixel.x), F64(pixel.y))
 }
 
+// Where a place on the hill is drawn.
+pub fn pixel_at(farm: Farm, place: Vec2) -> (F64, F64) { pixel_of(picture.foot(farm.land, place)) }
+
 pub fn point_at_cell(tab: BrowserTab, farm: Farm, cell: Cell) {
-  (x, y) = pixel_of(picture.foot(farm.land, lattice.center(cell)))
+  (x, y) = pixel_at(farm, lattice.center(cell))
   tab.point_at(css("canvas"), x, y)
   wait(300ms)
 }
@@ -93,9 +96,35 @@ pub fn drag(tab: BrowserTab, from: (F64, F64), to: (F64, F64)) {
   wait(300ms)
 }
 
+// Clicks wherever the mouse is.
+pub fn click_here(tab: BrowserTab) {
+  tab.pointer_down()
+  tab.pointer_up()
+  wait(300ms)
+}
+
+pub fn click_hill(tab: BrowserTab, x: F64, y: F64) {
+  tab.point_at(css("canvas"), x, y)
+  click_here(tab)
+}
+
 pub fn use(tab: BrowserTab, tool: Str, x: F64, y: F64) {
   tab.click(tool)
-  drag(tab, (x, y), (x, y))
+  click_hill(tab, x, y)
+}
+
+// It leaves the question up.
+pub fn ask_to_start_over(tab: BrowserTab) {
+  for button in ["How to play", "Start over"] { tab.click(button) }
+  expect tab.is_visible(start_over_question)
+}
+
+pub const start_over_question = "Start over with a bare hill?"
+
+pub fn start_over(tab: BrowserTab) {
+  ask_to_start_over(tab)
+  tab.click("Clear the hill")
+  wait(300ms)
 }
 
 pub fn is_golden(seen: TestColor) -> Bool {

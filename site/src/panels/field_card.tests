@@ -1,7 +1,7 @@
 import shading { vec2 }
 import test_tabs { BrowserTab, css, wait }
 import ../browsing {
-  color, is_red, look, open_paused, pixel_of, point_at_cell, saved_farm, switch_chores,
+  click_here, color, is_red, look, open_paused, pixel_of, point_at_cell, saved_farm, switch_chores,
 }
 import ../draw/marks
 import ../rules/chores { Chore, Chores }
@@ -143,9 +143,7 @@ test "the card, the lesson and a tap all say that a field has nowhere to spill" 
   expect tab.texts(css(".summary p"))
     == ["Your field has nowhere to spill. Hoe it wider, or unmake it."]
 
-  tab.pointer_down()
-  tab.pointer_up()
-  wait(300ms)
+  click_here(tab)
   expect tab.has_text(css(".toast"), nowhere)
   tab.hide()
   expect saved_farm(tab).snapshot() == farm.snapshot()
@@ -202,9 +200,7 @@ test "a field whose notch is the player's to set says so, and its badge is squar
 
   tab.click("Stake")
   point_at_cell(tab, world.farm, field)
-  tab.pointer_down()
-  tab.pointer_up()
-  wait(300ms)
+  click_here(tab)
   expect tab.texts(css(".field p"))[1..] == [advice, "Left to you."]
 }
 

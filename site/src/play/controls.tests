@@ -1,8 +1,8 @@
 import shading { vec2 }
 import test_tabs { BrowserTab, css, wait }
 import ../browsing {
-  color, is_green, look, open_game, open_paused, pixel_of, point_at_cell, reload_game, saved_farm,
-  shows_flag, use,
+  color, is_green, look, open_game, open_paused, pixel_at, pixel_of, point_at_cell, reload_game,
+  saved_farm, shows_flag, use,
 }
 import ../draw/marks
 import ../draw/picture
@@ -78,12 +78,12 @@ test "Stake sets a flag that shows under Look and at night, pulls it, and says w
   tab = open_paused(farm)
   expect not shows_flag(tab, farm, field)
 
-  (x, y) = pixel_of(picture.foot(farm.land, lattice.center(field)))
+  (x, y) = pixel_at(farm, lattice.center(field))
   use(tab, "Stake", x, y)
   expect shows_flag(tab, farm, field)
   tab.click("Look")
   expect shows_flag(tab, farm, field)
-  elsewhere = pixel_of(picture.foot(farm.land, vec2(58, 13)))
+  elsewhere = pixel_at(farm, vec2(58, 13))
   use(tab, "Stake", elsewhere.0, elsewhere.1)
   expect not shows_flag(tab, farm, field)
 
@@ -144,7 +144,7 @@ test "the page says to tap a ripe field, a click reaps it at any pace, and a sec
   expect tab.is_visible("It's golden. Choose Reap, and tap it.")
   expect tab.attribute("Reap", "data-tip") == "Tap a ripe field, or drag over golden rice"
 
-  (x, y) = pixel_of(picture.foot(farm.land, vec2(46, 14)))
+  (x, y) = pixel_at(farm, vec2(46, 14))
   use(tab, "Reap", x, y)
   expect harvest(tab) == "69 kg of rice" and not tab.is_visible(css(".toast"))
   use(tab, "Reap", x, y)

@@ -1,8 +1,8 @@
 import json
 import test_tabs { BrowserTab, css, open_blank_tab, wait }
 import ../browsing {
-  chores_shown, color, drag, figures_in_books, is_green, is_watery, look, open_game, open_paused,
-  open_saved_game, reload_game, saved_farm, shows_flag,
+  chores_shown, click_hill, color, drag, figures_in_books, is_green, is_watery, look, open_game,
+  open_paused, open_saved_game, reload_game, saved_farm, shows_flag, start_over,
 }
 import ../rules/helpers { run, terrace }
 import ./saved_game { Pace }
@@ -15,9 +15,7 @@ test "a field that's carved just before a reload is still there after it" {
   drag(tab, (220, 360), (250, 380))
   expect tab.is_visible("1 field")
 
-  tab.reload()
-  tab.set_gpu_drawing(false)
-  wait(300ms)
+  reload_game(tab)
   expect tab.is_visible("1 field")
 }
 
@@ -82,7 +80,7 @@ test "two tabs that take turns keep all of each other's work, whichever is close
     if playing.is_visible("Play here") { playing.click("Play here") }
     wait(300ms)
     x = 250.0 + 150.0 * F64(turn)
-    drag(playing, (x, 400), (x, 400))
+    click_hill(playing, x, 400)
     expect playing.is_visible((turn + 1).with_noun("field", "fields"))
 
     // Using one test window takes no focus from another, so these two have to save by the timer.
@@ -98,8 +96,7 @@ test "a browser whose storage is full goes on playing, and says that it won't sa
   set_time_limit(20m)
   tab = open_game()
   tab.set_storage_full(true)
-  tab.reload()
-  tab.set_gpu_drawing(false)
+  reload_game(tab)
   wait(11s)
   expect tab.is_visible("This browser won't save your hill.")
   drag(tab, (220, 360), (250, 380))
@@ -151,8 +148,7 @@ test "however the switches are left, a new tab, Play here, Start over and a relo
     }
   }
 
-  for button in ["How to play", "Start over", "Clear the hill"] { playing.click(button) }
-  wait(300ms)
+  start_over(playing)
   expect switches_shown(playing) == ("Fast", true)
   reload_game(playing)
   expect switches_shown(playing) == ("Fast", true)
@@ -184,8 +180,7 @@ test "a chore and a flag that are set by keyboard outlast a reload, and Start ov
   second = open_game()
   expect chores_shown(second) == all_but_plant and shows_flag(second, farm, flag)
 
-  for button in ["How to play", "Start over", "Clear the hill"] { second.click(button) }
-  wait(300ms)
+  start_over(second)
   expect chores_shown(second) == all_but_plant and not shows_flag(second, farm, flag)
   expect saved_farm(second).flags.is_empty()
 }

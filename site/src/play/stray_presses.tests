@@ -2,14 +2,13 @@
 import json
 import shading { vec2 }
 import test_tabs { BrowserTab, css, wait }
-import ../browsing { drag, open_game, open_paused, pixel_of, saved_farm }
-import ../draw/picture
+import ../browsing {
+  ask_to_start_over, click_here, click_hill, open_game, open_paused, pixel_at, saved_farm,
+}
 import ../rules/farm { Farm }
 import ../rules/helpers { ripe_field }
 
 with test_tabs
-
-fn click_hill(tab: BrowserTab, pixel: (F64, F64)) { drag(tab, pixel, pixel) }
 
 test "a click of Unmake while the GPU is lost destroys nothing when it comes back" {
   set_time_limit(20m)
@@ -20,7 +19,8 @@ test "a click of Unmake while the GPU is lost destroys nothing when it comes bac
   tab.lose_gpu(missing_for: 20s)
   wait(5s)
   expect tab.is_visible("This page needs WebGPU.")
-  click_hill(tab, pixel_of(picture.foot(farm.land, vec2(52, 15))))
+  (x, y) = pixel_at(farm, vec2(52, 15))
+  click_hill(tab, x, y)
   wait(20s)
   expect tab.is_visible("1 field")
   tab.hide()
@@ -32,7 +32,7 @@ test "a click that closes Chores hoes nothing, and the next one does" {
   tab = open_game()
   tab.click("Chores")
   for expected in ["0 fields", "1 field"] {
-    click_hill(tab, (250, 400))
+    click_hill(tab, 250, 400)
     expect not tab.is_visible(css(".chores")) and tab.is_visible(expected)
   }
 }
@@ -40,15 +40,13 @@ test "a click that closes Chores hoes nothing, and the next one does" {
 test "a double click on Clear the hill leaves it bare, and the next click hoes" {
   set_time_limit(20m)
   tab = open_game()
-  click_hill(tab, (250, 400))
-  for button in ["How to play", "Start over"] { tab.click(button) }
+  click_hill(tab, 250, 400)
+  ask_to_start_over(tab)
   tab.double_click("Clear the hill")
   wait(300ms)
   expect tab.is_visible("0 fields")
 
-  tab.pointer_down()
-  tab.pointer_up()
-  wait(300ms)
+  click_here(tab)
   expect tab.is_visible("1 field")
 }
 
@@ -130,9 +128,12 @@ fn Button.show(self, tab: BrowserTab) -> Text {
     return "Play here"
   }
 
-  tab.click("How to play")
-  if self is :back_to_the_hill { return "Back to the hill" }
-  tab.click("Start over")
+  if self is :back_to_the_hill {
+    tab.click("How to play")
+    return "Back to the hill"
+  }
+
+  ask_to_start_over(tab)
   if self is :cancel { "Cancel" } else { "Clear the hill" }
 }
 
@@ -170,6 +171,6 @@ test "a drag or a double click that closes Chores hoes nothing, and Escape costs
 
   tab.click("Chores")
   tab.press("escape")
-  click_hill(tab, (250, 400))
+  click_hill(tab, 250, 400)
   expect hoed_cells(tab) > 0
 }
