@@ -165,3 +165,11 @@ pub fn switch_chores(tab: BrowserTab, titles: [Str]) {
   for title in titles { tab.click(chore_switch(title)) }
   tab.press("escape")
 }
+
+// The pace that's pressed, and whether the villagers help.
+pub fn switches_shown(tab: BrowserTab) -> (Text, Bool) {
+  (tab.name_of(css(`.options [aria-pressed="true"]`)), tab.is_checked("Villagers help"))
+}
+
+// It's the line under the score.
+pub fn lesson_shown(tab: BrowserTab) -> Text { tab.texts(css(".summary p"))[0] }

@@ -1,8 +1,8 @@
 import shading { vec2 }
-import test_tabs { BrowserTab, css, wait }
+import test_tabs { BrowserTab, becomes_true, css, wait }
 import ../browsing {
-  color, is_green, look, open_game, open_paused, pixel_at, pixel_of, point_at_cell, reload_game,
-  saved_farm, shows_flag, use,
+  color, is_green, lesson_shown, look, open_game, open_paused, pixel_at, pixel_of, point_at_cell,
+  reload_game, saved_farm, shows_flag, use,
 }
 import ../draw/marks
 import ../draw/picture
@@ -174,5 +174,66 @@ test "each click of Bank on the middle of the red mark moves it, until the field
     expect farm.plots[0].flaw != flaw
   }
 
+  expect tab.is_visible("1 field")
+}
+
+test "the page says why the hoe, Bank or Plant did nothing" {
+  set_time_limit(20m)
+  (label, x, y, reason) = each(
+    (
+      "Hoe",
+      20.0,
+      500.0,
+      "You can dig on the open slope, but not on the ridge, by the spring or in the lake.",
+    ),
+    ("Bank", 250.0, 400.0, heap_is_empty),
+    ("Plant", 250.0, 400.0, "Seedlings need standing water. Lead some here first."),
+  )
+
+  tab = open_paused(Farm())
+  if label == "Plant" { use(tab, "Hoe", x, y) }
+  use(tab, label, x, y)
+  expect tab.has_text(css(".toast"), reason)
+}
+
+const heap_is_empty = "The heap is empty. Dig a ditch or hoe more ground to get earth."
+
+// Leaving the tab saves the hill, which tells the test where the mark is.
+fn click_bank_on_red_mark(tab: BrowserTab) {
+  tab.hide()
+  tab.show()
+  farm = saved_farm(tab)
+  [flaw] = farm.plots.filter_map(plot => plot.flaw) else panic("one plot is broken")
+  (x, y) = pixel_at(farm, lattice.center(flaw))
+  use(tab, "Bank", x, y)
+}
+
+test "a first field that ran out of earth is mended at its red mark, once there's more" {
+  set_time_limit(20m)
+  tab = open_paused(Farm())
+  (x, y) = pixel_at(Farm(), vec2(48, 7))
+  browsing.click_hill(tab, x, y)
+  expect tab.is_visible("0 fields")
+  expect lesson_shown(tab)
+    == "Nothing grows until the field is sound. Mend it at the red mark, with Bank or the hoe."
+
+  expect becomes_true(20s, () => not tab.is_visible(css(".toast")))
+  click_bank_on_red_mark(tab)
+  expect tab.has_text(css(".toast"), heap_is_empty)
+
+  use(tab, "Hoe", 250, 400)
+  for expected in ["1 field", "2 fields"] {
+    click_bank_on_red_mark(tab)
+    expect tab.is_visible(expected)
+  }
+}
+
+test "a right click doesn't use the tool" {
+  set_time_limit(20m)
+  tab = open_paused(Farm())
+  tab.right_click(css("canvas"))
+  wait(300ms)
+  expect tab.is_visible("0 fields")
+  browsing.click_hill(tab, 448, 320)
   expect tab.is_visible("1 field")
 }

@@ -2,7 +2,7 @@ import json
 import test_tabs { BrowserTab, css, open_blank_tab, wait }
 import ../browsing {
   chores_shown, click_hill, color, drag, figures_in_books, is_green, is_watery, look, open_game,
-  open_paused, open_saved_game, reload_game, saved_farm, shows_flag, start_over,
+  open_paused, open_saved_game, reload_game, saved_farm, shows_flag, start_over, switches_shown,
 }
 import ../rules/helpers { run, terrace }
 import ./saved_game { Pace }
@@ -102,11 +102,6 @@ test "a browser whose storage is full goes on playing, and says that it won't sa
   drag(tab, (220, 360), (250, 380))
   wait(11s)
   expect tab.is_visible("1 field")
-}
-
-// The pace that's pressed, and whether the villagers help.
-fn switches_shown(tab: BrowserTab) -> (Text, Bool) {
-  (tab.name_of(css(`.options [aria-pressed="true"]`)), tab.is_checked("Villagers help"))
 }
 
 test "a reload leaves the villagers helping, and a paused hill paused" {
@@ -283,6 +278,22 @@ test "whatever is found in the browser, the hill comes back or the player is tol
       tab.click("Dismiss")
     }
   }
+}
+
+test "each unreadable save is kept under a key of its own" {
+  set_time_limit(20m)
+  tab = open_game()
+  for (text, played) in [("one", 300ms), ("two", 1300ms)] {
+    leave_from_another_tab(tab, text)
+    tab.click("Play here")
+    wait(played)
+    tab.hide()
+    tab.show()
+    tab.click("Dismiss")
+  }
+
+  expect tab.stored(:local, "terraces.unread") == "one"
+  expect tab.stored(:local, "terraces.unread.2") == "two"
 }
 
 test "the notice of an unreadable save outlasts a reload, even in a browser that's full" {

@@ -1,8 +1,8 @@
 import shading { vec2 }
 import ./chores { Chores }
 import ./helpers {
-  cut_shared_notch, flooded_field, help, plant, plot_at, run, set_sill, sills, split_terrace,
-  stroke, tap, tap_cell, terrace,
+  cut_shared_notch, flooded_field, help, plant, plants, plot_at, run, set_sill, sills,
+  split_terrace, stroke, tap, tap_cell, terrace,
 }
 import ./needs
 import ./rice { Stage }
@@ -69,6 +69,27 @@ test "a shared notch is kept at the higher height, whichever half wants it" {
   expect world.farm.works.roles[shared] == :notch(:deep)
   expect sills(world.farm, older) == [:notch(:deep), :notch(:deep)]
   expect sills(world.farm, empty).filter(role => role != :notch(:deep)) == [:notch(:shallow)]
+}
+
+test "a broken plot's rice still counts toward the height of the notch that it shares" {
+  set_time_limit(2m)
+  var farm = Farm()
+  (left, right) = split_terrace(edit farm)
+  for at in [vec2(46, 14), vec2(58, 13)] { expect tap(edit farm, :notch(:shallow), at) is none }
+  shared = cut_shared_notch(edit farm)
+  run(edit farm, 10)
+  plant(edit farm, left, 53)
+  run(edit farm, 26)
+  _ = tap(edit farm, :unmake, vec2(43, 15))
+  expect not farm.is_in_field(left) and plants(farm, left).size == 42
+
+  var world = World(farm)
+  help(edit world, Chores { carve: false, mend: false }, 15)
+  expect world.farm.works.roles[shared] == :notch(:deep) and not world.farm.is_in_field(left)
+  for half in [left, right] {
+    own = outlets(world.farm, plot_at(world.farm, half)).filter(cell => cell != shared)
+    expect own.map(cell => world.farm.works.roles[cell]) == [:notch(:shallow)]
+  }
 }
 
 test "a field with no room to spill has its shared notch set by a tap, and drains next door" {
