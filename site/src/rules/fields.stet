@@ -87,33 +87,44 @@ pub fn survey(land: Land, works: Works) -> List<Plot> {
     spec was_seen = is_seen
     for cell in cells { is_seen[cell] = true }
     prove every cell: Cell { is_seen[cell] == (was_seen[cell] or cells.has(cell)) }
-    flaw = find_flaw(land, works, cells, level)
+    flaw = find_flaws(land, works, cells, level, only_first: true).first()
     plots.push(Plot { first_cell: start, cells, level, flaw })
   }
 
   plots
 }
 
-fn find_flaw(land: Land, works: Works, cells: Set<Cell>, level: Int) -> Cell? {
-  claim (result is none) == is_enclosed(land, works, cells, level)
-
-  for cell in cells {
-    if not (0 <= land.ground[cell] - level <= deepest_silt) { return cell }
-    for next in neighbors(cell) {
-      if not cells.has(next) and not holds(land, works, next, level) { return next }
-    }
-  }
-
-  none
-}
-
 // All of the plot's flaws, as the ground stands now.
 pub fn Plot.all_flaws(self, land: Land, works: Works) -> List<Cell> {
-  @cells.keys().flat_map(cell => {
-    gaps =
-      neighbors(cell).filter(next => not @cells.has(next) and not holds(land, works, next, @level))
-    if 0 <= land.ground[cell] - @level <= deepest_silt { gaps } else { [cell] + gaps }
-  })
+  find_flaws(land, works, @cells, @level)
+}
+
+// A flaw is floor that isn't level, or a cell beside it that doesn't hold. The first that's found
+// gets the red mark, so a change to this order would move it.
+fn find_flaws(
+  land: Land,
+  works: Works,
+  cells: Set<Cell>,
+  level: Int,
+  only_first: Bool = false,
+) -> List<Cell> {
+  claim result.is_empty() == is_enclosed(land, works, cells, level)
+
+  var found = List<Cell>()
+  for cell in cells {
+    if not is_level(land, cell, level) { found.push(cell) }
+    for next in neighbors(cell) {
+      if not cells.has(next) and not holds(land, works, next, level) { found.push(next) }
+    }
+
+    if only_first and not found.is_empty() { return found[..1] }
+  }
+
+  found
+}
+
+pub fn is_level(land: Land, floor: Cell, level: Int) -> Bool {
+  0 <= land.ground[floor] - level <= deepest_silt
 }
 
 fn holds(land: Land, works: Works, rim: Cell, level: Int) -> Bool {
@@ -132,7 +143,7 @@ pub fn is_gap(land: Land, works: Works, cell: Cell) -> Bool {
 // The cell is a gap, or is floor that isn't level.
 pub fn is_flaw(land: Land, works: Works, cell: Cell) -> Bool {
   if works.roles[cell] is not :floor { return is_gap(land, works, cell) }
-  not (0 <= land.ground[cell] - floor_height(cell) <= deepest_silt)
+  not is_level(land, cell, floor_height(cell))
 }
 
 fn spilled(take land: Land, from: Cell, to: Cell, most: Size) -> Size {

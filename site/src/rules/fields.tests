@@ -53,3 +53,18 @@ test "a floor with a hole or a hump isn't a field" {
   site.land.grade(cell, floor_height(cell) + each(-1, 12 * mm + 1))
   expect site.flaws() == [cell]
 }
+
+test "the red mark goes on a sunken floor before the gap beside it, and on that before later ones" {
+  var site = one_terrace()
+  plot = survey(site.land, site.works)[0]
+  (first, last) = (plot.first_cell, plot.cells.keys()[plot.cells.size - 1])
+  gap = neighbors(first).first_where(cell => not plot.cells.has(cell))
+    else panic("it's at the edge")
+  site.land.grade(last, plot.level - 1)
+  expect site.flaws() == [last]
+  site.land.grade(gap, plot.level)
+  expect site.flaws() == [gap]
+  site.land.grade(first, plot.level - 1)
+  expect site.flaws() == [first]
+  expect Set.of(plot.all_flaws(site.land, site.works)).keys() == [first, gap, last]
+}

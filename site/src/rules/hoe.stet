@@ -2,11 +2,11 @@
 // along the contour of the hill however the hand wanders.
 import shading { Vec2 }
 import ./farm { Farm, is_only_worked }
-import ./fields { deepest_silt }
+import ./fields { is_level }
 import ./hill
 import ./lattice { Cell }
 import ./permit { Permit, anything }
-import ./works { Works, is_workable }
+import ./works { Works, floor_height, is_workable }
 
 const blade_radius: F32 = 4.6
 
@@ -58,7 +58,9 @@ pub fn Stroke.carve(
     if not @floor.has(cell) and farm.works.roles[cell] is :floor | :notch(_) { continue }
 
     // Silt is left for the crop.
-    if farm.works.roles[cell] is :floor and -deepest_silt <= farm.shortfall(cell) <= 0 { continue }
+    if farm.works.roles[cell] is :floor and is_level(farm.land, cell, floor_height(cell)) {
+      continue
+    }
 
     spec before = farm.works
     permit.make(edit farm, cell, if @floor.has(cell) { :floor } else { :bank })
