@@ -59,7 +59,7 @@ pub fn Game.cursor(self, tool: Tool?, pointer: Vec2?) -> Cursor {
     place_under(@world.farm.land, at)
   }
 
-  Cursor(held, place, @gesture?.stroke.tier else hill.tier(lattice.nearest(place)))
+  Cursor(held, place, hill.tier(@gesture?.start else lattice.nearest(place)))
 }
 
 pub fn Game.report(self, pointer: Vec2?) -> Report {

@@ -15,7 +15,7 @@ const reach: F32 = 9
 
 // `floor` is the field that's being made. The stroke leaves a bank between it and any other.
 // `unfinished` has the cells for which there wasn't yet enough earth.
-pub type Stroke { pub readonly tier: Int, floor: Set<Cell>, unfinished: List<Cell> = [] }
+pub type Stroke { tier: Int, floor: Set<Cell>, unfinished: List<Cell> = [] }
 
 // A stroke that begins in a field extends it, and one that begins on a bank between two joins them.
 pub fn Stroke.new(works: Works, start: Cell) -> Stroke {

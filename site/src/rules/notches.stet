@@ -104,6 +104,13 @@ pub fn can_cut(farm: Farm, cell: Cell) -> Bool {
     }
 }
 
+pub fn notch_near(farm: Farm, at: Vec2, permit: Permit) -> Cell? {
+  claim if result is some(cell) { farm.works.roles[cell] is :notch(_) }
+
+  lattice.within(1.5, at)
+    .first_where(cell => farm.works.roles[cell] is :notch(_) and not permit.bars(cell))
+}
+
 // The nearest bank that has room for a notch.
 pub fn site_near(farm: Farm, at: Vec2) -> Cell? {
   claim if result is some(cell) { farm.works.roles[cell] is :bank }

@@ -2,7 +2,11 @@ import shading { vec2 }
 import ./helpers {
   depths, hollows, make_with_no_earth, plot_at, run, sills_on_hill, stroke, tap, tap_cell, terrace,
 }
+import ./hill
+import ./hoe
 import ./needs
+import ./notches
+import ./works { Role, is_workable }
 
 test "a tap on a bank cuts a notch, a tap in the field sets them all, and a bank closes one" {
   var farm = Farm()

@@ -27,7 +27,7 @@ pub type Villager {
   gesture: Gesture? = none,
 }
   claim if @gesture is some(held) {
-    not held.tool.can_uproot() and not held.tool.needs_no_permit()
+    not held.tool().can_uproot() and not held.tool().needs_no_permit()
   }
 
 pub type Village { pub readonly people: List<Villager> }
