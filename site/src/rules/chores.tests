@@ -110,7 +110,7 @@ test "a villager drops the hoe partway through the first field when Carve is swi
   var world = World(Farm())
   help_until_partway(edit world, Chores {}, :carve)
   help(edit world, Chores {}, 1)
-  expect world.village.people.any(one => one.is_working() and one.errand?.chore == :carve)
+  expect world.village.people.any(one => one.is_working() and one.errand?.chore() == :carve)
 
   floors = world.farm.works.roles.map(role => role is :floor)
   help(edit world, Chores { carve: false }, 60)

@@ -224,10 +224,10 @@ test "villagers reap all the ripe rice of any field that has no notch, however s
     for index in 0..cells.size by spacing { farm.crops[cells[index]] = Rice { growth: 180 } }
     while cells.any(cell => farm.crops[cell] is not none) {
       errand = errands.tending(farm, plot) else panic("the rice is left standing")
-      expect errand.tool is :reap
+      expect errand.job is :reap
 
       before = farm.harvested_grams
-      var sickle = Gesture(edit farm, errand.tool, errand.path[0])
+      var sickle = Gesture(edit farm, :reap, errand.path[0])
       for place in errand.path { sickle.drag(edit farm, place) }
       expect farm.harvested_grams > before
     }

@@ -135,7 +135,7 @@ pub fn help(edit world: World, chores: Chores, seconds: Int, is_on: Bool = true)
 pub fn help_until_partway(edit world: World, chores: Chores, chore: Chore) {
   for _ in 0..60 * ticks_per_second {
     world.tick(true, chores: chores)
-    if world.village.people.any(one => one.is_working() and one.errand?.chore == chore) { return }
+    if world.village.people.any(one => one.is_working() and one.errand?.chore() == chore) { return }
   }
 
   panic("nobody began it")

@@ -56,16 +56,19 @@ pub spec fn is_landlocked(farm: Farm, plot: Plot) -> Bool {
 pub fn has_way_downhill(farm: Farm, plot: Plot) -> Bool {
   claim not (result and is_landlocked(farm, plot))
 
-  leads_downhill(farm, outlets(farm, plot), plot.level, true)
+  leads_downhill(farm, outlets(farm, plot), plot.level, :through_fields)
 }
 
 // A notch here sends water downhill without passing it through another field.
 pub fn spills_downhill(farm: Farm, notch: Cell) -> Bool {
-  leads_downhill(farm, [notch], floor_height(notch), false)
+  leads_downhill(farm, [notch], floor_height(notch), :direct)
 }
 
+// Whether water may cross a floor on its way downhill.
+type Route = through_fields | direct
+
 // Follows the water from these notches until it leaves the tier.
-fn leads_downhill(farm: Farm, starts: [Cell], level: Int, may_cross_floors: Bool) -> Bool {
+fn leads_downhill(farm: Farm, starts: [Cell], level: Int, route: Route) -> Bool {
   claim every basin: Set<Cell> {
     if is_basin(farm, basin, level) and (every cell in starts { basin.has(cell) }) { not result }
   }
@@ -80,7 +83,7 @@ fn leads_downhill(farm: Farm, starts: [Cell], level: Int, may_cross_floors: Bool
 
     if not hill.has(cell) or floor_height(cell) < level { return true }
     done += 1
-    if farm.works.roles[cell] is :floor and not may_cross_floors { continue }
+    if farm.works.roles[cell] is :floor and route is :direct { continue }
 
     reached = neighbors(cell).filter(next => not seen.has(next) and admits_water(farm, next, level))
     seen.extend(reached)

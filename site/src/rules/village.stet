@@ -1,7 +1,7 @@
 // The villagers, who work the hill when the player asks them to. More come as rice is reaped.
 import shading { Vec2, vec2 }
 import ./chores { Chores }
-import ./errands { Errand }
+import ./errands { Errand, NotchWork }
 import ./farm { Farm, is_only_worked, spares_rice }
 import ./fields
 import ./hill
@@ -72,7 +72,7 @@ spec fn is_unchanged(before: Farm, after: Farm) -> Bool {
 // Nobody has an errand whose chore is off.
 spec fn Village.has_only(self, chores: Chores) -> Bool {
   every villager in @people {
-    if villager.errand is some(errand) { chores.has(errand.chore) }
+    if villager.errand is some(errand) { chores.has(errand.chore()) }
   }
 }
 
@@ -141,7 +141,7 @@ fn Village.look_for_work(edit self, farm: Farm, chores: Chores) {
 
 // New ground is broken only when every field has been seen to, and by one person at a time.
 fn Village.find_errand(self, farm: Farm, chores: Chores, from: Vec2) -> Errand? {
-  claim if result is some(errand) { chores.has(errand.chore) }
+  claim if result is some(errand) { chores.has(errand.chore()) }
 
   permit = Permit(farm, chores)
   waiting = farm.plots.filter_map(plot => {
@@ -153,7 +153,7 @@ fn Village.find_errand(self, farm: Farm, chores: Chores, from: Vec2) -> Errand? 
   })
 
   if waiting.min_by(errand => (errand.path[0] - from).length()) is some(nearest) { return nearest }
-  if not chores.carve or @people.any(other => other.errand?.tool == :hoe) { return none }
+  if not chores.carve or @people.any(other => other.errand?.uses_hoe() == true) { return none }
   errands.carving(farm, permit.for_chore(farm, :carve))
 }
 
@@ -177,19 +177,22 @@ fn Villager.walk(edit self) -> Bool {
 fn Villager.work(edit self, edit farm: Farm, general: Permit) {
   claim is_only_worked(old farm, farm)
   claim spares_rice(old farm, farm) and general.covers(old farm, farm)
-  claim @errand is none or @errand?.chore == (old @errand)?.chore
+  claim @errand is none or @errand?.chore() == (old @errand)?.chore()
 
   if @errand?.must_wait_for_reaping(farm) == true { @stop(edit farm) }
   edit errand = @errand else return
-  permit = general.for_chore(farm, errand.chore, site: errand.site)
+  permit = general.for_chore(farm, errand.chore(), site: errand.site)
   if edit @gesture is some(gesture) {
     gesture.drag(edit farm, @place, permit: permit)
-  } else if errand.tool is :bank {
-    mend(edit farm, @place, permit)
-  } else if errand.tool is :notch(_) {
-    set_notches(edit farm, errand.site, lattice.nearest(@place), permit)
   } else {
-    @gesture = Gesture(edit farm, errand.tool, @place, permit: permit)
+    // A tool is held to the end of the path, but a gap or a notch is seen to at once.
+    match errand.job {
+      :carve | :level_floor => @gesture = Gesture(edit farm, :hoe, @place, permit: permit)
+      :plant => @gesture = Gesture(edit farm, :plant, @place, permit: permit)
+      :reap => @gesture = Gesture(edit farm, :reap, @place, permit: permit)
+      :bank_gap => bank_gap(edit farm, @place, permit)
+      :notch(work, _) => make_notches(edit farm, work, errand.site, lattice.nearest(@place), permit)
+    }
   }
 
   _ = errand.path.remove(0)
@@ -197,7 +200,7 @@ fn Villager.work(edit self, edit farm: Farm, general: Permit) {
 }
 
 // The player may have seen to the gap while the villager was on the way.
-fn mend(edit farm: Farm, at: Vec2, permit: Permit) {
+fn bank_gap(edit farm: Farm, at: Vec2, permit: Permit) {
   claim is_only_worked(old farm, farm)
   claim spares_rice(old farm, farm) and permit.covers(old farm, farm)
 
@@ -205,17 +208,16 @@ fn mend(edit farm: Farm, at: Vec2, permit: Permit) {
   _ = Gesture(edit farm, :bank, at, permit: permit).finish(edit farm, permit: permit)
 }
 
-// In the plot this sets all of its notches, and on its bank it cuts one. Each height is chosen only
-// now, since the crops may have changed while the villager was on the way.
-fn set_notches(edit farm: Farm, site: Cell, here: Cell, permit: Permit) {
+// This presses no tool, since a tool gives every notch one height. Each is chosen only now, since
+// the crops may have changed while the villager was on the way.
+fn make_notches(edit farm: Farm, work: NotchWork, site: Cell, here: Cell, permit: Permit) {
   claim is_only_worked(old farm, farm)
   claim spares_rice(old farm, farm) and permit.covers(old farm, farm)
 
   plot = farm.plot_at(site) else return
-  cells = if plot.cells.has(here) {
-    notches.outlets(farm, plot)
-  } else {
-    notches.downhill_sites(farm, plot).filter(cell => cell == here)
+  cells = match work_on_arrival(work, plot.cells.has(here)) {
+    :set_all => notches.outlets(farm, plot)
+    :cut_one => notches.downhill_sites(farm, plot).filter(cell => cell == here)
   }
 
   for cell in cells {
@@ -227,6 +229,14 @@ fn set_notches(edit farm: Farm, site: Cell, here: Cell, permit: Permit) {
   }
 
   farm.survey()
+}
+
+// The player may have hoed the bank or banked the floor meanwhile. The villager then does the work
+// that can be done from there.
+table work_on_arrival(planned: NotchWork, is_on_floor: Bool) -> NotchWork {
+  :cut_one | true  => :set_all
+  :set_all | false => :cut_one
+  _        | _     => planned
 }
 
 fn Villager.stop(edit self, edit farm: Farm) {

@@ -1,6 +1,9 @@
 import json
 import ./farm { Snapshot }
-import ./helpers { flooded_field, help, plant, plants, ripe_field, run, set_sill, sills, terrace }
+import ./helpers {
+  flooded_field, help, plant, plants, plot_at, ripe_field, run, set_sill, sills, stroke, tap,
+  terrace,
+}
 import ./tools { Tool }
 import ./works { Sill }
 import ./world { World }
@@ -22,8 +25,9 @@ test "nobody plants or notches a field that's still being carved" {
   var world = World(Farm())
   for _ in 0..40 {
     help(edit world, Chores {}, 1)
-    digger = world.village.people.first_where(one => one.is_working() and one.errand?.tool == :hoe)
-      else continue
+    digger = world.village.people.first_where(
+      one => one.is_working() and one.errand?.uses_hoe() == true
+    ) else continue
     plot = world.farm.plot_at(lattice.nearest(digger.place)) else continue
     expect world.village.people.count(
       one => one.errand is some(errand) and plot.cells.has(errand.site)
@@ -50,8 +54,8 @@ test "they keep every plot a field while the player wrecks the one that they're 
   set_time_limit(120s)
   var world = World(Farm())
   help(edit world, Chores {}, 14)
-  digger =
-    world.village.people.first_where(one => one.errand?.tool == :hoe) else panic("one is carving")
+  digger = world.village.people.first_where(one => one.errand?.uses_hoe() == true)
+    else panic("one is carving")
   place = digger.place
   var gesture = Gesture(edit world.farm, each(Tool.unmake, Tool.bank, Tool.hoe), place)
   for step in 0..60 {
@@ -77,7 +81,7 @@ test "a villager who comes to mend a gap doesn't bank over what the player has s
   run(edit farm, 9)
   var world = World(farm)
   help(edit world, Chores {}, 2)
-  expect world.village.people.any(one => one.errand?.tool == :bank)
+  expect world.village.people.any(one => one.errand?.job == :bank_gap)
 
   world.farm.make(field, :floor)
   run(edit world.farm, 1)
@@ -117,7 +121,9 @@ test "a villager on the way to flood a few plants reaps them instead, if they ri
   var world = World(farm)
   world.village.people[0].errand =
     world.village.find_errand(world.farm, Chores {}, world.village.people[0].place)
-  expect world.village.people[0].errand?.tool == :notch(:shallow)
+  expect world.village.people[0].errand?.job == :notch(:set_all, true)
+  notch = notches.outlets(farm, plot_at(farm, field))[0]
+  expect errands.sill_at(farm, notch, Chores {}) == :shallow
 
   for _ in 0..20 * ticks_per_second {
     if plants(world.farm, field).is_empty() { break }
@@ -126,4 +132,50 @@ test "a villager on the way to flood a few plants reaps them instead, if they ri
   }
 
   expect world.farm.harvested_grams > 6000
+}
+
+// Sends a villager to the plot, and returns the cell that they're making for.
+fn send_villager(edit world: World, field: Cell) -> Cell {
+  world.village.people[0].errand = errands.tending(world.farm, plot_at(world.farm, field))
+  lattice.nearest(world.village.people[0].goal())
+}
+
+// The farm's clock stays at a tick on which nobody looks for more work.
+fn finish_errand(edit world: World) {
+  world.farm.tick()
+  while world.village.people[0].errand is not none { world.village.tick(edit world.farm, true) }
+}
+
+// It's at the end of the hill, and has room only for a narrow notch.
+fn small_field(edit farm: Farm, at: Vec2) -> Cell {
+  _ = terrace(edit farm, 3)
+  expect tap(edit farm, :hoe, at) is none
+  (farm.plots.min_by(plot => plot.cells.size) else panic("there are two")).first_cell
+}
+
+test "a villager who comes to cut a bank that's now floor sets the field's notches instead" {
+  var world = World(Farm())
+  field = small_field(edit world.farm, vec2(104, 6))
+  bank = send_villager(edit world, field)
+  stroke(edit world.farm, :hoe, lattice.center(field), lattice.center(bank))
+  expect world.farm.works.roles[bank] is :floor
+  set_sill(edit world.farm, field, :drain)
+  finish_errand(edit world)
+  expect sills(world.farm, field) == [:notch(:shallow)] and world.farm.works.roles[bank] is :floor
+}
+
+test "a villager who comes to set notches from a floor that's now bank cuts one there instead" {
+  var world = World(Farm())
+  field = small_field(edit world.farm, vec2(20, 6))
+  notch = notches.downhill_sites(world.farm, plot_at(world.farm, field)).sorted()[0]
+  world.farm.make(notch, :notch(:drain))
+  floor = send_villager(edit world, field)
+  expect world.farm.works.roles[floor] is :floor
+
+  world.farm.make(floor, :bank)
+  world.farm.make(notch, :wild)
+  expect world.farm.dig(notch, 0)
+  world.farm.survey()
+  finish_errand(edit world)
+  expect world.farm.works.roles[floor] == :notch(:shallow)
 }
