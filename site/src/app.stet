@@ -12,24 +12,29 @@ import ./panels/toolbar { Toolbar }
 import ./play/controls
 import ./play/saving
 import ./play/session
+import ./play/stray_presses
 
 // The hill is cleared only by the code that has just heard the player say yes.
 claim before session.clear_hill() { dialog.confirm returned true }
 
 view Page() {
-  <main class="dark" on.keydown={commands.hear(event)} on.mousedown={controls.click_panel(event)}>
+  <main
+    class="dark"
+    on.keydown={commands.hear(event)}
+    on.mousedown={stray_presses.hear_panel_click(event)}
+  >
     <canvas
       role="application"
       tabindex="0"
       aria-label="A hill in a lake, with a spring near its top. Drag over it to use the chosen tool, or aim with the arrow keys and hold Space."
       class.looking={controls.tool is none}
       on.mount={await session.play(element)}
-      on.pointerdown={if session.is_running { controls.press(event) }}
-      on.mousedown={controls.click_hill(event)}
+      on.pointerdown={controls.press(event)}
+      on.mousedown={controls.count_click(event)}
       on.pointermove={controls.move(event)}
       on.pointerup={controls.lift(event)}
       on.pointercancel={controls.cancel(event)}
-      on.keydown={if session.is_running { controls.press_key(event) }}
+      on.keydown={controls.press_key(event)}
       on.keyup={controls.lift_key(event)}
       on.blur={controls.stop_work()}
       on.wheel={controls.turn_wheel(event)}

@@ -1,10 +1,10 @@
 // Turns the pointer and the keys into uses of a tool, or into panning and zooming.
-import page
 import shading { Vec2, vec2 }
 import extra/gestures
 import ../draw/viewpoint { Viewpoint }
 import ../rules/tools { Tool }
 import ./game { Input }
+import ./stray_presses
 
 // With no tool, a drag moves the view.
 pub var tool: Tool? = Tool.hoe
@@ -28,49 +28,31 @@ var inputs: List<Input> = []
 type Hand = idle | poised(Tool, Vec2) | working
 var hand = Hand.idle
 
-// A panel may go away at the first half of a double click or tap, and leave the hill under the
-// second. That half isn't meant for the tool.
-var was_panel_clicked = false
-var taps = gestures.Taps.new()
-
-// Nor is the press that closes Chores. They've gone by the time that the hill hears of it.
-var is_closing_chores = false
-
-task watch_presses {
-  loop {
-    await Window.wait_for_press_outside(".chores")
-    @is_closing_chores = page.exists(".chores")
-  }
-}
-
 pub fn choose(chosen: Tool?) { @tool = chosen }
 
 // What the player has done since the last call.
-pub fn take_inputs() -> List<Input> { replace(edit @inputs, []) }
+pub fn take_inputs() -> List<Input> {
+  if stray_presses.is_game_stopped { let_go() }
+  replace(edit @inputs, [])
+}
+
+pub fn drop_inputs() { @inputs = [] }
 
 pub fn press(event: PointerEvent) {
+  if stray_presses.is_game_stopped { return }
   @pointer = point_under(event)
   @aim = none
   @pointers.press(event)
   stop_work()
-  if @is_closing_chores { return }
-  if event.touch and replace(edit @was_panel_clicked, false) and @taps.is_double(event) { return }
+  if stray_presses.catch_press(event) { return }
   if @tool is some(held) and event.button == 0 and @pointers.count() == 1 {
     @hand = :poised(held, point_under(event))
   }
 }
 
-// These two hear `mousedown`, which counts the clicks, and is sent for a finger's tap too.
-pub fn click_hill(event: PointerEvent) {
-  event.stop_propagation()
-  if event.click_count < 2 { @was_panel_clicked = @is_closing_chores }
-  if @was_panel_clicked { stop_work() } else { start_work() }
-}
-
-pub fn click_panel(event: PointerEvent) {
-  @was_panel_clicked = true
-  @taps = gestures.Taps.new()
-  _ = @taps.is_double(event)
+// This hears `mousedown`, which comes after `press` and has the count of clicks.
+pub fn count_click(event: PointerEvent) {
+  if stray_presses.catch_click(event) { stop_work() } else { start_work() }
 }
 
 pub fn move(event: PointerEvent) {
@@ -96,6 +78,7 @@ pub fn turn_wheel(event: PointerEvent) {
 }
 
 pub fn press_key(event: KeyEvent) {
+  if stray_presses.is_game_stopped { return }
   if event.ctrl or event.alt or event.meta or @pointers.count() > 0 { return }
   match event.key {
     "ArrowLeft" => steer(vec2(-stride, 0))
@@ -152,7 +135,7 @@ pub fn stop_work() {
 }
 
 // Whatever is being held has to be pressed again before it does any more.
-pub fn let_go() {
+fn let_go() {
   stop_work()
   @pointers = gestures.Pointers.new()
 }

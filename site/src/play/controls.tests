@@ -1,8 +1,8 @@
 import shading { vec2 }
 import test_tabs { BrowserTab, becomes_true, css, wait }
 import ../browsing {
-  color, is_green, lesson_shown, look, open_game, open_paused, pixel_at, pixel_of, point_at_cell,
-  reload_game, saved_farm, shows_flag, use,
+  click_hill, color, is_green, lesson_shown, look, open_game, open_paused, pixel_at, pixel_of,
+  point_at_cell, reload_game, saved_farm, shows_flag, use,
 }
 import ../draw/marks
 import ../draw/picture
@@ -212,7 +212,7 @@ test "a first field that ran out of earth is mended at its red mark, once there'
   set_time_limit(20m)
   tab = open_paused(Farm())
   (x, y) = pixel_at(Farm(), vec2(48, 7))
-  browsing.click_hill(tab, x, y)
+  click_hill(tab, x, y)
   expect tab.is_visible("0 fields")
   expect lesson_shown(tab)
     == "Nothing grows until the field is sound. Mend it at the red mark, with Bank or the hoe."
@@ -234,6 +234,6 @@ test "a right click doesn't use the tool" {
   tab.right_click(css("canvas"))
   wait(300ms)
   expect tab.is_visible("0 fields")
-  browsing.click_hill(tab, 448, 320)
+  click_hill(tab, 448, 320)
   expect tab.is_visible("1 field")
 }

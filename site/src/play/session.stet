@@ -23,7 +23,7 @@ pub var switches = Switches {}
 var wants_to_start_over = false
 var wants_hill_back = false
 
-// The hill takes no presses while this is false.
+// While this is false, time stands still and nothing is drawn.
 pub live is_running = @has_gpu == true and @report is not none and not saving.is_elsewhere
 
 pub fn ask_to_start_over() { @wants_to_start_over = true }
@@ -52,7 +52,7 @@ pub fn play(canvas: HTMLCanvasElement) {
     await until @wants_hill_back
 
     // These were aimed at the hill as it used to be.
-    _ = controls.take_inputs()
+    controls.drop_inputs()
   }
 }
 
@@ -113,7 +113,8 @@ fn play_frames(canvas: HTMLCanvasElement, farm: Farm, first_frame: F64) {
     // A hidden tab gets no frames, so the gap is limited.
     seconds = min(now - last_frame, 100.0) / 1000.0
     last_frame = now
-    if not @is_running { controls.let_go() }
+
+    // Even a stopped game has to hear that the tool was let go, and finish that work.
     obey_player(edit game)
     if not @is_running { continue }
 
