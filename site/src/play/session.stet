@@ -98,44 +98,37 @@ pub fn clear_hill() -> Farm {
   bare
 }
 
+// Something that's done every so often. The times are those of frames.
+type Timer { interval_ms: F64, due_at: F64 }
+
+// If it's due, it's also set to go off again.
+fn Timer.goes_off(edit self, now: F64) -> Bool {
+  if now < @due_at { return false }
+  @due_at = now + @interval_ms
+  true
+}
+
 // The game keeps nothing on the GPU, so it only waits while that's gone.
 fn play_frames(canvas: HTMLCanvasElement, farm: Farm, first_frame: F64) {
   var game = Game(farm), scene = Scene(), last_frame = first_frame
+  var report_timer = Timer { interval_ms: report_interval_ms, due_at: 0.0 }
+  var save_timer = Timer { interval_ms: save_interval_ms, due_at: first_frame + save_interval_ms }
   @report = game.report(controls.pointer)
-  var next_report = 0.0
-  var next_save = last_frame + save_interval_ms
   while not saving.is_elsewhere {
     now = await next_frame_or_leaving() else {
-      saving.save(game.world.farm, @switches)
+      save(game)
       continue
     }
 
-    // A hidden tab gets no frames, so the gap is limited.
-    seconds = min(now - last_frame, 100.0) / 1000.0
-    last_frame = now
+    elapsed_ms = now - replace(edit last_frame, now)
 
     // Even a stopped game has to hear that the tool was let go, and finish that work.
     obey_player(edit game)
     if not @is_running { continue }
 
-    game.advance(seconds * @switches.pace.speed, @switches.villagers_help, chores: @switches.chores)
-    if now >= next_report {
-      next_report = now + report_interval_ms
-      @report = game.report(controls.pointer)
-      scene.update_badges(
-        game.world,
-        controls.tool is not none,
-        @switches.villagers_help,
-        @switches.chores,
-      )
-    }
-
-    if now >= next_save {
-      next_save = now + save_interval_ms
-      saving.save(game.world.farm, @switches)
-    }
-
-    if @switches.pace is not :paused { scene.animate(seconds) }
+    pass_time(edit game, edit scene, elapsed_ms)
+    if report_timer.goes_off(now) { update_report_and_badges(game, edit scene) }
+    if save_timer.goes_off(now) { save(game) }
     draw(canvas, scene, game)
   }
 }
@@ -162,6 +155,21 @@ fn obey_player(edit game: Game) {
     if game.obey(input) is some(snag) { toasts.show(explain(snag)) }
   }
 }
+
+fn pass_time(edit game: Game, edit scene: Scene, elapsed_ms: F64) {
+  // A hidden tab gets no frames, so the gap is limited.
+  seconds = min(elapsed_ms, 100.0) / 1000.0
+  game.advance(seconds * @switches.pace.speed, @switches.villagers_help, chores: @switches.chores)
+  if @switches.pace is not :paused { scene.animate(seconds) }
+}
+
+fn update_report_and_badges(game: Game, edit scene: Scene) {
+  @report = game.report(controls.pointer)
+  are_shown = controls.tool is not none
+  scene.update_badges(game.world, are_shown, @switches.villagers_help, @switches.chores)
+}
+
+fn save(game: Game) { saving.save(game.world.farm, @switches) }
 
 fn draw(canvas: HTMLCanvasElement, scene: Scene, game: Game) {
   graphics.resize_to_display(canvas, most_pixels: 3_000_000)
