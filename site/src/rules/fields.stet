@@ -112,6 +112,13 @@ fn find_flaws(
 
   var found = List<Cell>()
   for cell in cells {
+    invariant found.is_empty() or not is_enclosed(land, works, cells, level)
+    invariant not found.is_empty() or every done in cells {
+      _rest.has(done)
+        or (is_level(land, done, level)
+          and every next in neighbors(done) { cells.has(next) or holds(land, works, next, level) })
+    }
+
     if not is_level(land, cell, level) { found.push(cell) }
     for next in neighbors(cell) {
       if not cells.has(next) and not holds(land, works, next, level) { found.push(next) }
