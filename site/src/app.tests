@@ -1,8 +1,8 @@
 import json
-import test_tabs { css, open_tab, wait }
+import test_tabs { becomes_true, css, open_tab, wait }
 import ./browsing {
   color, colors_along, drag, figures_in_books, use, is_brown, is_golden, is_green, is_red,
-  is_watery, look, open_game, open_game_at, open_saved_game, reload_game, start_over,
+  is_watery, lesson_shown, look, open_game, open_game_at, open_saved_game, reload_game, start_over,
 }
 import ./rules/farm { Farm }
 
@@ -78,6 +78,27 @@ test "a field goes from water to green to gold, and is bare again once it's reap
 
   // One tap planted about thirty cells, and each gives nearly 720 grams.
   expect tab.texts(css(".tally li"))[2] == "21 kg of rice"
+}
+
+test "README.md's six steps bring in a first harvest within two minutes" {
+  set_time_limit(20m)
+  tab = open_game()
+  drag(tab, (420, 303), (450, 303))
+  expect tab.is_visible("1 field")
+  use(tab, "Shallow notch", 435, 303)
+  expect becomes_true(10s, () => tab.is_visible("It's ready to plant."))
+  tab.click("Plant")
+  drag(tab, (400, 303), (470, 303))
+
+  expect becomes_true(30s, () => lesson_shown(tab).starts_with("Growing rice wants more water."))
+  use(tab, "Deep notch", 435, 303)
+  expect becomes_true(45s, () => lesson_shown(tab).starts_with("Rice ripens on drained ground."))
+  use(tab, "Drain notch", 435, 303)
+  expect becomes_true(33s, () => tab.is_visible("It's ready to reap."))
+  use(tab, "Reap", 435, 303)
+
+  // The field has 55 plants, and each gives nearly 720 grams.
+  expect tab.texts(css(".tally li"))[1..] == ["1 field", "38 kg of rice"]
 }
 
 test "a villager waits by the door, and goes off to carve when asked" {
